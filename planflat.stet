@@ -1,0 +1,1 @@
+// Flattens text DXF drawings into one plan.
