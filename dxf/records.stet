@@ -1,0 +1,91 @@
+// Splits a DXF file into records. The file is a series of groups, each a numeric code on one line
+// and a value on the next. A group with code 0 begins a record, and names its kind.
+
+import /problem { Problem }
+
+// Values stay as bytes, since those that we never look at may be in any encoding. `line` is the
+// value's.
+pub data Group { code: Int, value: [u8], line: Int }
+
+pub data Record { kind: Str, line: Int, groups: List<Group> }
+
+pub type Reader { rest: [u8], lines_read: Int }
+
+const kind_code = 0
+const application_code = 102
+const comment_code = 999
+
+// This is the format's limit. A kind is looked up each time that its block is placed, so a longer
+// one could make a small file very slow.
+const max_kind_size = 255
+
+pub fn Reader.new(file: [u8]) -> Reader {
+  if file.starts_with("AutoCAD Binary DXF") or file.starts_with("AC10") { fail Problem.not_text }
+  Reader { rest: file.strip_prefix("\u{feff}") else file, lines_read: 0 }
+}
+
+// Returns the next record, or none at the EOF record. Whatever follows that is never read.
+pub fn Reader.next(edit self) -> Record? {
+  var head = @next_group()
+  while head.code == comment_code { head = @next_group() }
+
+  kind = head.value.utf8() else ""
+  if head.code != kind_code or not 1 <= kind.size <= max_kind_size {
+    fail Problem.at(head.line, "the kind of a record")
+  }
+
+  if kind == "EOF" { return none }
+
+  // An application can keep groups of its own between "{NAME" and "}", and they may use any code.
+  var groups = List<Group>(), is_in_application = false
+  while not @is_at_record() {
+    group = @next_group()
+    if group.code == application_code {
+      is_in_application = group.value.starts_with("\{")
+    } else if not is_in_application and group.code != comment_code {
+      groups.push(group)
+    }
+  }
+
+  Record { kind, line: head.line, groups }
+}
+
+fn Reader.is_at_record(self) -> Bool { @rest.cut('\n').0.trim().to_int() == kind_code }
+
+fn Reader.next_group(edit self) -> Group {
+  code = @next_line().to_int() else fail Problem.at(@lines_read, "a group code")
+  value = @next_line()
+  Group { code, value, line: @lines_read }
+}
+
+fn Reader.next_line(edit self) -> [u8] {
+  if @rest.is_empty() { fail Problem.truncated }
+  (line, rest) = @rest.cut('\n')
+  @rest = rest else []
+  @lines_read += 1
+  line.trim()
+}
+
+pub fn Group.number(self) -> F64 { @value.to_float() else fail Problem.at(@line, "a number") }
+
+pub fn Group.integer(self, low: Int, high: Int) -> Int {
+  if @value.to_int() is some(number) and low <= number <= high { return number }
+  fail Problem.at(@line, "a whole number from {low} to {high}")
+}
+
+// Returns the first group that has this code.
+pub fn Record.find(self, code: Int) -> Group? { @groups.first_where(group => group.code == code) }
+
+pub fn Record.required(self, code: Int) -> Group {
+  @find(code) else fail Problem.at(@line, "a group {code} in this {@kind}")
+}
+
+// The format leaves a group out when it has its default value.
+pub fn Record.number(self, code: Int, default: F64) -> F64 {
+  if @find(code) is some(group) { group.number() } else { default }
+}
+
+// Reads a 16-bit group of flags, which some programs write with a sign and some without.
+pub fn Record.has_flag(self, code: Int, flag: Int) -> Bool {
+  @find(code) is some(group) and (group.integer(-32768, 65535) & flag) != 0
+}
