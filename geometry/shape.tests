@@ -1,0 +1,55 @@
+import vectors { vec3 }
+
+fn at(x: F64, y: F64) -> Vector { vec3(x, y, 0.0) }
+fn scaled(x: F64, y: F64) -> Transform { Transform.scale(vec3(x, y, 1.0)) }
+
+fn arc(x: F64, radius: F64, start: F64, end: F64) -> Shape {
+  Shape.arc_or_circle(Circle { center: at(x, 0.0), radius }, start, end)
+}
+
+fn path(x: F64, first_bulge: F64, last_bulge: F64, is_closed: Bool) -> Shape {
+  first = Vertex { point: at(0.0, 0.0), bulge: first_bulge }
+  :polyline(Polyline {
+    vertices: [first, Vertex { point: at(x, 0.0), bulge: last_bulge }],
+    is_closed,
+  })
+}
+
+test "a line is seen from above, and may be stretched" {
+  line = Shape.line(Line { start: vec3(1.0, 1.0, 7.0), end: vec3(2.0, 3.0, 8.0) })
+  expect line.flattened(scaled(2.0, -3.0))
+    == :line(Line { start: at(2.0, -3.0), end: at(4.0, -9.0) })
+}
+
+test "an arc is turned and scaled" {
+  transform = Transform.turn(180.0).after(scaled(2.0, 2.0))
+  expect arc(5.0, 1.0, 90.0, 200.0).flattened(transform) == arc(-10.0, 2.0, 270.0, 20.0)
+}
+
+test "a mirrored arc covers the mirrored part of its circle" {
+  expect arc(5.0, 1.0, 10.0, 80.0).flattened(scaled(-1.0, 1.0)) == arc(-5.0, 1.0, 100.0, 170.0)
+  expect arc(5.0, 1.0, 10.0, 80.0).flattened(scaled(1.0, -1.0)) == arc(5.0, 1.0, 280.0, 350.0)
+}
+
+test "an arc that goes all the way round is a circle" {
+  expect arc(0.0, 1.0, 0.0, each(360.0, 359.9999999999999, 360.0000000000001, -360.0)) is :circle(_)
+  expect arc(0.0, 1.0, 30.0, each(30.0, 30.001, 29.999)) is :arc(_)
+}
+
+test "a mirrored polyline bulges the other way" {
+  expect path(4.0, 0.5, -1.0, true).flattened(scaled(-1.0, 1.0)) == path(-4.0, -0.5, 1.0, true)
+  expect path(4.0, 0.5, -1.0, true).flattened(scaled(-1.0, -1.0)) == path(-4.0, 0.5, -1.0, true)
+}
+
+test "only a shape with no curves can be stretched" {
+  stretch = scaled(2.0, 1.0)
+  expect arc(0.0, 1.0, 0.0, each(90.0, 360.0)).flattened(stretch) is none
+  expect path(4.0, 0.0, 1.0, true).flattened(stretch) is none
+  expect path(4.0, 0.0, 1.0, false).flattened(stretch) == path(8.0, 0.0, 1.0, false)
+}
+
+test "a shape can be scaled past the largest number" {
+  shape = each(arc(1e300, 1.0, 0.0, 90.0), arc(0.0, 1e300, 0.0, 360.0), path(1e300, 0.0, 0.0, true))
+  expect shape.is_finite()
+  expect not (try shape.flattened(scaled(1e10, 1e10))).is_finite()
+}
