@@ -1,4 +1,5 @@
 import /problem { Damage }
+import ./samples { first_record }
 
 // Lists each record as its kind and its groups.
 fn outline(file: [u8]) -> List<Text> {
@@ -9,11 +10,6 @@ fn outline(file: [u8]) -> List<Text> {
   }
 
   lines
-}
-
-fn first_record(file: Str) -> Record {
-  var reader = Reader.new(file)
-  reader.next() else panic("the sample has a record")
 }
 
 test "groups are gathered into records" {

@@ -1,0 +1,56 @@
+// Gives each of a drawing's layers a number, as its records mention them.
+
+import /flat/style { Color, Layer, LayerId, Style, default_layer, default_layer_name }
+import ./names { CodePage }
+import ./records { Group, Record }
+
+pub type LayerTable { pub readonly layers: List<Layer>, ids_by_key: Map<Text, LayerId> }
+
+const name_code = 2
+const layer_code = 8
+const color_code = 62
+
+pub fn LayerTable.new() -> LayerTable {
+  LayerTable {
+    layers: [Layer { name: default_layer_name }],
+    ids_by_key: Map.of_pairs([(default_layer_name, default_layer)]),
+  }
+}
+
+// Reads a LAYER record. A layer has nothing to inherit a color from, so if it claims to, it keeps
+// the default.
+pub fn LayerTable.define(edit self, record: Record, code_page: CodePage) {
+  id = @id_of(record.required(name_code), code_page)
+  if read_color(record) is :own(color) { @layers[id].color = color }
+}
+
+// Reads an entity's layer and color. Its layer needn't have been defined.
+pub fn LayerTable.read_style(edit self, record: Record, code_page: CodePage) -> Style {
+  layer = if record.find(layer_code) is some(name) {
+    @id_of(name, code_page)
+  } else {
+    default_layer
+  }
+
+  Style { layer, color: read_color(record) }
+}
+
+fn LayerTable.id_of(edit self, group: Group, code_page: CodePage) -> LayerId {
+  name = names.decode(group, code_page)
+  key = names.key(name)
+  if key.is_empty() { return default_layer }
+  if @ids_by_key.get(key) is some(id) { return id }
+
+  id = @layers.size
+  @layers.push(Layer { name })
+  @ids_by_key[key] = id
+  id
+}
+
+fn read_color(record: Record) -> Color {
+  group = record.find(color_code) else return :by_layer
+
+  // A minus sign means that the layer is switched off.
+  number = group.integer(-256, 256).abs()
+  if number == 0 { :by_block } else if number == 256 { :by_layer } else { :own(number) }
+}
