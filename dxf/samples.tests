@@ -21,3 +21,21 @@ pub fn first_record(text: Str) -> Record {
   var reader = Reader.new(text)
   reader.next() else panic("the sample has a record")
 }
+
+// Builds a whole drawing from the records of its layer table, its blocks and its model.
+pub fn drawing(layers: [Text], blocks: [Text], model: [Text], header: Str = "") -> Text {
+  file([
+    "SECTION 2=HEADER {header} ENDSEC",
+    "SECTION 2=TABLES TABLE 2=LAYER {layers.join(" ")} ENDTAB ENDSEC",
+    "SECTION 2=BLOCKS {blocks.join(" ")} ENDSEC",
+    "SECTION 2=ENTITIES {model.join(" ")} ENDSEC",
+  ])
+}
+
+pub fn block(name: Str, records: [Text]) -> Text { "BLOCK 2={name} {records.join(" ")} ENDBLK" }
+
+// Places a block at the origin.
+pub fn insert(name: Str, groups: Str = "") -> Text { "INSERT 2={name} {groups} 10=0 20=0" }
+
+// A line from the origin to (1, 0).
+pub fn line(groups: Str = "") -> Text { "LINE {groups} 10=0 20=0 11=1 21=0" }

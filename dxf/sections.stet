@@ -1,0 +1,95 @@
+// Reads a file's sections: its header, its layers, its blocks and its model.
+
+import vectors { vec3 }
+import /flat/style { Layer }
+import /geometry/transform { Vector }
+import /problem { Problem }
+import ./entities { Entity, read_entity }
+import ./layers { LayerTable }
+import ./names { CodePage }
+import ./records { Group, Reader, Record }
+
+// What a file says, before the names of its blocks have been looked up.
+pub data Contents { layers: List<Layer>, definitions: List<Definition>, model: List<Entity> }
+
+// `base` is the point that a placement puts in position. An external block's shapes are in another
+// file.
+pub data Definition { name: Text, base: Vector, is_external: Bool, entities: List<Entity> }
+
+type Parser {
+  reader: Reader,
+  table: LayerTable = LayerTable.new(),
+  code_page: CodePage = :windows_1252,
+  definitions: List<Definition> = [],
+  model: List<Entity> = [],
+}
+
+pub fn read_contents(file: [u8]) -> Contents {
+  var parser = Parser { reader: Reader.new(file) }
+  while parser.reader.next() is some(record) {
+    if record.kind != "SECTION" { fail Problem.at(record.line, "SECTION or EOF") }
+    parser.read_section(record)
+  }
+
+  Contents { layers: parser.table.layers, definitions: parser.definitions, model: parser.model }
+}
+
+fn Parser.read_section(edit self, section: Record) {
+  name = section.required(2).value
+  if name == "HEADER" { @read_header(section) }
+  if name == "ENTITIES" { return @model.append(@read_entities("ENDSEC")) }
+
+  while @next_before("ENDSEC") is some(record) {
+    if name == "TABLES" and record.kind == "LAYER" { @table.define(record, @code_page) }
+    if name == "BLOCKS" { @read_block(record) }
+  }
+}
+
+// Returns the next record, or none if it's of the kind that ends this part of the file.
+fn Parser.next_before(edit self, end: Str) -> Record? {
+  record = @reader.next() else fail Problem.truncated
+  if record.kind == end { return none }
+
+  // Reading on past a missing end would put shapes in the wrong block, or skip them.
+  if record.kind is "SECTION" | "ENDSEC" | "ENDBLK" { fail Problem.at(record.line, end) }
+
+  record
+}
+
+fn Parser.read_header(edit self, header: Record) {
+  if variable(header, "$DWGCODEPAGE") is some(group) { @code_page = CodePage.named(group.value) }
+}
+
+// The header has no records of its own. A group 9 names a variable, and the next has its value.
+fn variable(header: Record, name: Str) -> Group? {
+  at = try header.groups.find_where(group => group.code == 9 and group.value == name)
+  header.groups.get(at + 1)
+}
+
+// These are flags in a block's group 70, for a file that's attached and one that's overlaid.
+const external_flags = 4 | 8
+
+fn Parser.read_block(edit self, record: Record) {
+  if record.kind != "BLOCK" { fail Problem.at(record.line, "BLOCK or ENDSEC") }
+  name = names.decode(record.required(2), @code_page)
+  base = vec3(record.number(10, 0.0), record.number(20, 0.0), record.number(30, 0.0))
+  is_external = record.has_flag(70, external_flags)
+  entities = @read_entities("ENDBLK")
+
+  // The model has a block of its own, which most programs leave empty.
+  if names.key(name) is "*model_space" | "$model_space" { return @model.append(entities) }
+  @definitions.push(Definition { name, base, is_external, entities })
+}
+
+fn Parser.read_entities(edit self, end: Str) -> List<Entity> {
+  var entities = List<Entity>()
+  while @next_before(end) is some(record) {
+    if record.kind == "BLOCK" { fail Problem.at(record.line, end) }
+
+    // A SEQEND only closes the list of a placement's attributes.
+    if record.kind == "SEQEND" { continue }
+    entities.push(read_entity(record, edit @reader, edit @table, @code_page))
+  }
+
+  entities
+}

@@ -1,0 +1,63 @@
+import /problem { Damage }
+import ./entities { Omitted }
+import ./samples { block, drawing, file, insert, line }
+
+test "layers, blocks and the model are read" {
+  blocks: List<Text> = [
+    "BLOCK 2=Oak 10=1 20=2",
+    line(),
+    line(),
+    "ENDBLK",
+    "BLOCK 2=Map 70=4 ENDBLK",
+  ]
+  contents = read_contents(drawing(["LAYER 2=Trees 62=3"], blocks, [insert("Oak", "8=Trees")]))
+  expect contents.layers == [Layer { name: "0" }, Layer { name: "Trees", color: 3 }]
+  expect contents.model is [:insert(_)]
+
+  [oak, map] = contents.definitions else panic("there are two blocks")
+  expect oak.name == "Oak" and oak.base == vec3(1.0, 2.0, 0.0) and oak.entities.size == 2
+  expect map.is_external and not oak.is_external
+}
+
+test "a file needs only its entities, and other sections are passed over" {
+  text = file(["SECTION 2=ENTITIES", line(), "ENDSEC SECTION 2=OBJECTS LAYER DICTIONARY ENDSEC"])
+  expect read_contents(text).model is [:figure(_)]
+}
+
+test "shapes in the model's own block are part of the model" {
+  contents = read_contents(drawing([], [block("*Model_Space", [line()])], [line()]))
+  expect contents.model.size == 2 and contents.definitions.is_empty()
+}
+
+test "a placement's attributes are left out, and the end of their list isn't a shape" {
+  model = read_contents(drawing([], [], [insert("Oak", "66=1"), "ATTRIB 1=Tall SEQEND"])).model
+  expect model is [:insert(_), :omitted(Omitted { kind: "ATTRIB", reason: :unsupported })]
+}
+
+fn with_layer_byte(code_page: Str) -> List<u8> {
+  drawing([], [], [line("8=B?ume")], "9=$DWGCODEPAGE 3={code_page}").bytes.replace("?", [0xe4])
+}
+
+test "the header says how names are encoded" {
+  expect read_contents(with_layer_byte("ANSI_1252")).layers[1].name == "Bäume"
+  expect read_contents(with_layer_byte("ANSI_1251")) fails :malformed(_)
+}
+
+fn expected_in(records: Str) -> Text {
+  _ = read_contents(file([records])) catch :malformed(damage) { return damage.expected }
+  "nothing else"
+}
+
+test expected_in {
+  "LINE"                                        => "SECTION or EOF"
+  "SECTION 2=TABLES SECTION 2=ENTITIES ENDSEC"  => "ENDSEC"
+  "SECTION 2=ENTITIES ENDBLK ENDSEC"            => "ENDSEC"
+  "SECTION 2=BLOCKS LINE ENDSEC"                => "BLOCK or ENDSEC"
+  "SECTION 2=BLOCKS BLOCK 2=A ENDSEC"           => "ENDBLK"
+  "SECTION 2=BLOCKS BLOCK 2=A BLOCK 2=B ENDBLK" => "ENDBLK"
+}
+
+test "a file that's cut off anywhere is refused" {
+  text = drawing(["LAYER 2=Trees"], [block("Oak", [line()])], [insert("Oak")]).trim_end()
+  for size in 0..text.size { expect read_contents(text[..size]) fails :truncated }
+}
