@@ -6,6 +6,12 @@ pub type Problem =
   // The file ends before its EOF record, so part of the drawing may be missing.
   | truncated
   | malformed(Damage)
+  // A block is placed, but never defined.
+  | missing_block(Text)
+  // A block is placed, and has more than one definition.
+  | ambiguous_block(Text)
+  // Each of these blocks places the next, and the last places the first.
+  | circular_blocks(List<Text>)
 
 // A place where a file breaks the format. Lines are numbered from 1.
 pub data Damage { line: Int, expected: Text }
@@ -18,6 +24,9 @@ pub Problem is Shown {
       :not_text => "this is a binary drawing, so save it as a text (ASCII) DXF"
       :truncated => "the file ends before its EOF record"
       :malformed(damage) => "line {damage.line}: expected {damage.expected}"
+      :missing_block(name) => "block {name} is placed, but never defined"
+      :ambiguous_block(name) => "block {name} is defined more than once"
+      :circular_blocks(names) => "these blocks contain themselves: {names.join(", ")}"
     }
   }
 }

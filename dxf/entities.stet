@@ -41,6 +41,8 @@ pub type Reason =
   | invisible
   // It's on a print sheet, and not in the model.
   | paper_space
+  // It places another file, which wasn't given.
+  | external
 
 // `kind` is the format's name for the entity.
 pub data Omitted { kind: Text, reason: Reason }

@@ -1,0 +1,55 @@
+import ./samples { block, drawing, insert, line }
+
+fn with_blocks(blocks: [Text], model: [Text]) -> Drawing {
+  Drawing.parse(drawing([], blocks, model))
+}
+
+test "a block may be placed before it's defined, and by a name in another case" {
+  blocks: List<Text> = [
+    block("Park", [insert("OAK"), insert("oak")]),
+    block("Oak", [line(), "TEXT"]),
+  ]
+  [oak, park, model] = with_blocks(blocks, [insert("Park")]).blocks else panic("there are three")
+  expect oak.figures.size == 1 and oak.omitted.size == 1
+  expect park.placements.map(placement => Int(placement.block)) == [0, 0]
+  expect model.placements.map(placement => Int(placement.block)) == [1]
+}
+
+test "a block that contains itself is refused" {
+  expect with_blocks([block("A", [insert("a")])], [insert("A")]) fails :circular_blocks(["A"])
+}
+
+test "circular blocks are refused by name, whether or not they're placed" {
+  blocks: List<Text> = [
+    block("Outer", [insert("A")]),
+    block("A", [insert("B")]),
+    block("B", [insert("C")]),
+    block("C", [line(), insert("A")]),
+  ]
+
+  expect with_blocks(blocks, [each(insert("Outer"), line())]) fails :circular_blocks([
+    "A", "B", "C",
+  ])
+}
+
+test "reaching a block by two routes isn't circular" {
+  blocks: List<Text> = [
+    block("A", [insert("B"), insert("C")]),
+    block("B", [insert("C")]),
+    block("C", []),
+  ]
+  expect with_blocks(blocks, [insert("A")]) succeeds
+}
+
+test "a placement has to name exactly one block" {
+  twins: List<Text> = [block("Oak", []), block("OAK", [line()])]
+  expect with_blocks(twins, [line()]) succeeds
+  expect with_blocks(twins, [insert("Oak")]) fails :ambiguous_block("Oak")
+  expect with_blocks(twins, [insert("Elm")]) fails :missing_block("Elm")
+}
+
+test "the placement of another file is left out" {
+  model = with_blocks(["BLOCK 2=Map 70={each(4, 12, 36)} ENDBLK"], [insert("Map")]).blocks[1]
+  expect model.placements.is_empty()
+  expect model.omitted == [Omitted { kind: "INSERT", reason: :external }]
+}
