@@ -12,6 +12,10 @@ pub type Problem =
   | ambiguous_block(Text)
   // Each of these blocks places the next, and the last places the first.
   | circular_blocks(List<Text>)
+  // Expanding the blocks would take more pieces than this limit.
+  | too_many_pieces(Size)
+  // A shape is moved or scaled past the largest floating-point number.
+  | out_of_range
 
 // A place where a file breaks the format. Lines are numbered from 1.
 pub data Damage { line: Int, expected: Text }
@@ -27,6 +31,8 @@ pub Problem is Shown {
       :missing_block(name) => "block {name} is placed, but never defined"
       :ambiguous_block(name) => "block {name} is defined more than once"
       :circular_blocks(names) => "these blocks contain themselves: {names.join(", ")}"
+      :too_many_pieces(limit) => "the plan expands to more than {limit} pieces (max_pieces)"
+      :out_of_range => "a shape is moved or scaled past the largest number"
     }
   }
 }

@@ -11,8 +11,9 @@ import ./records { Group, Reader, Record }
 
 pub type Entity = figure(Figure) | insert(Insert) | omitted(Omitted)
 
-// A shape, in the coordinates of the plane that has this unit normal.
-pub data Figure { shape: Shape, normal: Vector, style: Style }
+// A shape, in the coordinates of the plane that has this unit normal. `kind` is the format's name
+// for it.
+pub data Figure { kind: Text, shape: Shape, normal: Vector, style: Style }
 
 // The format counts a grid's rows and columns in 16 bits.
 pub type GridSize = Int where 1 <= it <= 32767
@@ -86,6 +87,7 @@ pub fn read_entity(
   is_spatial =
     record.kind == "LINE" or (record.kind == "POLYLINE" and record.has_flag(70, spatial_flag))
   :figure(Figure {
+    kind: record.kind,
     shape,
     normal: if is_spatial { up } else { normal(record) },
     style: table.read_style(record, code_page),

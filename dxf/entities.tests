@@ -42,7 +42,8 @@ test "both kinds of polyline are read" {
     "SEQEND",
   ])
   vertices: List<Vertex> = [vertex(1.0, 2.0, 9.0, 0.5), vertex(3.0, 4.0, 9.0)]
-  expect light.shape == :polyline(Polyline { vertices, is_closed: true }) and heavy == light
+  expect light.shape == :polyline(Polyline { vertices, is_closed: true })
+    and heavy.shape == light.shape
 }
 
 test "a 3D polyline keeps its heights, and has straight edges" {
