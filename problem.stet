@@ -16,6 +16,8 @@ pub type Problem =
   | too_many_pieces(Size)
   // A shape is moved or scaled past the largest floating-point number.
   | out_of_range
+  // A layer was chosen that no drawing has.
+  | unknown_layer(Text)
 
 // A place where a file breaks the format. Lines are numbered from 1.
 pub data Damage { line: Int, expected: Text }
@@ -33,6 +35,7 @@ pub Problem is Shown {
       :circular_blocks(names) => "these blocks contain themselves: {names.join(", ")}"
       :too_many_pieces(limit) => "the plan expands to more than {limit} pieces (max_pieces)"
       :out_of_range => "a shape is moved or scaled past the largest number"
+      :unknown_layer(name) => "no drawing has a layer named {name}"
     }
   }
 }
