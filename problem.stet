@@ -14,6 +14,8 @@ pub type Problem =
   | circular_blocks(List<Text>)
   // Expanding the blocks would take more pieces than this limit.
   | too_many_pieces(Size)
+  // The flat drawing would have more bytes than this limit.
+  | too_many_bytes(Size)
   // A shape is moved or scaled past the largest floating-point number.
   | out_of_range
   // A layer was chosen that no drawing has.
@@ -34,6 +36,7 @@ pub Problem is Shown {
       :ambiguous_block(name) => "block {name} is defined more than once"
       :circular_blocks(names) => "these blocks contain themselves: {names.join(", ")}"
       :too_many_pieces(limit) => "the plan expands to more than {limit} pieces (max_pieces)"
+      :too_many_bytes(limit) => "the flat drawing would be more than {limit} bytes (max_bytes)"
       :out_of_range => "a shape is moved or scaled past the largest number"
       :unknown_layer(name) => "no drawing has a layer named {name}"
     }

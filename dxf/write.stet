@@ -1,0 +1,133 @@
+// Writes a plan as a DXF of release 12, which is the version that most cutting programs read.
+
+import /flat/plan { Plan }
+import /flat/style { ColorIndex }
+import /geometry/shape { Circle, Polyline, Shape }
+import /geometry/transform { Vector }
+import /problem { Problem }
+import ./names
+
+pub fn write_plan(plan: Plan, max_bytes: Size) -> Text {
+  var writer = Writer { max_bytes }
+  layer_names = plan.layers.map(layer => names.encode(layer.name))
+
+  writer.begin("SECTION", "HEADER")
+  writer.text(9, "$ACADVER")
+  writer.text(1, "AC1009")
+  writer.text(0, "ENDSEC")
+
+  writer.begin("SECTION", "TABLES")
+  writer.line_type_table()
+  writer.layer_table(plan, layer_names)
+  writer.text(0, "ENDSEC")
+
+  writer.begin("SECTION", "ENTITIES")
+  for placed in plan.shapes {
+    writer.shape(placed.shape, layer_names[placed.look.layer], placed.look.color)
+  }
+
+  writer.text(0, "ENDSEC")
+  writer.text(0, "EOF")
+  writer.output
+}
+
+type Writer { output: Text = "", max_bytes: Size }
+
+// Every vertex repeats its layer's name, so a limit on pieces isn't enough to limit the output.
+fn Writer.text(edit self, code: Int, value: Str) {
+  @output.add_int(code)
+  @output.push('\n')
+  @output.add(value)
+  @output.push('\n')
+  if @output.size > @max_bytes { fail Problem.too_many_bytes(@max_bytes) }
+}
+
+fn Writer.integer(edit self, code: Int, value: Int) { @text(code, "{value}") }
+
+// This writes the fewest digits that read back as the same number. Adding 0 turns -0 into 0.
+fn Writer.number(edit self, code: Int, value: F64) { @text(code, "{value + 0.0}") }
+
+fn Writer.point(edit self, x_code: u8, point: Vector) {
+  @number(x_code, point.x)
+  @number(Int(x_code) + 10, point.y)
+}
+
+fn Writer.begin(edit self, kind: Str, name: Str) {
+  @text(0, kind)
+  @text(2, name)
+}
+
+const line_type = "CONTINUOUS"
+
+fn Writer.line_type_table(edit self) {
+  @begin("TABLE", "LTYPE")
+  @integer(70, 1)
+  @begin("LTYPE", line_type)
+  @integer(70, 0)
+  @text(3, "Solid line")
+  @integer(72, 65)
+  @integer(73, 0)
+  @number(40, 0.0)
+  @text(0, "ENDTAB")
+}
+
+fn Writer.layer_table(edit self, plan: Plan, layer_names: [Text]) {
+  @begin("TABLE", "LAYER")
+  @integer(70, plan.layers.count(layer => layer.is_chosen))
+  for id, layer in plan.layers {
+    if not layer.is_chosen { continue }
+    @begin("LAYER", layer_names[id])
+    @integer(70, 0)
+    @integer(62, layer.color)
+    @text(6, line_type)
+  }
+
+  @text(0, "ENDTAB")
+}
+
+fn Writer.shape(edit self, shape: Shape, layer: Str, color: ColorIndex) {
+  match shape {
+    :line(line) => {
+      @entity("LINE", layer, color)
+      @point(10, line.start)
+      @point(11, line.end)
+    }
+    :arc(arc) => {
+      @entity("ARC", layer, color)
+      @circle(arc.circle)
+      @number(50, arc.start)
+      @number(51, arc.end)
+    }
+    :circle(circle) => {
+      @entity("CIRCLE", layer, color)
+      @circle(circle)
+    }
+    :polyline(polyline) => @polyline(polyline, layer, color)
+  }
+}
+
+fn Writer.entity(edit self, kind: Str, layer: Str, color: ColorIndex) {
+  @text(0, kind)
+  @text(8, layer)
+  @integer(62, color)
+}
+
+fn Writer.circle(edit self, circle: Circle) {
+  @point(10, circle.center)
+  @number(40, circle.radius)
+}
+
+fn Writer.polyline(edit self, polyline: Polyline, layer: Str, color: ColorIndex) {
+  @entity("POLYLINE", layer, color)
+  @integer(66, 1)  // Vertices follow.
+  @number(10, 0.0)
+  @number(20, 0.0)
+  @integer(70, Int(polyline.is_closed))
+  for vertex in polyline.vertices {
+    @entity("VERTEX", layer, color)
+    @point(10, vertex.point)
+    if vertex.bulge != 0.0 { @number(42, vertex.bulge) }
+  }
+
+  @entity("SEQEND", layer, color)
+}

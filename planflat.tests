@@ -1,0 +1,94 @@
+import ./dxf/samples { block, file, insert, line }
+
+fn park() -> Text {
+  oak = block("Oak", [
+    line("62=0"),
+    "ARC 10=0 20=0 40=2 50=0 51=90",
+    "CIRCLE 8=Stämme 10=0 20=0 40=0.25",
+    "LWPOLYLINE 70=1 10=0 20=0 42=1 10=4 20=0",
+    "HATCH",
+  ])
+
+  model: List<Text> = ["INSERT 2=Oak 8=Trees 62=1 10=10 20=20 41=-1", line("8=Roads")]
+  samples.drawing(["LAYER 2=Trees 62=3"], [oak], model)
+}
+
+fn flatten_one(dxf: [u8], options: Options = Options {}) -> Flat { flatten([dxf], options) }
+
+test "the chosen layers are written as one flat drawing" {
+  flat = flatten_one(park(), Options { layers: :only(["TREES", "stämme"]) })
+  expect flat.dxf == file([
+    "SECTION 2=HEADER 9=$ACADVER 1=AC1009 ENDSEC",
+    "SECTION 2=TABLES",
+    "TABLE 2=LTYPE 70=1 LTYPE 2=CONTINUOUS 70=0 3=Solid~line 72=65 73=0 40=0 ENDTAB",
+    "TABLE 2=LAYER 70=2",
+    "LAYER 2=Trees 70=0 62=3 6=CONTINUOUS",
+    `LAYER 2=St\U+00E4mme 70=0 62=7 6=CONTINUOUS`,
+    "ENDTAB ENDSEC",
+    "SECTION 2=ENTITIES",
+    "LINE 8=Trees 62=1 10=10 20=20 11=9 21=20",
+    "ARC 8=Trees 62=3 10=10 20=20 40=2 50=90 51=180",
+    `CIRCLE 8=St\U+00E4mme 62=7 10=10 20=20 40=0.25`,
+    "POLYLINE 8=Trees 62=3 66=1 10=0 20=0 70=1",
+    "VERTEX 8=Trees 62=3 10=10 20=20 42=-1 VERTEX 8=Trees 62=3 10=6 20=20 SEQEND 8=Trees 62=3",
+    "ENDSEC",
+  ])
+
+  expect flat.report.omissions == [Omission { kind: "HATCH", reason: :unsupported, count: 1 }]
+  expect flat.report.layers.map(layer => layer.is_chosen) == [false, true, true, false]
+}
+
+test "flattening a flat drawing changes nothing" {
+  once = flatten_one(park()).dxf
+  expect flatten_one(once).dxf == once
+}
+
+test "survey coordinates keep every digit" {
+  survey = samples.drawing([], [], ["LINE 10=5432109.876543211 20=1e-9 11=0.1 21=-0"])
+  expect flatten_one(survey).dxf.contains("10\n5432109.876543211\n20\n1e-9\n11\n0.1\n21\n0\n")
+}
+
+test "each drawing has its own blocks" {
+  other = samples.drawing([], [block("Oak", ["SPLINE"])], [insert("Oak")])
+  omissions = flatten([park().bytes, other.bytes], Options {}).report.omissions
+  expect omissions.map(omission => "{omission.count} {omission.kind}") == ["1 HATCH", "1 SPLINE"]
+}
+
+test "a refusal says which drawing it's about" {
+  expect flatten([park().bytes, "0\nSECTION\n".bytes], Options {}) fails Refusal {
+    drawing: 1,
+    problem: :truncated,
+  }
+
+  expect flatten_one(park(), Options { layers: :only(["Tres"]) }) fails Refusal {
+    drawing: none,
+    problem: :unknown_layer("Tres"),
+  }
+}
+
+test "the drawings share one limit on pieces" {
+  expect flatten([park().bytes, park().bytes], Options { max_pieces: 16 }) succeeds
+  expect flatten([park().bytes, park().bytes], Options { max_pieces: 15 }) fails Refusal {
+    drawing: 1,
+    problem: :too_many_pieces(15),
+  }
+}
+
+test "the output has a limit too" {
+  size = flatten_one(park()).dxf.size
+  expect flatten_one(park(), Options { max_bytes: size }) succeeds
+  expect flatten_one(park(), Options { max_bytes: size - 1 }) fails Refusal {
+    drawing: none,
+    problem: :too_many_bytes(_),
+  }
+}
+
+test "no drawings make an empty plan" {
+  expect flatten([], Options {}).dxf.ends_with("ENTITIES\n0\nENDSEC\n0\nEOF\n")
+}
+
+test describe {
+  Problem.at(7, "a number")    => "line 7: expected a number"
+  :circular_blocks(["A", "B"]) => "these blocks contain themselves: A, B"
+  :too_many_pieces(9)          => "the plan expands to more than 9 pieces (max_pieces)"
+}
