@@ -1,0 +1,123 @@
+// The library in C++17's own types. It keeps no state, and frees all that a call allocates.
+#pragma once
+
+#include <cstdint>
+#include <new>
+#include <optional>
+#include <stdexcept>
+#include <string>
+#include <string_view>
+#include <vector>
+
+#include "planflat.h"
+
+namespace planflat {
+
+// planflat.h says what each field of these means.
+struct Options {
+  std::optional<std::vector<std::string>> layers;  // In UTF-8. Leave this unset to write them all.
+  int64_t max_pieces = planflat_default_max_pieces;
+  int64_t max_bytes = planflat_default_max_bytes;
+};
+
+struct Layer {
+  std::string name;
+  int64_t color;
+  bool is_chosen;
+  int64_t shape_count;
+};
+
+struct Omission {
+  std::string kind;
+  planflat_Reason reason;
+  int64_t count;
+};
+
+struct Flat {
+  std::string dxf;
+  std::vector<Layer> layers;
+  std::vector<Omission> omissions;
+};
+
+struct Refusal : std::runtime_error {
+  Refusal(const std::string &message, int problem, std::optional<size_t> drawing)
+      : std::runtime_error(message), problem(problem), drawing(drawing) {}
+
+  int problem;                    // One of the constants that begin with planflat_Problem_.
+  std::optional<size_t> drawing;  // The position of the drawing that was being read, if one was.
+};
+
+namespace detail {
+
+// Owns whatever the library allocates during one call. It has to be hidden, as planflat_Heap is.
+struct __attribute__((visibility("hidden"))) Heap {
+  planflat_Heap heap{};
+
+  Heap() = default;
+  Heap(const Heap &) = delete;
+  Heap &operator=(const Heap &) = delete;
+  ~Heap() { planflat_free_heap(&heap); }
+};
+
+inline void check(planflat_TryStatus status) {
+  if (status == planflat_OUT_OF_MEMORY) throw std::bad_alloc();
+  if (status != planflat_RETURNED) throw std::logic_error(planflat_stopped());
+}
+
+inline std::string copy(const planflat_Text &text) { return {text.data, text.size}; }
+
+inline Flat copy(const planflat_Flat &given) {
+  const planflat_Report &report = given.report;
+  Flat flat;
+  flat.dxf = copy(given.dxf);
+  for (size_t i = 0; i < report.layers.size; i++) {
+    const planflat_PlanLayer &layer = report.layers.data[i];
+    flat.layers.push_back({copy(layer.name), layer.color, layer.is_chosen, layer.shape_count});
+  }
+  for (size_t i = 0; i < report.omissions.size; i++) {
+    const planflat_Omission &omission = report.omissions.data[i];
+    flat.omissions.push_back({copy(omission.kind), omission.reason, omission.count});
+  }
+  return flat;
+}
+
+inline Refusal copy(Heap &memory, const planflat_Refusal &given) {
+  planflat_Text message;
+  check(planflat_try_describe(&memory.heap, &given.problem, &message));
+  std::optional<size_t> drawing;
+  if (given.drawing.is_some) drawing = given.drawing.value;
+  return Refusal(copy(message), given.problem.kind, drawing);
+}
+
+}  // namespace detail
+
+// Flattens the contents of some DXF files into one. Throws Refusal for drawings that it won't take,
+// std::bad_alloc if memory runs out, and std::logic_error for a negative limit or a layer's name
+// that isn't UTF-8.
+inline Flat flatten(const std::vector<std::string_view> &drawings, const Options &options = {}) {
+  std::vector<planflat_Bytes> files;
+  for (std::string_view drawing : drawings) {
+    files.push_back({reinterpret_cast<const uint8_t *>(drawing.data()), drawing.size()});
+  }
+
+  planflat_Options settings{};
+  settings.layers.kind = planflat_Choice_all;
+  settings.max_pieces = options.max_pieces;
+  settings.max_bytes = options.max_bytes;
+
+  std::vector<planflat_Text> names;
+  if (options.layers) {
+    for (const std::string &name : *options.layers) names.push_back({name.data(), name.size(), 0});
+    settings.layers.kind = planflat_Choice_only;
+    settings.layers.only = {names.data(), names.size(), 0};
+  }
+
+  detail::Heap memory;
+  planflat_BytesSlice slice = {files.data(), files.size()};
+  planflat_FlatOrRefusal result;
+  detail::check(planflat_try_flatten(&memory.heap, slice, &settings, &result));
+  if (result.kind == planflat_FlatOrRefusal_failed) throw detail::copy(memory, result.failed);
+  return detail::copy(result.ok);
+}
+
+}  // namespace planflat

@@ -1,0 +1,124 @@
+// Tests the library as a C++ program sees it.
+#include "planflat.hpp"
+
+#include <algorithm>
+#include <cstdlib>
+#include <future>
+#include <iostream>
+
+#define EXPECT(condition)                                               \
+  do {                                                                  \
+    if (!(condition)) {                                                 \
+      std::cerr << "line " << __LINE__ << ": failed: " #condition "\n"; \
+      std::exit(1);                                                     \
+    }                                                                   \
+  } while (false)
+
+namespace {
+
+// These samples have spaces where a file has line breaks.
+std::string lines(std::string text) {
+  std::replace(text.begin(), text.end(), ' ', '\n');
+  return text;
+}
+
+std::string drawing(const std::string &blocks, const std::string &model) {
+  return lines("0 SECTION 2 BLOCKS " + blocks + "0 ENDSEC " +
+               "0 SECTION 2 ENTITIES " + model + "0 ENDSEC 0 EOF ");
+}
+
+std::string block(const std::string &name, const std::string &entities) {
+  return "0 BLOCK 2 " + name + " " + entities + "0 ENDBLK ";
+}
+
+std::string insert(const std::string &name, const std::string &groups = "") {
+  return "0 INSERT 2 " + name + " 10 1 20 0 " + groups;
+}
+
+const std::string line = "0 LINE 10 0 20 0 11 2 21 3 ";
+const std::string park =
+    drawing(block("Oak", line + "0 HATCH "), insert("Oak", "8 Bäume 41 -1 ") + line);
+
+template <typename Error>
+Error thrown(const std::vector<std::string_view> &drawings, const planflat::Options &options = {}) {
+  try {
+    planflat::flatten(drawings, options);
+  } catch (const Error &error) {
+    return error;
+  }
+  std::cerr << "failed: nothing was thrown\n";
+  std::exit(1);
+}
+
+void writes_the_chosen_layers() {
+  planflat::Options options;
+  options.layers = {"BÄUME"};
+  planflat::Flat flat = planflat::flatten({park}, options);
+  std::string entities = flat.dxf.substr(flat.dxf.find("ENTITIES"));
+  EXPECT(entities ==
+         lines("ENTITIES 0 LINE 8 B\\U+00E4ume 62 7 10 1 20 0 11 -1 21 3 0 ENDSEC 0 EOF "));
+  EXPECT(flat.layers.size() == 2 && !flat.layers[0].is_chosen && flat.layers[0].shape_count == 1);
+  EXPECT(flat.layers[1].name == "Bäume" && flat.layers[1].is_chosen && flat.layers[1].color == 7);
+  EXPECT(flat.omissions.size() == 1 && flat.omissions[0].kind == "HATCH");
+  EXPECT(flat.omissions[0].reason == planflat_Reason_unsupported && flat.omissions[0].count == 1);
+}
+
+void takes_empty_arguments() {
+  planflat::Options none_chosen;
+  none_chosen.layers.emplace();
+  EXPECT(planflat::flatten({park}, none_chosen).dxf == planflat::flatten({}).dxf);
+  EXPECT(thrown<planflat::Refusal>({std::string_view()}).problem == planflat_Problem_truncated);
+}
+
+void throws_refusals() {
+  auto circular = thrown<planflat::Refusal>({park, drawing(block("A", insert("A")), insert("A"))});
+  EXPECT(circular.problem == planflat_Problem_circular_blocks && circular.drawing == 1u);
+  EXPECT(std::string(circular.what()) == "these blocks contain themselves: A");
+
+  planflat::Options options;
+  options.max_pieces = 3;
+  EXPECT(thrown<planflat::Refusal>({park}, options).problem == planflat_Problem_too_many_pieces);
+
+  options = {};
+  options.max_bytes = 100;
+  auto large = thrown<planflat::Refusal>({park}, options);
+  EXPECT(large.problem == planflat_Problem_too_many_bytes && !large.drawing);
+}
+
+void survives_bad_options() {
+  planflat::Options negative, garbled;
+  negative.max_pieces = -1;
+  garbled.layers = {"\xff"};
+  thrown<std::logic_error>({park}, negative);
+  thrown<std::logic_error>({park}, garbled);
+  EXPECT(planflat::flatten({park}).layers.size() == 2);
+}
+
+void runs_on_several_threads() {
+  std::string forest = drawing(block("Oak", line), insert("Oak", "70 100 71 100 44 5 45 5 "));
+  auto flatten = [&] { return planflat::flatten({forest}).dxf; };
+  std::vector<std::future<std::string>> results;
+  for (int i = 0; i < 4; i++) results.push_back(std::async(std::launch::async, flatten));
+  std::string expected = flatten();
+  for (auto &result : results) EXPECT(result.get() == expected);
+}
+
+void expands_deep_nesting() {
+  const int depth = 100000;
+  std::string blocks;
+  for (int i = 0; i < depth; i++) blocks += block(std::to_string(i), insert(std::to_string(i + 1)));
+  blocks += block(std::to_string(depth), line);
+  std::string dxf = planflat::flatten({drawing(blocks, insert("0", "8 Deep "))}).dxf;
+  EXPECT(dxf.find(lines("LINE 8 Deep 62 7 10 100001 20 0 ")) != std::string::npos);
+}
+
+}  // namespace
+
+int main() {
+  writes_the_chosen_layers();
+  takes_empty_arguments();
+  throws_refusals();
+  survives_bad_options();
+  runs_on_several_threads();
+  expands_deep_nesting();
+}
