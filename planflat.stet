@@ -1,7 +1,9 @@
 // Flattens text DXF drawings into one plan, with their blocks expanded and their inherited layers
 // and colors resolved. It reads and writes no files: the caller passes bytes, and gets text back.
 
+import vectors { vec3 }
 import ./dxf/drawing { Drawing }
+import ./dxf/units { Unit }
 import ./dxf/write { write_plan }
 import ./flat/expand { Budget, expand }
 import ./flat/plan { Choice, Omission, Plan, PlanLayer }
@@ -20,7 +22,19 @@ pub data Options {
   max_bytes: Size = default_max_bytes,
 }
 
+// What was done to one of the drawings.
+pub data Source {
+  // The unit that its header gives.
+  unit: Unit,
+  // What its lengths were multiplied by, to put them in the plan's unit.
+  scale: F64,
+}
+
 pub data Report {
+  // The flat drawing's unit, which is that of the first drawing that gives one.
+  unit: Unit,
+  // One for each drawing, in order.
+  sources: List<Source>,
   // Every layer of the drawings, including those that weren't chosen.
   layers: List<PlanLayer>,
   omissions: List<Omission>,
@@ -34,26 +48,36 @@ pub data Refusal { drawing: Size?, problem: Problem }
 // Combines the drawings, each at its own coordinates, and writes the chosen layers. To find out
 // which layers there are, choose none and read the report.
 export fn flatten(drawings: [[u8]], options: Options) -> Flat fails Refusal {
-  var plan = Plan.new(options.layers), budget = Budget.new(options.max_pieces)
+  var job = Job { plan: Plan.new(options.layers), budget: Budget.new(options.max_pieces) }
   for at, file in drawings {
-    add_drawing(edit plan, file, edit budget) catch problem {
-      fail Refusal { drawing: at, problem }
-    }
+    job.add(file) catch problem { fail Refusal { drawing: at, problem } }
   }
 
-  finish(plan, options.max_bytes) catch problem { fail Refusal { drawing: none, problem } }
+  job.finish(options.max_bytes) catch problem { fail Refusal { drawing: none, problem } }
 }
 
 // Says what's wrong, in a phrase for the person who chose the drawings.
 export fn describe(problem: Problem) -> Text { "{problem}" }
 
-fn add_drawing(edit plan: Plan, file: [u8], edit budget: Budget) {
+type Job { plan: Plan, budget: Budget, unit: Unit = :unstated, sources: List<Source> = [] }
+
+fn Job.add(edit self, file: [u8]) {
   drawing = Drawing.parse(file)
-  plan.add(drawing.layers, expand(drawing, Transform {}, edit budget))
+  if @unit is :unstated { @unit = drawing.unit }
+  scale = drawing.unit.scale_to(@unit)
+  to_plan = Transform.scale(vec3(scale, scale, scale))
+  @plan.add(drawing.layers, expand(drawing, to_plan, edit @budget))
+  @sources.push(Source { unit: drawing.unit, scale })
 }
 
-fn finish(plan: Plan, max_bytes: Size) -> Flat {
-  plan.check_choice()
-  report = Report { layers: plan.layers, omissions: plan.omissions() }
-  Flat { dxf: write_plan(plan, max_bytes), report }
+fn Job.finish(self, max_bytes: Size) -> Flat {
+  @plan.check_choice()
+  report = Report {
+    unit: @unit,
+    sources: @sources,
+    layers: @plan.layers,
+    omissions: @plan.omissions(),
+  }
+
+  Flat { dxf: write_plan(@plan, @unit, max_bytes), report }
 }

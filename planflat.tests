@@ -54,6 +54,20 @@ test "each drawing has its own blocks" {
   expect omissions.map(omission => "{omission.count} {omission.kind}") == ["1 HATCH", "1 SPLINE"]
 }
 
+fn in_unit(number: Int) -> Text { samples.drawing([], [], [line()], "9=$INSUNITS 70={number}") }
+
+test "drawings are converted to the first unit that's given" {
+  flat =
+    flatten([in_unit(0).bytes, in_unit(4).bytes, in_unit(6).bytes, in_unit(0).bytes], Options {})
+  expect flat.report.unit == :millimeters and flat.dxf.contains("$INSUNITS\n70\n4\n")
+  expect flat.report.sources.map(source => source.scale) == [1.0, 1.0, 1000.0, 1.0]
+  expect flat.dxf.count("\n11\n1\n") == 3 and flat.dxf.count("\n11\n1000\n") == 1
+}
+
+test "a unit that the format doesn't have is refused" {
+  expect flatten_one(in_unit(each(-1, 25))) fails Refusal { drawing: 0, problem: :malformed(_) }
+}
+
 test "a refusal says which drawing it's about" {
   expect flatten([park().bytes, "0\nSECTION\n".bytes], Options {}) fails Refusal {
     drawing: 1,

@@ -8,6 +8,7 @@ import /problem { Problem }
 import ./entities { Entity, Figure, Grid, Omitted }
 import ./names
 import ./sections { Definition, read_contents }
+import ./units { Unit }
 
 // `block` is a position in the drawing's list of blocks.
 pub data Placement { block: Size, grid: Grid, style: Style }
@@ -20,7 +21,11 @@ pub data Block {
 }
 
 // Each block comes after all that it places, and the last one is the model.
-pub type Drawing { pub readonly layers: List<Layer>, pub readonly blocks: List<Block> }
+pub type Drawing {
+  pub readonly unit: Unit,
+  pub readonly layers: List<Layer>,
+  pub readonly blocks: List<Block>,
+}
 
 pub fn Drawing.parse(file: [u8]) -> Drawing {
   contents = read_contents(file)
@@ -32,7 +37,7 @@ pub fn Drawing.parse(file: [u8]) -> Drawing {
   }
 
   blocks.push(link(Vec3.zero(), contents.model, directory))
-  Drawing { layers: contents.layers, blocks }
+  Drawing { unit: contents.unit, layers: contents.layers, blocks }
 }
 
 type Target = local(Size) | external | ambiguous

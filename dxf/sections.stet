@@ -8,9 +8,15 @@ import ./entities { Entity, read_entity }
 import ./layers { LayerTable }
 import ./names { CodePage }
 import ./records { Group, Reader, Record }
+import ./units { Unit }
 
 // What a file says, before the names of its blocks have been looked up.
-pub data Contents { layers: List<Layer>, definitions: List<Definition>, model: List<Entity> }
+pub data Contents {
+  unit: Unit,
+  layers: List<Layer>,
+  definitions: List<Definition>,
+  model: List<Entity>,
+}
 
 // `base` is the point that a placement puts in position. An external block's shapes are in another
 // file.
@@ -20,6 +26,7 @@ type Parser {
   reader: Reader,
   table: LayerTable = LayerTable.new(),
   code_page: CodePage = :windows_1252,
+  unit: Unit = :unstated,
   definitions: List<Definition> = [],
   model: List<Entity> = [],
 }
@@ -31,7 +38,12 @@ pub fn read_contents(file: [u8]) -> Contents {
     parser.read_section(record)
   }
 
-  Contents { layers: parser.table.layers, definitions: parser.definitions, model: parser.model }
+  Contents {
+    unit: parser.unit,
+    layers: parser.table.layers,
+    definitions: parser.definitions,
+    model: parser.model,
+  }
 }
 
 fn Parser.read_section(edit self, section: Record) {
@@ -58,6 +70,9 @@ fn Parser.next_before(edit self, end: Str) -> Record? {
 
 fn Parser.read_header(edit self, header: Record) {
   if variable(header, "$DWGCODEPAGE") is some(group) { @code_page = CodePage.named(group.value) }
+  if variable(header, "$INSUNITS") is some(group) {
+    @unit = Unit.all[group.integer(0, Unit.all.size - 1)]
+  }
 }
 
 // The header has no records of its own. A group 9 names a variable, and the next has its value.

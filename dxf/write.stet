@@ -6,15 +6,13 @@ import /geometry/shape { Circle, Polyline, Shape }
 import /geometry/transform { Vector }
 import /problem { Problem }
 import ./names
+import ./units { Unit }
 
-pub fn write_plan(plan: Plan, max_bytes: Size) -> Text {
+pub fn write_plan(plan: Plan, unit: Unit, max_bytes: Size) -> Text {
   var writer = Writer { max_bytes }
   layer_names = plan.layers.map(layer => names.encode(layer.name))
 
-  writer.begin("SECTION", "HEADER")
-  writer.text(9, "$ACADVER")
-  writer.text(1, "AC1009")
-  writer.text(0, "ENDSEC")
+  writer.header(unit)
 
   writer.begin("SECTION", "TABLES")
   writer.line_type_table()
@@ -55,6 +53,19 @@ fn Writer.point(edit self, x_code: u8, point: Vector) {
 fn Writer.begin(edit self, kind: Str, name: Str) {
   @text(0, kind)
   @text(2, name)
+}
+
+// $INSUNITS is newer than release 12, but without it a plan could be cut at the wrong size.
+fn Writer.header(edit self, unit: Unit) {
+  @begin("SECTION", "HEADER")
+  @text(9, "$ACADVER")
+  @text(1, "AC1009")
+  if unit is not :unstated {
+    @text(9, "$INSUNITS")
+    @integer(70, Int(unit))
+  }
+
+  @text(0, "ENDSEC")
 }
 
 const line_type = "CONTINUOUS"

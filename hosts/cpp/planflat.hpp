@@ -20,6 +20,11 @@ struct Options {
   int64_t max_bytes = planflat_default_max_bytes;
 };
 
+struct Source {
+  planflat_Unit unit;
+  double scale;
+};
+
 struct Layer {
   std::string name;
   int64_t color;
@@ -35,6 +40,8 @@ struct Omission {
 
 struct Flat {
   std::string dxf;
+  planflat_Unit unit;
+  std::vector<Source> sources;
   std::vector<Layer> layers;
   std::vector<Omission> omissions;
 };
@@ -70,6 +77,11 @@ inline Flat copy(const planflat_Flat &given) {
   const planflat_Report &report = given.report;
   Flat flat;
   flat.dxf = copy(given.dxf);
+  flat.unit = report.unit;
+  for (size_t i = 0; i < report.sources.size; i++) {
+    const planflat_Source &source = report.sources.data[i];
+    flat.sources.push_back({source.unit, source.scale});
+  }
   for (size_t i = 0; i < report.layers.size; i++) {
     const planflat_PlanLayer &layer = report.layers.data[i];
     flat.layers.push_back({copy(layer.name), layer.color, layer.is_chosen, layer.shape_count});

@@ -63,6 +63,15 @@ void writes_the_chosen_layers() {
   EXPECT(flat.omissions[0].reason == planflat_Reason_unsupported && flat.omissions[0].count == 1);
 }
 
+void converts_units() {
+  auto in_unit = [](const std::string &number) {
+    return lines("0 SECTION 2 HEADER 9 $INSUNITS 70 " + number + " 0 ENDSEC ") + park;
+  };
+  planflat::Flat flat = planflat::flatten({in_unit("1"), in_unit("2")});
+  EXPECT(flat.unit == planflat_Unit_inches && flat.sources.size() == 2);
+  EXPECT(flat.sources[1].unit == planflat_Unit_feet && flat.sources[1].scale == 12);
+}
+
 void takes_empty_arguments() {
   planflat::Options none_chosen;
   none_chosen.layers.emplace();
@@ -116,6 +125,7 @@ void expands_deep_nesting() {
 
 int main() {
   writes_the_chosen_layers();
+  converts_units();
   takes_empty_arguments();
   throws_refusals();
   survives_bad_options();
