@@ -3,6 +3,7 @@
 
 import vectors { vec3 }
 import ./dxf/drawing { Drawing }
+import ./dxf/sections { Ignored }
 import ./dxf/units { Unit }
 import ./dxf/write { write_plan }
 import ./flat/expand { Budget, expand }
@@ -28,6 +29,7 @@ pub data Source {
   unit: Unit,
   // What its lengths were multiplied by, to put them in the plan's unit.
   scale: F64,
+  ignored: Ignored,
 }
 
 pub data Report {
@@ -67,7 +69,7 @@ fn Job.add(edit self, file: [u8]) {
   scale = drawing.unit.scale_to(@unit)
   to_plan = Transform.scale(vec3(scale, scale, scale))
   @plan.add(drawing.layers, expand(drawing, to_plan, edit @budget))
-  @sources.push(Source { unit: drawing.unit, scale })
+  @sources.push(Source { unit: drawing.unit, scale, ignored: drawing.ignored })
 }
 
 fn Job.finish(self, max_bytes: Size) -> Flat {

@@ -68,6 +68,18 @@ test "a unit that the format doesn't have is refused" {
   expect flatten_one(in_unit(each(-1, 25))) fails Refusal { drawing: 0, problem: :malformed(_) }
 }
 
+test "RGB colors and clipping boundaries are reported, since the plan doesn't have them" {
+  dxf = file([
+    "SECTION 2=TABLES LAYER 2=Trees 62=3 420=65281 ENDSEC",
+    "SECTION 2=ENTITIES {line("62=1 420=16711681")} HATCH 420=1 ENDSEC",
+    "SECTION 2=OBJECTS SPATIAL_FILTER DICTIONARY ENDSEC",
+  ])
+
+  flat = flatten_one(dxf)
+  expect flat.report.sources[0].ignored == Ignored { true_colors: 2, clips: 1 }
+  expect flat.dxf.contains("LINE\n8\n0\n62\n1\n")
+}
+
 test "a refusal says which drawing it's about" {
   expect flatten([park().bytes, "0\nSECTION\n".bytes], Options {}) fails Refusal {
     drawing: 1,

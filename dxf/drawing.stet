@@ -7,7 +7,7 @@ import /geometry/transform { Vector }
 import /problem { Problem }
 import ./entities { Entity, Figure, Grid, Omitted }
 import ./names
-import ./sections { Definition, read_contents }
+import ./sections { Definition, Ignored, read_contents }
 import ./units { Unit }
 
 // `block` is a position in the drawing's list of blocks.
@@ -25,6 +25,7 @@ pub type Drawing {
   pub readonly unit: Unit,
   pub readonly layers: List<Layer>,
   pub readonly blocks: List<Block>,
+  pub readonly ignored: Ignored,
 }
 
 pub fn Drawing.parse(file: [u8]) -> Drawing {
@@ -37,7 +38,7 @@ pub fn Drawing.parse(file: [u8]) -> Drawing {
   }
 
   blocks.push(link(Vec3.zero(), contents.model, directory))
-  Drawing { unit: contents.unit, layers: contents.layers, blocks }
+  Drawing { unit: contents.unit, layers: contents.layers, blocks, ignored: contents.ignored }
 }
 
 type Target = local(Size) | external | ambiguous

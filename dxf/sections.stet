@@ -16,6 +16,16 @@ pub data Contents {
   layers: List<Layer>,
   definitions: List<Definition>,
   model: List<Entity>,
+  ignored: Ignored,
+}
+
+// Counts what a drawing has that changes how it looks, but isn't carried into the plan.
+pub data Ignored {
+  // Layers, shapes and placements with an RGB color. They get the palette color that's saved with
+  // it.
+  true_colors: Size = 0,
+  // Boundaries that hide part of a placed block. The whole block is written.
+  clips: Size = 0,
 }
 
 // `base` is the point that a placement puts in position. An external block's shapes are in another
@@ -29,6 +39,7 @@ type Parser {
   unit: Unit = :unstated,
   definitions: List<Definition> = [],
   model: List<Entity> = [],
+  ignored: Ignored = Ignored {},
 }
 
 pub fn read_contents(file: [u8]) -> Contents {
@@ -43,6 +54,7 @@ pub fn read_contents(file: [u8]) -> Contents {
     layers: parser.table.layers,
     definitions: parser.definitions,
     model: parser.model,
+    ignored: parser.ignored,
   }
 }
 
@@ -52,8 +64,13 @@ fn Parser.read_section(edit self, section: Record) {
   if name == "ENTITIES" { return @model.append(@read_entities("ENDSEC")) }
 
   while @next_before("ENDSEC") is some(record) {
-    if name == "TABLES" and record.kind == "LAYER" { @table.define(record, @code_page) }
+    if name == "TABLES" and record.kind == "LAYER" {
+      @table.define(record, @code_page)
+      @count_true_color(record)
+    }
+
     if name == "BLOCKS" { @read_block(record) }
+    if name == "OBJECTS" and record.kind == "SPATIAL_FILTER" { @ignored.clips += 1 }
   }
 }
 
@@ -103,8 +120,14 @@ fn Parser.read_entities(edit self, end: Str) -> List<Entity> {
 
     // A SEQEND only closes the list of a placement's attributes.
     if record.kind == "SEQEND" { continue }
-    entities.push(read_entity(record, edit @reader, edit @table, @code_page))
+    entity = read_entity(record, edit @reader, edit @table, @code_page)
+    if entity is not :omitted(_) { @count_true_color(record) }
+    entities.push(entity)
   }
 
   entities
+}
+
+fn Parser.count_true_color(edit self, record: Record) {
+  if record.find(420) is not none { @ignored.true_colors += 1 }
 }

@@ -23,6 +23,8 @@ struct Options {
 struct Source {
   planflat_Unit unit;
   double scale;
+  int64_t true_colors;
+  int64_t clips;
 };
 
 struct Layer {
@@ -80,7 +82,8 @@ inline Flat copy(const planflat_Flat &given) {
   flat.unit = report.unit;
   for (size_t i = 0; i < report.sources.size; i++) {
     const planflat_Source &source = report.sources.data[i];
-    flat.sources.push_back({source.unit, source.scale});
+    const planflat_Ignored &ignored = source.ignored;
+    flat.sources.push_back({source.unit, source.scale, ignored.true_colors, ignored.clips});
   }
   for (size_t i = 0; i < report.layers.size; i++) {
     const planflat_PlanLayer &layer = report.layers.data[i];
