@@ -12,3 +12,6 @@ compile() {
 
 compile planflat_test
 dist/planflat_test
+
+compile flatten
+hosts/cpp/flatten_test.sh dist/flatten

@@ -1,0 +1,112 @@
+// A small caller. It prints the flat drawing to standard output, and the report to standard error.
+#include <charconv>
+#include <fstream>
+#include <iostream>
+
+#include "planflat.hpp"
+
+namespace {
+
+const char usage[] =
+    "usage: flatten [--layer NAME]... [--max-pieces N] DRAWING.dxf... > PLAN.dxf\n";
+
+struct Command {
+  std::vector<std::string> paths;
+  planflat::Options options;
+};
+
+bool parse_limit(std::string_view text, int64_t &limit) {
+  auto [end, error] = std::from_chars(text.data(), text.data() + text.size(), limit);
+  return error == std::errc() && end == text.data() + text.size() && limit >= 0;
+}
+
+std::optional<Command> parse_command(int count, char **arguments) {
+  Command command;
+  for (int i = 1; i < count; i++) {
+    std::string argument = arguments[i];
+    if (argument == "--layer" && i + 1 < count) {
+      if (!command.options.layers) command.options.layers.emplace();
+      command.options.layers->push_back(arguments[++i]);
+    } else if (argument == "--max-pieces" && i + 1 < count) {
+      if (!parse_limit(arguments[++i], command.options.max_pieces)) return std::nullopt;
+    } else if (argument[0] == '-') {
+      return std::nullopt;
+    } else {
+      command.paths.push_back(argument);
+    }
+  }
+  if (command.paths.empty()) return std::nullopt;
+  return command;
+}
+
+std::string read_file(const std::string &path) {
+  std::ifstream file(path, std::ios::binary);
+  std::string contents;
+  char buffer[65536];
+  while (file.read(buffer, sizeof buffer) || file.gcount() > 0) {
+    contents.append(buffer, file.gcount());
+  }
+  if (!file.eof()) throw std::runtime_error("can't read " + path);
+  return contents;
+}
+
+const char *explain(planflat_Reason reason) {
+  switch (reason) {
+    case planflat_Reason_unsupported: return "unsupported";
+    case planflat_Reason_distorted: return "its curves are stretched or tilted";
+    case planflat_Reason_empty: return "fewer than two vertices";
+    case planflat_Reason_invisible: return "invisible";
+    case planflat_Reason_paper_space: return "in paper space";
+    case planflat_Reason_external: return "refers to another file";
+  }
+  throw std::logic_error("the library gave a reason that this program doesn't know");
+}
+
+void print_report(const planflat::Flat &flat, const std::vector<std::string> &paths) {
+  for (size_t i = 0; i < paths.size(); i++) {
+    const planflat::Source &source = flat.sources[i];
+    auto note = [&]() -> std::ostream & { return std::cerr << paths[i] << ": "; };
+    if (source.scale != 1) note() << "scaled by " << source.scale << " to the plan's unit\n";
+    if (source.true_colors > 0) note() << source.true_colors << " RGB colors not kept\n";
+    if (source.clips > 0) note() << source.clips << " clipping boundaries not applied\n";
+  }
+  for (const planflat::Layer &layer : flat.layers) {
+    std::cerr << (layer.is_chosen ? "written: " : "not chosen: ") << layer.shape_count
+              << " on layer " << layer.name << "\n";
+  }
+  for (const planflat::Omission &omission : flat.omissions) {
+    std::cerr << "left out: " << omission.count << " " << omission.kind << " ("
+              << explain(omission.reason) << ")\n";
+  }
+}
+
+void run(const Command &command) {
+  std::vector<std::string> files;
+  for (const std::string &path : command.paths) files.push_back(read_file(path));
+
+  std::vector<std::string_view> drawings(files.begin(), files.end());
+  planflat::Flat flat = planflat::flatten(drawings, command.options);
+  if (!(std::cout << flat.dxf << std::flush)) throw std::runtime_error("can't write the plan");
+  print_report(flat, command.paths);
+}
+
+}  // namespace
+
+int main(int count, char **arguments) {
+  std::optional<Command> command = parse_command(count, arguments);
+  if (!command) {
+    std::cerr << usage;
+    return 2;
+  }
+
+  try {
+    run(*command);
+    return 0;
+  } catch (const planflat::Refusal &refusal) {
+    std::cerr << (refusal.drawing ? command->paths[*refusal.drawing] : "flatten") << ": "
+              << refusal.what() << "\n";
+  } catch (const std::exception &error) {
+    std::cerr << "flatten: " << error.what() << "\n";
+  }
+  return 1;
+}

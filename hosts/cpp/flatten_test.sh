@@ -1,0 +1,48 @@
+#!/bin/sh
+# Tests the small caller, whose path is the argument. It runs in the package's folder.
+set -eu
+flatten=$1
+work=$(mktemp -d)
+trap 'rm -r "$work"' EXIT
+
+# Expects a command to print no plan, and to end with this status and message.
+refuses() {
+  wanted_status=$1 message=$2 status=0
+  shift 2
+  "$flatten" "$@" > "$work/plan.dxf" 2> "$work/report" || status=$?
+  test "$status" = "$wanted_status"
+  test ! -s "$work/plan.dxf"
+  echo "$message" | diff - "$work/report"
+}
+
+"$flatten" --layer buildings --layer trees examples/street.dxf > "$work/plan.dxf" 2> "$work/report"
+diff - "$work/report" <<END
+not chosen: 0 on layer 0
+written: 4 on layer Buildings
+written: 6 on layer Trees
+not chosen: 1 on layer Roads
+left out: 6 HATCH (unsupported)
+left out: 1 TEXT (unsupported)
+END
+test "$(grep -cxE 'LINE|ARC|CIRCLE|POLYLINE|INSERT' "$work/plan.dxf")" = 10
+
+head -n 100 examples/street.dxf > "$work/cut.dxf"
+refuses 1 "$work/cut.dxf: the file ends before its EOF record" examples/street.dxf "$work/cut.dxf"
+refuses 1 "flatten: no drawing has a layer named Tres" --layer Tres examples/street.dxf
+refuses 1 "flatten: can't read examples" examples
+refuses 1 "flatten: can't read $work/missing.dxf" "$work/missing.dxf"
+refuses 2 "usage: flatten [--layer NAME]... [--max-pieces N] DRAWING.dxf... > PLAN.dxf" --layer
+
+# The largest plan that the default limit allows has a million trees, of two pieces each.
+forest() {
+  printf '%s\n' 0 SECTION 2 BLOCKS 0 BLOCK 2 Tree 0 CIRCLE 10 0 20 0 40 2 0 ENDBLK 0 ENDSEC \
+    0 SECTION 2 ENTITIES 0 INSERT 2 Tree 10 0 20 0 50 17 70 1000 71 1000 44 5 45 5 "$@" \
+    0 ENDSEC 0 EOF > "$work/forest.dxf"
+}
+
+forest
+test "$("$flatten" "$work/forest.dxf" 2> "$work/report" | grep -cx CIRCLE)" = 1000000
+forest 0 TEXT
+refuses 1 "$work/forest.dxf: the plan expands to more than 2000000 pieces (max_pieces)" \
+  "$work/forest.dxf"
+"$flatten" --max-pieces 2000001 "$work/forest.dxf" > /dev/null 2> "$work/report"
