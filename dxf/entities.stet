@@ -56,6 +56,8 @@ pub fn read_entity(
   edit table: LayerTable,
   code_page: CodePage,
 ) -> Entity {
+  claim if succeeds { reader.rest.size <= old reader.rest.size }
+
   vertices = if record.kind == "POLYLINE" { vertex_records(edit reader) } else { [] }
   if record.has_flag(67, 1) { return omit(record.kind, :paper_space) }
   if record.has_flag(60, 1) { return omit(record.kind, :invisible) }
@@ -142,6 +144,8 @@ fn y_after(x: Group, next: Group?) -> F64 {
 }
 
 fn vertex_records(edit reader: Reader) -> List<Record> {
+  claim if succeeds { reader.rest.size <= old reader.rest.size }
+
   var vertices = List<Record>()
   loop {
     record = reader.next() else fail Problem.truncated

@@ -43,6 +43,8 @@ type Parser {
 }
 
 pub fn read_contents(file: [u8]) -> Contents {
+  claim terminates
+
   var parser = Parser { reader: Reader.new(file) }
   while parser.reader.next() is some(record) {
     if record.kind != "SECTION" { fail Problem.at(record.line, "SECTION or EOF") }
@@ -59,6 +61,8 @@ pub fn read_contents(file: [u8]) -> Contents {
 }
 
 fn Parser.read_section(edit self, section: Record) {
+  claim if succeeds { @reader.rest.size <= old @reader.rest.size }
+
   name = section.required(2).value
   if name == "HEADER" { @read_header(section) }
   if name == "ENTITIES" { return @model.append(@read_entities("ENDSEC")) }
@@ -76,6 +80,8 @@ fn Parser.read_section(edit self, section: Record) {
 
 // Returns the next record, or none if it's of the kind that ends this part of the file.
 fn Parser.next_before(edit self, end: Str) -> Record? {
+  claim if succeeds { @reader.rest.size < old @reader.rest.size }
+
   record = @reader.next() else fail Problem.truncated
   if record.kind == end { return none }
 
@@ -102,6 +108,8 @@ fn variable(header: Record, name: Str) -> Group? {
 const external_flags = 4 | 8
 
 fn Parser.read_block(edit self, record: Record) {
+  claim if succeeds { @reader.rest.size <= old @reader.rest.size }
+
   if record.kind != "BLOCK" { fail Problem.at(record.line, "BLOCK or ENDSEC") }
   name = names.decode(record.required(2), @code_page)
   base = vec3(record.number(10, 0.0), record.number(20, 0.0), record.number(30, 0.0))
@@ -114,6 +122,8 @@ fn Parser.read_block(edit self, record: Record) {
 }
 
 fn Parser.read_entities(edit self, end: Str) -> List<Entity> {
+  claim if succeeds { @reader.rest.size <= old @reader.rest.size }
+
   var entities = List<Entity>()
   while @next_before(end) is some(record) {
     if record.kind == "BLOCK" { fail Problem.at(record.line, end) }
