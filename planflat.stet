@@ -1,6 +1,9 @@
 // Flattens text DXF drawings into one plan, with their blocks expanded and their inherited layers
 // and colors resolved. It reads and writes no files: the caller passes bytes, and gets text back.
 
+must only panic explicitly
+must terminate
+
 import vectors { vec3 }
 import ./dxf/drawing { Drawing }
 import ./dxf/sections { Ignored }

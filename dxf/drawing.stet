@@ -27,6 +27,15 @@ pub type Drawing {
   pub readonly blocks: List<Block>,
   pub readonly ignored: Ignored,
 }
+  claim is_sound(@blocks, @layers.size)
+
+// Says that every number refers to something, and that no block can contain itself.
+fn is_sound(blocks: [Block], layer_count: Size) -> Bool {
+  blocks.size > 0 and layer_count > 0 and every at in 0..blocks.size {
+    blocks[at].figures.all(figure => figure.style.layer < layer_count)
+      and blocks[at].placements.all(each => each.block < at and each.style.layer < layer_count)
+  }
+}
 
 pub fn Drawing.parse(file: [u8]) -> Drawing {
   contents = read_contents(file)
@@ -38,6 +47,7 @@ pub fn Drawing.parse(file: [u8]) -> Drawing {
   }
 
   blocks.push(link(Vec3.zero(), contents.model, directory))
+  if not is_sound(blocks, contents.layers.size) { panic("linking leaves a drawing sound") }
   Drawing { unit: contents.unit, layers: contents.layers, blocks, ignored: contents.ignored }
 }
 
@@ -83,7 +93,8 @@ fn dependencies_first(definitions: [Definition]) -> List<Definition> {
   }
 
   order = Graph.of_lists(placed).reverse_toposort() catch cycle {
-    fail Problem.circular_blocks(cycle.nodes.map(at => definitions[at].name))
+    members = cycle.nodes.map(at => definitions.get(at) else panic("each node is a block"))
+    fail Problem.circular_blocks(members.map(member => member.name))
   }
 
   order.map(at => definitions[at])

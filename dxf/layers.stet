@@ -5,6 +5,7 @@ import ./names { CodePage }
 import ./records { Group, Record }
 
 pub type LayerTable { pub readonly layers: List<Layer>, ids_by_key: Map<Text, LayerId> }
+  claim @layers.size > 0 and every _, id in @ids_by_key { id < @layers.size }
 
 const name_code = 2
 const layer_code = 8
@@ -36,6 +37,8 @@ pub fn LayerTable.read_style(edit self, record: Record, code_page: CodePage) -> 
 }
 
 fn LayerTable.id_of(edit self, group: Group, code_page: CodePage) -> LayerId {
+  claim if succeeds { result < @layers.size }
+
   name = names.decode(group, code_page)
   key = names.key(name)
   if key.is_empty() { return default_layer }

@@ -83,6 +83,8 @@ fn Writer.line_type_table(edit self) {
 }
 
 fn Writer.layer_table(edit self, plan: Plan, layer_names: [Text]) {
+  require layer_names.size == plan.layers.size
+
   @begin("TABLE", "LAYER")
   @integer(70, plan.layers.count(layer => layer.is_chosen))
   for id, layer in plan.layers {

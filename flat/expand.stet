@@ -5,15 +5,18 @@ import /dxf/entities { Figure, Omitted }
 import /geometry/shape { Shape }
 import /geometry/transform { Transform, up }
 import /problem { Problem }
-import ./style { Look, top_level }
+import ./style { Layer, Look, top_level }
 
 // Counts the work of expanding, in pieces. A polyline is one piece for each vertex. Any other shape
 // is one, even if it's left out, and so is each copy of a block, even an empty one.
 pub type Budget { pub readonly limit: Size, pub readonly spent: Size = 0 }
+  claim @spent <= @limit
 
 pub fn Budget.new(limit: Size) -> Budget { Budget { limit } }
 
 fn Budget.spend(edit self, pieces: Size) {
+  claim @limit == old @limit and @spent == old @spent + if succeeds { pieces } else { 0 }
+
   if pieces > @limit - @spent { fail Problem.too_many_pieces(@limit) }
   @spent += pieces
 }
@@ -21,11 +24,21 @@ fn Budget.spend(edit self, pieces: Size) {
 pub data Placed { shape: Shape, look: Look }
 pub data Expansion { shapes: List<Placed> = [], omitted: Map<Omitted, Size> = Map() }
 
+pub spec fn Expansion.is_on(self, layers: [Layer]) -> Bool {
+  every placed in @shapes { placed.look.layer < layers.size }
+}
+
 // One copy of a block. `transform` takes the block's own coordinates to the plan's.
 data Instance { block: Size, transform: Transform, look: Look }
 
+spec fn Instance.is_in(self, drawing: Drawing) -> Bool {
+  @block < drawing.blocks.size and @look.layer < drawing.layers.size
+}
+
 // Returns every shape that the model shows, on any layer, after `transform`.
 pub fn expand(drawing: Drawing, transform: Transform, edit budget: Budget) -> Expansion {
+  claim if succeeds { result.is_on(drawing.layers) }
+
   var expansion = Expansion {}
 
   // The file decides how deep blocks nest, and the host's stack may be small, so this is a loop.
@@ -33,6 +46,9 @@ pub fn expand(drawing: Drawing, transform: Transform, edit budget: Budget) -> Ex
     Instance { block: drawing.blocks.size - 1, transform, look: top_level },
   ]
   while pending.pop() is some(instance) {
+    invariant expansion.is_on(drawing.layers) and every each in pending { each.is_in(drawing) }
+    decreases budget.limit - budget.spent + pending.size
+
     block = drawing.blocks[instance.block]
     for figure in block.figures {
       budget.spend(pieces_in(figure.shape))
@@ -62,6 +78,11 @@ fn push_copies(
   placement: Placement,
   outer: Instance,
 ) {
+  proved require outer.is_in(drawing)
+  proved require placement.block < drawing.blocks.size
+    and placement.style.layer < drawing.layers.size
+  claim pending.size == old pending.size + placement.grid.rows * placement.grid.columns
+
   look = placement.style.resolve(outer.look, drawing.layers)
   from_base = Transform.move(-drawing.blocks[placement.block].base)
   columns = placement.grid.columns

@@ -24,6 +24,8 @@ pub type Plan {
   // The name that was chosen for each key, or none if every layer was.
   chosen: Map<Text, Text>?,
 }
+  claim every _, id in @ids_by_key { id < @layers.size }
+  claim every placed in @shapes { placed.look.layer < @layers.size }
 
 pub fn Plan.new(choice: Choice) -> Plan {
   match choice {
@@ -35,10 +37,15 @@ pub fn Plan.new(choice: Choice) -> Plan {
 // Adds a drawing, given its layers and its expansion. Its shapes' colors are resolved already, so
 // they stay as they are even if an earlier drawing has the same layer in another color.
 pub fn Plan.add(edit self, layers: [Layer], take expansion: Expansion) {
+  proved require expansion.is_on(layers)
+
   var ids = List<LayerId>()
   for layer in layers { ids.push(@id_of(layer)) }
 
-  for omitted, count in expansion.omitted { @omitted.get_or_insert(omitted, 0) += count }
+  for omitted, count in expansion.omitted {
+    edit total = @omitted.get_or_insert(omitted, 0)
+    total = Size.of(total + count) else panic("the drawings share a budget, which is a Size")
+  }
 
   for placed in take expansion.shapes {
     layer = ids[placed.look.layer]
@@ -50,6 +57,8 @@ pub fn Plan.add(edit self, layers: [Layer], take expansion: Expansion) {
 }
 
 fn Plan.id_of(edit self, layer: Layer) -> LayerId {
+  claim result < @layers.size and @layers.size >= old @layers.size
+
   key = names.key(layer.name)
   if @ids_by_key.get(key) is some(id) { return id }
 
