@@ -1,6 +1,6 @@
 // Expands a drawing's placements into the shapes that they show.
 
-import /dxf/drawing { Drawing, Placement }
+import /dxf/drawing { Block, Drawing, Placement }
 import /dxf/entities { Figure, Omitted }
 import /geometry/shape { Shape }
 import /geometry/transform { Transform, up }
@@ -28,6 +28,27 @@ pub spec fn Expansion.is_on(self, layers: [Layer]) -> Bool {
   every placed in @shapes { placed.look.layer < layers.size }
 }
 
+pub spec fn Expansion.total(self) -> Int { @shapes.size + @omitted.values().sum() }
+
+// How many shapes of any kind a block shows, including those in every copy of the blocks inside it.
+pub spec fn shown_by(blocks: [Block], at: Int) -> Int {
+  decreases (at, 1, 0)
+
+  block = blocks.get(at) else return 0
+  block.figures.size + block.omitted.size + shown_inside(blocks, at, block.placements)
+}
+
+// The same, for some of the placements in the block at `at`. A Drawing's blocks only place earlier
+// ones, and testing that here shows that the recursion ends.
+spec fn shown_inside(blocks: [Block], at: Int, placements: [Placement]) -> Int {
+  decreases (at, 0, placements.size)
+
+  first = placements.first() else return 0
+  if first.block >= at { return 0 }
+  first.grid.rows * first.grid.columns * shown_by(blocks, first.block)
+    + shown_inside(blocks, at, placements[1..])
+}
+
 // One copy of a block. `transform` takes the block's own coordinates to the plan's.
 data Instance { block: Size, transform: Transform, look: Look }
 
@@ -35,9 +56,22 @@ spec fn Instance.is_in(self, drawing: Drawing) -> Bool {
   @block < drawing.blocks.size and @look.layer < drawing.layers.size
 }
 
+spec fn shown_by_all(blocks: [Block], instances: [Instance]) -> Int {
+  instances.sum(instance => shown_by(blocks, instance.block))
+}
+
 // Returns every shape that the model shows, on any layer, after `transform`.
 pub fn expand(drawing: Drawing, transform: Transform, edit budget: Budget) -> Expansion {
   claim if succeeds { result.is_on(drawing.layers) }
+
+  // **Nothing goes missing.** Each shape that the model shows is either placed or counted.
+  claim if succeeds {
+    result.total() == shown_by(drawing.blocks, drawing.blocks.size - 1)
+  }
+
+  // **The limit.** Each of those shapes is paid for.
+  claim if succeeds { result.total() <= budget.spent - old budget.spent }
+  claim budget.limit == old budget.limit
 
   var expansion = Expansion {}
 
@@ -47,29 +81,72 @@ pub fn expand(drawing: Drawing, transform: Transform, edit budget: Budget) -> Ex
   ]
   while pending.pop() is some(instance) {
     invariant expansion.is_on(drawing.layers) and every each in pending { each.is_in(drawing) }
+    invariant expansion.total() + shown_by_all(drawing.blocks, pending)
+      == shown_by(drawing.blocks, drawing.blocks.size - 1)
+    invariant expansion.total() <= budget.spent - old budget.spent
     decreases budget.limit - budget.spent + pending.size
 
-    block = drawing.blocks[instance.block]
-    for figure in block.figures {
-      budget.spend(pieces_in(figure.shape))
-      expansion.add(figure, instance.transform, figure.style.resolve(instance.look, drawing.layers))
-    }
-
-    budget.spend(block.omitted.size)
-    for omitted in block.omitted { expansion.count(omitted) }
-
-    // These go on in reverse, so that they come off in the file's order.
-    for placement in reverse block.placements {
-      budget.spend(placement.grid.rows * placement.grid.columns)
-      push_copies(edit pending, drawing, placement, instance)
-    }
+    expansion.add_own_shapes(drawing, instance, edit budget)
+    push_placements(edit pending, drawing, instance, edit budget)
   }
 
   expansion
 }
 
+fn Expansion.add_own_shapes(edit self, drawing: Drawing, instance: Instance, edit budget: Budget) {
+  proved require instance.is_in(drawing) and @is_on(drawing.layers)
+  spec own =
+    drawing.blocks[instance.block].figures.size + drawing.blocks[instance.block].omitted.size
+  claim if succeeds {
+    @is_on(drawing.layers) and @total() == (old self).total() + own
+  }
+
+  claim if succeeds { budget.spent >= old budget.spent + own }
+  claim budget.limit == old budget.limit
+
+  block = drawing.blocks[instance.block]
+  for figure in block.figures {
+    budget.spend(pieces_in(figure.shape))
+    @add(figure, instance.transform, figure.style.resolve(instance.look, drawing.layers))
+  }
+
+  budget.spend(block.omitted.size)
+  for omitted in block.omitted { @count(omitted) }
+}
+
 fn pieces_in(shape: Shape) -> Size {
   if shape is :polyline(polyline) { max(polyline.vertices.size, 1) } else { 1 }
+}
+
+// The copies go on in reverse, so that they come off in the file's order.
+fn push_placements(
+  edit pending: List<Instance>,
+  drawing: Drawing,
+  outer: Instance,
+  edit budget: Budget,
+) {
+  proved require outer.is_in(drawing) and every each in pending { each.is_in(drawing) }
+
+  spec nested = shown_inside(drawing.blocks, outer.block, drawing.blocks[outer.block].placements)
+  claim every each in pending { each.is_in(drawing) }
+  claim if succeeds {
+    shown_by_all(drawing.blocks, pending) == shown_by_all(drawing.blocks, old pending) + nested
+  }
+
+  claim budget.spent - old budget.spent == pending.size - old pending.size >= 0
+  claim budget.limit == old budget.limit
+
+  placements = drawing.blocks[outer.block].placements
+  for at, placement in reverse placements {
+    invariant every each in pending { each.is_in(drawing) }
+    invariant budget.spent - old budget.spent == pending.size - old pending.size >= 0
+    invariant shown_by_all(drawing.blocks, pending)
+      == shown_by_all(drawing.blocks, old pending)
+        + shown_inside(drawing.blocks, outer.block, placements[at..])
+
+    budget.spend(placement.grid.rows * placement.grid.columns)
+    push_copies(edit pending, drawing, placement, outer)
+  }
 }
 
 fn push_copies(
@@ -78,15 +155,24 @@ fn push_copies(
   placement: Placement,
   outer: Instance,
 ) {
-  proved require outer.is_in(drawing)
+  proved require outer.is_in(drawing) and every each in pending { each.is_in(drawing) }
   proved require placement.block < drawing.blocks.size
     and placement.style.layer < drawing.layers.size
-  claim pending.size == old pending.size + placement.grid.rows * placement.grid.columns
+  spec copies = placement.grid.rows * placement.grid.columns
+  spec shown = shown_by(drawing.blocks, placement.block)
+  claim pending.size == old pending.size + copies and every each in pending { each.is_in(drawing) }
+  claim shown_by_all(drawing.blocks, pending)
+    == shown_by_all(drawing.blocks, old pending) + copies * shown
 
   look = placement.style.resolve(outer.look, drawing.layers)
   from_base = Transform.move(-drawing.blocks[placement.block].base)
   columns = placement.grid.columns
   for index in reverse 0..placement.grid.rows * columns {
+    invariant pending.size == old pending.size + copies - index
+    invariant every each in pending { each.is_in(drawing) }
+    invariant shown_by_all(drawing.blocks, pending)
+      == shown_by_all(drawing.blocks, old pending) + (copies - index) * shown
+
     cell = placement.grid.cell(index % columns, index / columns)
     transform = outer.transform.after(cell).after(from_base)
     pending.push(Instance { block: placement.block, transform, look })
