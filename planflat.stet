@@ -10,7 +10,7 @@ import ./dxf/sections { Ignored }
 import ./dxf/units { Unit }
 import ./dxf/write { write_plan }
 import ./flat/expand { Budget, expand }
-import ./flat/plan { Choice, Omission, Plan, PlanLayer }
+import ./flat/plan { Choice, Omission, Plan, PlanLayer, shape_total }
 import ./geometry/transform { Transform }
 import ./problem { Problem }
 
@@ -53,6 +53,10 @@ pub data Refusal { drawing: Size?, problem: Problem }
 // Combines the drawings, each at its own coordinates, and writes the chosen layers. To find out
 // which layers there are, choose none and read the report.
 export fn flatten(drawings: [[u8]], options: Options) -> Flat fails Refusal {
+  // **The limits.**
+  claim if succeeds { shape_total(result.report.layers) <= options.max_pieces }
+  claim if succeeds { result.dxf.size <= options.max_bytes }
+
   var job = Job { plan: Plan.new(options.layers), budget: Budget.new(options.max_pieces) }
   for at, file in drawings {
     job.add(file) catch problem { fail Refusal { drawing: at, problem } }
@@ -65,6 +69,7 @@ export fn flatten(drawings: [[u8]], options: Options) -> Flat fails Refusal {
 export fn describe(problem: Problem) -> Text { "{problem}" }
 
 type Job { plan: Plan, budget: Budget, unit: Unit = :unstated, sources: List<Source> = [] }
+  claim shape_total(@plan.layers) <= @budget.spent
 
 fn Job.add(edit self, file: [u8]) {
   drawing = Drawing.parse(file)

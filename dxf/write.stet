@@ -9,6 +9,8 @@ import ./names
 import ./units { Unit }
 
 pub fn write_plan(plan: Plan, unit: Unit, max_bytes: Size) -> Text {
+  claim if succeeds { result.size <= max_bytes }
+
   var writer = Writer { max_bytes }
   layer_names = plan.layers.map(layer => names.encode(layer.name))
 

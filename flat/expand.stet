@@ -71,7 +71,7 @@ pub fn expand(drawing: Drawing, transform: Transform, edit budget: Budget) -> Ex
 
   // **The limit.** Each of those shapes is paid for.
   claim if succeeds { result.total() <= budget.spent - old budget.spent }
-  claim budget.limit == old budget.limit
+  claim budget.limit == old budget.limit and budget.spent >= old budget.spent
 
   var expansion = Expansion {}
 

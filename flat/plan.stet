@@ -25,7 +25,20 @@ pub type Plan {
   chosen: Map<Text, Text>?,
 }
   claim every _, id in @ids_by_key { id < @layers.size }
-  claim every placed in @shapes { placed.look.layer < @layers.size }
+  // **Only the chosen layers.**
+  claim every layer in @layers { layer.is_chosen == is_among(@chosen, names.key(layer.name)) }
+  claim every placed in @shapes {
+    placed.look.layer < @layers.size and @layers[placed.look.layer].is_chosen
+  }
+  // **Nothing goes missing.** The plan holds as many shapes as its chosen layers say that they
+  // have.
+  claim @shapes.size == @layers.sum(layer => if layer.is_chosen { layer.shape_count } else { 0 })
+
+spec fn is_among(chosen: Map<Text, Text>?, key: Str) -> Bool {
+  if chosen is some(keys) { keys.has(key) } else { true }
+}
+
+pub spec fn shape_total(layers: [PlanLayer]) -> Int { layers.sum(layer => layer.shape_count) }
 
 pub fn Plan.new(choice: Choice) -> Plan {
   match choice {
@@ -39,15 +52,18 @@ pub fn Plan.new(choice: Choice) -> Plan {
 pub fn Plan.add(edit self, layers: [Layer], take expansion: Expansion) {
   proved require expansion.is_on(layers)
 
+  // **Nothing goes missing.** Each shape is counted on a layer, or as left out.
+  claim shape_total(@layers) == shape_total(old @layers) + old expansion.shapes.size
+  claim @omitted.values().sum()
+    == (old @omitted).values().sum() + (old expansion.omitted).values().sum()
+
   var ids = List<LayerId>()
   for layer in layers { ids.push(@id_of(layer)) }
 
-  for omitted, count in expansion.omitted {
-    edit total = @omitted.get_or_insert(omitted, 0)
-    total = Size.of(total + count) else panic("the drawings share a budget, which is a Size")
-  }
+  add_counts(edit @omitted, expansion.omitted)
+  for at, placed in take expansion.shapes {
+    invariant shape_total(@layers) == shape_total(old @layers) + at
 
-  for placed in take expansion.shapes {
     layer = ids[placed.look.layer]
     @layers[layer].shape_count += 1
     if @layers[layer].is_chosen {
@@ -56,8 +72,18 @@ pub fn Plan.add(edit self, layers: [Layer], take expansion: Expansion) {
   }
 }
 
+fn add_counts(edit totals: Map<Omitted, Size>, counts: Map<Omitted, Size>) {
+  claim totals.values().sum() == (old totals).values().sum() + counts.values().sum()
+
+  for omitted, count in counts {
+    edit total = totals.get_or_insert(omitted, 0)
+    total = Size.of(total + count) else panic("the drawings share a budget, which is a Size")
+  }
+}
+
 fn Plan.id_of(edit self, layer: Layer) -> LayerId {
   claim result < @layers.size and @layers.size >= old @layers.size
+  claim shape_total(@layers) == shape_total(old @layers)
 
   key = names.key(layer.name)
   if @ids_by_key.get(key) is some(id) { return id }
