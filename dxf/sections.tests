@@ -1,4 +1,3 @@
-import /problem { Damage }
 import ./entities { Omitted }
 import ./samples { block, drawing, file, insert, line }
 

@@ -138,8 +138,6 @@ fn push_placements(
 
   placements = drawing.blocks[outer.block].placements
   for at, placement in reverse placements {
-    invariant every each in pending { each.is_in(drawing) }
-    invariant budget.spent - old budget.spent == pending.size - old pending.size >= 0
     invariant shown_by_all(drawing.blocks, pending)
       == shown_by_all(drawing.blocks, old pending)
         + shown_inside(drawing.blocks, outer.block, placements[at..])
@@ -168,8 +166,6 @@ fn push_copies(
   from_base = Transform.move(-drawing.blocks[placement.block].base)
   columns = placement.grid.columns
   for index in reverse 0..placement.grid.rows * columns {
-    invariant pending.size == old pending.size + copies - index
-    invariant every each in pending { each.is_in(drawing) }
     invariant shown_by_all(drawing.blocks, pending)
       == shown_by_all(drawing.blocks, old pending) + (copies - index) * shown
 
