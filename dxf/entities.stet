@@ -55,11 +55,14 @@ pub fn read_entity(
   edit reader: Reader,
   edit table: LayerTable,
   code_page: CodePage,
+  is_in_block: Bool,
 ) -> Entity {
   claim if succeeds { reader.rest.size <= old reader.rest.size }
 
   vertices = if record.kind == "POLYLINE" { vertex_records(edit reader) } else { [] }
-  if record.has_flag(67, 1) { return omit(record.kind, :paper_space) }
+
+  // What's in a block goes wherever that is placed, even if it was first drawn on a print sheet.
+  if not is_in_block and record.has_flag(67, 1) { return omit(record.kind, :paper_space) }
   if record.has_flag(60, 1) { return omit(record.kind, :invisible) }
 
   shape: Shape = match record.kind {

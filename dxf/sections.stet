@@ -130,7 +130,8 @@ fn Parser.read_entities(edit self, end: Str) -> List<Entity> {
 
     // A SEQEND only closes the list of a placement's attributes.
     if record.kind == "SEQEND" { continue }
-    entity = read_entity(record, edit @reader, edit @table, @code_page)
+    entity =
+      read_entity(record, edit @reader, edit @table, @code_page, is_in_block: end == "ENDBLK")
     if entity is not :omitted(_) { @count_true_color(record) }
     entities.push(entity)
   }

@@ -28,6 +28,12 @@ test "shapes in the model's own block are part of the model" {
   expect contents.model.size == 2 and contents.definitions.is_empty()
 }
 
+test "only an entity outside every block can be in paper space" {
+  contents = read_contents(drawing([], [block("Oak", [line("67=1")])], [line("67=1")]))
+  expect contents.definitions[0].entities is [:figure(_)]
+  expect contents.model is [:omitted(Omitted { kind: "LINE", reason: :paper_space })]
+}
+
 test "a placement's attributes are left out, and the end of their list isn't a shape" {
   model = read_contents(drawing([], [], [insert("Oak", "66=1"), "ATTRIB 1=Tall SEQEND"])).model
   expect model is [:insert(_), :omitted(Omitted { kind: "ATTRIB", reason: :unsupported })]
