@@ -114,6 +114,11 @@ test "no drawings make an empty plan" {
 }
 
 test describe {
+  :not_text                    => "this is a binary drawing, so save it as a text (ASCII) DXF"
+  :missing_block("A")          => "block A is placed, but never defined"
+  :ambiguous_block("A")        => "block A is defined more than once"
+  :too_many_bytes(9)           => "the flat drawing would be more than 9 bytes (max_bytes)"
+  :out_of_range                => "a shape is moved or scaled past the largest number"
   Problem.at(7, "a number")    => "line 7: expected a number"
   :circular_blocks(["A", "B"]) => "these blocks contain themselves: A, B"
   :too_many_pieces(9)          => "the plan expands to more than 9 pieces (max_pieces)"

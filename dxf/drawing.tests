@@ -53,3 +53,20 @@ test "the placement of another file is left out" {
   expect model.placements.is_empty()
   expect model.omitted == [Omitted { kind: "INSERT", reason: :external }]
 }
+
+test "of all the ways that three blocks can place each other, just the circular ones are refused" {
+  var accepted = 0
+  for links in 0..512 {
+    var blocks = List<Text>()
+    for outer in 0..3 {
+      inner = [0, 1, 2].filter(at => ((links >> (outer * 3 + at)) & 1) == 1)
+      blocks.push(block("B{outer}", inner.map(at => insert("B{at}"))))
+    }
+
+    _ = with_blocks(blocks, [insert("B0")]) catch :circular_blocks(_) { continue }
+    accepted += 1
+  }
+
+  // That's how many directed graphs on three labeled nodes have no cycle.
+  expect accepted == 25
+}

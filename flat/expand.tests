@@ -55,6 +55,21 @@ test "an arc in a plane that's turned over is mirrored" {
   expect expanded([], ["ARC 10=5 20=2 40=1 50=0 51=90 230=-1"]).places() == ["-5,2 from 90 to 180"]
 }
 
+test "a block that's stood upright is seen from above" {
+  wall = block("Wall", ["LINE 10=1 20=2 30=3 11=4 21=5 31=6", "CIRCLE 10=0 20=0 40=1"])
+  expansion = expanded([wall], [insert("Wall", "210=1 230=0")])
+  expect expansion.places() == ["3,1 to 6,4"]
+  expect expansion.omitted.get(Omitted { kind: "CIRCLE", reason: :distorted }) == 1
+}
+
+test "a stretch that's undone by an outer placement leaves an arc round" {
+  blocks: List<Text> = [
+    block("A", ["ARC 10=1 20=1 40=1 50=0 51=90"]),
+    block("B", [insert("A", "41=2")]),
+  ]
+  expect expanded(blocks, [insert("B", "42=2")]).places() == ["2,2 from 0 to 90"]
+}
+
 test "a grid is placed row by row" {
   expect expanded([block("Bay", [line()])], [insert("Bay", "70=2 71=2 44=3 45=6")]).places()
     == ["0,0 to 1,0", "3,0 to 4,0", "0,6 to 1,6", "3,6 to 4,6"]
