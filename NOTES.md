@@ -7,13 +7,52 @@
 - **What does "every unsupported shape" cover?** Taken as every one that the plan would have had:
   once for each time that its block is placed, and whether or not its layer was chosen. A block that
   is never placed adds nothing to the count.
+- **Does the cutting program read release 12?** It's taken to, as the simplest version. That has no
+  ellipses or RGB colors, which is why stretched curves and RGB colors are reported and not written.
+  The output goes beyond that release in two ways: it has `$INSUNITS`, and it keeps layer names that
+  are long or have spaces.
 
 ## Rules that must always hold
 1. A shape on the default layer inside a block takes its placement's layer. Any other keeps its own.
-2. Every shape comes out in the color that the drawing shows it in.
+2. Every shape comes out in the palette color that the drawing gives it.
 3. Every shape lands where the drawing shows it, however its blocks were moved, turned or mirrored.
 4. Nothing goes missing silently. Each shape is written, is on a layer that wasn't chosen, or is
    counted by kind in the report.
 5. Only the chosen layers get cut.
 6. Circular blocks and excessive expansion are refused. No drawing hangs or crashes the cutting
    program.
+
+## Other rules
+### Shapes
+- The plan is seen from above, so heights are dropped. So are line types and widths.
+- Blocks may also be scaled, and placed in a grid. A block's own shapes come before those it places.
+- An arc, a circle or a curved polyline that ends up out of round by more than a millionth is left
+  out whole, and counted as distorted. Straight shapes can be stretched freely.
+- An arc that goes all the way round is written as a circle. One with equal angles stays as it is.
+- Meshes, polylines with fewer than two vertices, invisible entities, paper space entities and
+  placements of other files are left out and counted. A placement that's left out counts as one.
+- A clipped block is written whole. The report counts a drawing's clipping boundaries.
+
+### Layers and colors
+- Names of layers and blocks match in any case. A layer keeps its first spelling.
+- Only the caller's choice decides what's written, by the layer that a shape ends up on. It doesn't
+  matter whether a layer is off or frozen, or whether the placement's own layer was chosen.
+- Color 7 goes to a layer with no color or definition, and to "by block" outside every block.
+- Every shape is written with its own color number. An RGB color gives way to the palette color
+  that's saved with it, or to its layer's if there's none.
+- Characters outside ASCII are written as escapes, such as `\U+00E4`.
+
+### Several drawings
+- Each keeps its own coordinates and its own blocks. Layers with the same name become one, which has
+  the first drawing's color, though each shape keeps the color that its own drawing gave it.
+- Lengths are converted to the unit of the first drawing that states one. A drawing that states none
+  isn't scaled.
+
+### Refusals
+- One refused drawing refuses the whole call, and nothing is written.
+- A binary file, one with no EOF record, and a damaged layer, placement or supported shape are
+  refused.
+- A name that isn't UTF-8 is read as Windows-1252, or refused if the header gives another code page.
+- Circular blocks are refused even if the model never places them, and so is a placement of a block
+  that has no definition or several.
+- Choosing a layer that no drawing has is refused, since it's probably misspelled.
