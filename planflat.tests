@@ -43,6 +43,13 @@ test "flattening a flat drawing changes nothing" {
   expect flatten_one(once).dxf == once
 }
 
+test "a polyline is closed only if it was drawn closed" {
+  // 128 only says how a line type is drawn.
+  (given, written) = each((0, 0), (1, 1), (128, 0), (129, 1))
+  wall = samples.drawing([], [], ["LWPOLYLINE 70={given} 10=0 20=0 10=4 20=0 10=4 20=3"])
+  expect flatten_one(wall).dxf.contains("66\n1\n10\n0\n20\n0\n70\n{written}\n0\nVERTEX\n")
+}
+
 test "survey coordinates keep every digit" {
   survey = samples.drawing([], [], ["LINE 10=5432109.876543211 20=1e-9 11=0.1 21=-0"])
   expect flatten_one(survey).dxf.contains("10\n5432109.876543211\n20\n1e-9\n11\n0.1\n21\n0\n")
@@ -62,6 +69,15 @@ test "drawings are converted to the first unit that's given" {
   expect flat.report.unit == :millimeters and flat.dxf.contains("$INSUNITS\n70\n4\n")
   expect flat.report.sources.map(source => source.scale) == [1.0, 1.0, 1000.0, 1.0]
   expect flat.dxf.count("\n11\n1\n") == 3 and flat.dxf.count("\n11\n1000\n") == 1
+}
+
+test "a converted drawing keeps its proportions, so its circles stay round" {
+  model: List<Text> = ["LINE 10=1 20=2 11=3 21=4", "CIRCLE 10=5 20=6 40=7"]
+  in_feet = samples.drawing([], [], model, "9=$INSUNITS 70=2")
+  expect flatten([in_unit(1).bytes, in_feet.bytes], Options {}).dxf.ends_with(file([
+    "LINE 8=0 62=7 10=12 20=24 11=36 21=48",
+    "CIRCLE 8=0 62=7 10=60 20=72 40=84 ENDSEC",
+  ]))
 }
 
 test "a unit that the format doesn't have is refused" {

@@ -49,9 +49,15 @@ test "a placement has to name exactly one block" {
 }
 
 test "the placement of another file is left out" {
-  model = with_blocks(["BLOCK 2=Map 70={each(4, 12, 36)} ENDBLK"], [insert("Map")]).blocks[1]
+  model = with_blocks(["BLOCK 2=Map 70={each(4, 8, 12, 36)} ENDBLK"], [insert("Map")]).blocks[1]
   expect model.placements.is_empty()
   expect model.omitted == [Omitted { kind: "INSERT", reason: :external }]
+}
+
+test "a block is placed even if it's anonymous, has attributes or came from another file" {
+  flags = each(1, 2, 3, 16, 32, 64)
+  model = with_blocks(["BLOCK 2=*U1 70={flags} ENDBLK"], [insert("*U1")]).blocks[1]
+  expect model.placements.size == 1 and model.omitted.is_empty()
 }
 
 test "of all the ways that three blocks can place each other, just the circular ones are refused" {

@@ -19,6 +19,25 @@ test "a plane gets the axes that the format gives it" {
   expect Transform.plane(vec3(0.0, -1.0, 0.0)).position(point) == vec3(1.0, -3.0, 2.0)
 }
 
+// Returns where a plane's x axis points, to the nearest whole numbers, if its normal leans this
+// far.
+fn x_axis_of(x: F64, y: F64) -> (Int, Int) {
+  axis = Transform.plane(vec3(x, y, (1.0 - x * x - y * y).sqrt())).x_axis
+  (axis.x.round().to_int_clamped(-9, 9), axis.y.round().to_int_clamped(-9, 9))
+}
+
+// The format changes its rule at 1/64, which is 0.015625, and that turns the plane's shapes.
+test x_axis_of {
+  0.015624, 0.0        => (1, 0)
+  -0.015624, 0.015624  => (1, 0)
+  0.0, -0.015624       => (1, 0)
+  0.015625, 0.0        => (0, 1)
+  -0.015625, 0.0       => (0, -1)
+  0.0, 0.015625        => (-1, 0)
+  0.015624, -0.015625  => (1, 1)
+  -0.015624, -0.015625 => (1, -1)
+}
+
 test "turning, mirroring and even scaling keep a circle round" {
   is_mirrored = each(false, true)
   factors = vec3(2.0, if is_mirrored { -2.0 } else { 2.0 }, 9.0)
