@@ -2,17 +2,26 @@
 // points of each shape through one placement at a time, and reads the output with its own parser.
 // It shares no code with the library.
 
-import random
-import /planflat { Options, flatten }
+import random { Rng }
+import /dxf/entities { Reason }
+import /flat/plan { Choice }
+import /planflat { Flat, Options, Refusal, flatten }
 import ./sketches {
-  Corner, Group, Item, Place, Spot, Sweep, by_block, by_layer, dxf_for, layer_colors, random_groups,
-  spacing,
+  Corner, Item, Place, Sketch, Spot, Sweep, What, by_block, by_layer, defined_layers, dxf_for,
+  in_any_case, random_sketch, spacing,
 }
 
 // A circle's spots are its center and one on it. Any other shape's are the ends and the middle of
 // each edge. A shape with curves also has a `gauge`, which begins as the corner of a unit square in
 // its plane and the two corners next to that, and so shows how the plane has been stretched.
-data Mark { kind: Text, layer: Text, color: Int, spots: List<Spot>, gauge: List<Spot> = [] }
+data Mark {
+  kind: Text,
+  layer: Text,
+  color: Int,
+  spots: List<Spot> = [],
+  gauge: List<Spot> = [],
+  left_out_as: Text? = none,
+}
 
 fn Mark.moved(self, move: fn(Spot) -> Spot) -> Mark {
   Mark { ..self, spots: @spots.map(spot => move(spot)), gauge: @gauge.map(spot => move(spot)) }
@@ -28,7 +37,7 @@ fn Mark.distortion(self) -> F64 {
 
 // Says why the report should count the mark as left out, if it should.
 fn Mark.omission(self) -> Text? {
-  if @kind == "HATCH" { return "HATCH unsupported" }
+  if @left_out_as is some(reason) { return "{@kind} {reason}" }
   if @distortion() > 1e-6 { "{@kind} distorted" } else { none }
 }
 
@@ -79,43 +88,69 @@ fn trail_spots(corners: [Corner], is_closed: Bool) -> List<Spot> {
   edges(corners, is_closed).flat_map(((start, end)) => edge_spots(start.at, end, start.bulge))
 }
 
-// Returns what an item shows, in the coordinates of the group that it's in.
-fn marks_of(groups: [Group], item: Item, layer: Str, color: Int) -> List<Mark> {
+fn kind_of(what: What) -> Text {
+  match what {
+    :line(_) => "LINE"
+    :circle(_) => "CIRCLE"
+    :arc(_) => "ARC"
+    :trail(trail) => if trail.form is :light { "LWPOLYLINE" } else { "POLYLINE" }
+    :place(_) | :reference => "INSERT"
+    :other(kind) => kind
+  }
+}
+
+fn hidden_as(item: Item, is_in_model: Bool) -> Text? {
+  if item.is_on_sheet and is_in_model { return "paper_space" }
+  if item.is_invisible { "invisible" } else { none }
+}
+
+// Returns what an item shows, in the coordinates of the group that it's in. `mark` has its look.
+fn marks_of(sketch: Sketch, item: Item, mark: Mark) -> List<Mark> {
   gauge: List<Spot> = [(0.0, 0.0, 0.0), (1.0, 0.0, 0.0), (0.0, 1.0, 0.0)]
   in_plane: List<Mark> = match item.what {
-    :line(end) => return [Mark { kind: "LINE", layer, color, spots: edge_spots(item.at, end, 0.0) }]
-    :trail(trail) if trail.form is :spatial => return [
-      Mark { kind: "POLYLINE", layer, color, spots: trail_spots(trail.corners, trail.is_closed) },
-    ]
+    :other(_) => return [Mark { ..mark, left_out_as: "unsupported" }]
+    :reference => return [Mark { ..mark, left_out_as: "external" }]
+    :trail(trail) if trail.corners.size < 2 => return [Mark { ..mark, left_out_as: "empty" }]
+    :line(end) => return [Mark { ..mark, spots: edge_spots(item.at, end, 0.0) }]
+    :trail(trail) if trail.form is :spatial =>
+      return [Mark { ..mark, spots: trail_spots(trail.corners, trail.is_closed) }]
     :trail(trail) => {
       is_curved = edges(trail.corners, trail.is_closed).any(((start, _)) => start.bulge != 0.0)
       spots = trail_spots(trail.corners, trail.is_closed).map(((x, y, _)) => (x, y, item.at.2))
-      kind = if trail.form is :light { "LWPOLYLINE" } else { "POLYLINE" }
-      [Mark { kind, layer, color, spots, gauge: if is_curved { gauge } else { [] } }]
+      [Mark { ..mark, spots, gauge: if is_curved { gauge } else { [] } }]
     }
-    :circle(radius) => [
-      Mark { kind: "CIRCLE", layer, color, spots: circle_spots(item.at, radius), gauge },
-    ]
-    :arc(arc) => [Mark { kind: "ARC", layer, color, spots: arc_spots(item.at, arc), gauge }]
-    :hatch => [Mark { kind: "HATCH", layer, color, spots: [] }]
+    :circle(radius) => [Mark { ..mark, spots: circle_spots(item.at, radius), gauge }]
+    :arc(arc) => [Mark { ..mark, spots: arc_spots(item.at, arc), gauge }]
     :place(place) => {
-      inside = marks_in(groups, place.block, layer, color)
-      copies(inside, groups[place.block].base, place, item.at)
+      inside = marks_in(sketch, place.block, mark.layer, mark.color)
+      copies(inside, sketch.groups[place.block].base, place, item.at)
     }
   }
 
-  in_plane.map(mark => mark.moved(spot => out_of_plane(spot, item.normal)))
+  in_plane.map(each => each.moved(spot => out_of_plane(spot, item.normal)))
 }
 
-fn marks_in(groups: [Group], at: Size, outer_layer: Str, outer_color: Int) -> List<Mark> {
+// Returns the first of these layers that has this name, as it's spelled there, and its color.
+fn look_up(layers: [(Text, Int)], name: Str) -> (Text, Int) {
+  layers.first_where(layer => layer.0.equals_no_case_ascii(name)) else (name, 7)
+}
+
+fn marks_in(sketch: Sketch, at: Size, outer_layer: Str, outer_color: Int) -> List<Mark> {
   var own = List<Mark>(), placed = List<Mark>()
-  for item in groups[at].items {
+  for item in sketch.groups[at].items {
     layer: Text = if item.layer == "0" { outer_layer } else { item.layer }
     var color = item.color
     if item.color == by_block { color = outer_color }
-    if item.color == by_layer { color = Map.of_pairs(layer_colors).get(layer) else 7 }
+    if item.color == by_layer { color = look_up(sketch.layers, layer).1 }
 
-    marks = marks_of(groups, item, layer, color)
+    mark = Mark { kind: kind_of(item.what), layer, color }
+    left_out_as = hidden_as(item, at == sketch.groups.size - 1)
+    marks: List<Mark> = if left_out_as is none {
+      marks_of(sketch, item, mark)
+    } else {
+      [Mark { ..mark, left_out_as }]
+    }
+
     if item.what is :place(_) { placed.append(marks) } else { own.append(marks) }
   }
 
@@ -140,6 +175,23 @@ fn copies(marks: [Mark], base: Spot, place: Place, at: Spot) -> List<Mark> {
   all
 }
 
+fn pieces_in(sketch: Sketch, at: Size) -> Int {
+  sketch.groups[at].items.sum(item => match item.what {
+    _ if hidden_as(item, at == sketch.groups.size - 1) is not none => 1
+    :trail(trail) => max(trail.corners.size, 1)
+    :place(place) => place.rows * place.columns * (1 + pieces_in(sketch, place.block))
+    else => 1
+  })
+}
+
+fn millimeters_in(unit: Int) -> F64 {
+  Map.of_pairs([(1, 25.4), (2, 304.8), (4, 1.0), (6, 1000.0)]).get(unit) else panic("no such unit")
+}
+
+fn scale_of(sketch: Sketch, plan_unit: Int) -> F64 {
+  if sketch.unit == 0 { 1.0 } else { millimeters_in(sketch.unit) / millimeters_in(plan_unit) }
+}
+
 // ---- Reading the output
 
 data Written { kind: Text, values: Map<Text, Text> = Map() }
@@ -156,13 +208,18 @@ fn written_corners(records: [Written]) -> List<Corner> {
   })
 }
 
-fn written_marks(dxf: Str) -> List<Mark> {
-  var records = List<Written>(), marks = List<Mark>()
+fn written_records(dxf: Str) -> List<Written> {
+  var records = List<Written>()
   for pair in dxf.lines().chunks(2) {
     if pair[0] == "0" { records.push(Written { kind: pair[1] }) }
     records[records.size - 1].values[pair[0]] = pair[1]
   }
 
+  records
+}
+
+fn written_marks(records: [Written]) -> List<Mark> {
+  var marks = List<Mark>()
   for at, record in records {
     spots: List<Spot> = match record.kind {
       "LINE" => edge_spots(record.spot(), (record.number("11"), record.number("21"), 0.0), 0.0)
@@ -205,32 +262,121 @@ fn is_along(a: [Spot], b: [Spot], tolerance: F64) -> Bool {
   every at in 0..a.size { distance(a[at], b[at]) < tolerance }
 }
 
-test "the plan agrees with a plain model" (seed: u32) {
+data Order { sketches: List<Sketch>, chosen: List<Text>? }
+
+fn random_order(edit rng: Rng) -> Order {
+  var sketches = List<Sketch>(), chosen = List<Text>()
+  for _ in 0..=rng.below(3) { sketches.push(random_sketch(edit rng)) }
+  for name in defined_layers {
+    if rng.below(3) > 0 { chosen.push(in_any_case(edit rng, name)) }
+  }
+
+  Order { sketches, chosen: if rng.below(2) == 0 { chosen } else { none } }
+}
+
+fn Order.wants(self, layer: Str) -> Bool {
+  if @chosen is some(names) { names.any(name => name.equals_no_case_ascii(layer)) } else { true }
+}
+
+fn Order.unit(self) -> Int {
+  @sketches.first_where(sketch => sketch.unit != 0)?.unit else 0
+}
+
+fn Order.pieces(self) -> Int {
+  @sketches.sum(sketch => pieces_in(sketch, sketch.groups.size - 1))
+}
+
+fn Order.flattened(self, max_pieces: Size) -> Flat {
+  files = @sketches.map(sketch => dxf_for(sketch))
+  layers: Choice = if @chosen is some(names) { :only(names) } else { :all }
+  flatten(files.map(file => file.bytes), Options { layers, max_pieces })
+}
+
+fn shown_by(sketch: Sketch) -> List<Mark> { marks_in(sketch, sketch.groups.size - 1, "0", 7) }
+
+test "the plan has the shapes that a plain model gives" (seed: u32) {
   var rng = random.new(seed)
   for _ in 0..5 {
-    groups = random_groups(edit rng)
-    shown = marks_in(groups, groups.size - 1, "0", 7)
-    chosen = layer_colors.map(((name, _)) => name).filter(_ => rng.below(3) > 0)
-    is_all = rng.below(2) == 0
-    dxf = dxf_for(groups)
-    flat = flatten([dxf.bytes], Options { layers: if is_all { :all } else { :only(chosen) } })
-
-    shapes = shown.filter(mark => mark.omission() is none)
-    wanted = shapes.filter(mark => is_all or chosen.has(mark.layer))
-    written = written_marks(flat.dxf)
-    expect written.size == wanted.size
-    for at, mark in wanted {
-      expect written[at].kind == mark.kind.trim_prefix("LW")
-      expect written[at].layer == mark.layer and written[at].color == mark.color
-      expect is_same_curve(written[at].spots, mark)
+    order = random_order(edit rng)
+    written = written_marks(written_records(order.flattened(order.pieces()).dxf))
+    var count = 0
+    for sketch in order.sketches {
+      scale = scale_of(sketch, order.unit())
+      for mark in shown_by(sketch) {
+        if mark.omission() is not none or not order.wants(mark.layer) { continue }
+        found = try written.get(count)
+        expect found.kind == mark.kind.trim_prefix("LW") and found.color == mark.color
+        expect found.layer == look_up(order.sketches[0].layers, mark.layer).0
+        expect is_same_curve(found.spots.map(spot => times(spot, 1.0 / scale)), mark)
+        count += 1
+      }
     }
 
-    counted = flat.report.omissions.flat_map(
+    expect written.size == count
+  }
+}
+
+test "the report has the counts that a plain model gives" (seed: u32) {
+  var rng = random.new(seed)
+  for _ in 0..5 {
+    order = random_order(edit rng)
+    report = order.flattened(order.pieces()).report
+    shown = order.sketches.flat_map(sketch => shown_by(sketch))
+    counted = report.omissions.flat_map(
       omission => List.filled(omission.count, "{omission.kind} {omission.reason.name}")
     )
     expect counted.sorted() == shown.filter_map(mark => mark.omission()).sorted()
-    for layer in flat.report.layers {
-      expect layer.shape_count == shapes.count(mark => mark.layer == layer.name)
+
+    shapes = shown.filter(mark => mark.omission() is none)
+    expect report.layers.sum(layer => layer.shape_count) == shapes.size
+    for layer in report.layers {
+      expect layer.shape_count == shapes.count(mark => mark.layer.equals_no_case_ascii(layer.name))
+      expect layer.is_chosen == order.wants(layer.name)
+      expect look_up(order.sketches[0].layers, layer.name) == (layer.name, layer.color)
     }
   }
+}
+
+test "the plan's header and layer table agree with the report" (seed: u32) {
+  var rng = random.new(seed)
+  order = random_order(edit rng)
+  flat = order.flattened(order.pieces())
+  records = written_records(flat.dxf)
+  expect Int(flat.report.unit) == order.unit()
+  expect (records[0].values.get("70") else "0") == "{order.unit()}"
+  expect flat.report.sources.size == order.sketches.size
+  for at, source in flat.report.sources {
+    expect Int(source.unit) == order.sketches[at].unit
+    expect (source.scale / scale_of(order.sketches[at], order.unit())).is_near(1.0, 1e-15)
+  }
+
+  table = records.filter(record => record.kind == "LAYER")
+  expect table.map(record => "{record.text("2")} {record.text("62")}")
+    == flat.report.layers
+      .filter(layer => layer.is_chosen)
+      .map(layer => "{layer.name} {layer.color}")
+}
+
+// The tests above show that exactly enough pieces are accepted.
+test "a limit that's one piece short is refused" (seed: u32) {
+  var rng = random.new(seed)
+  order = random_order(edit rng)
+  expect order.flattened(order.pieces() - 1) fails Refusal { problem: :too_many_pieces(_), .. }
+}
+
+test "the random drawings have every outcome, so the comparisons leave none out" {
+  var rng = random.new(1), outcomes = Set<Text>()
+  for _ in 0..200 {
+    for mark in shown_by(random_sketch(edit rng)) { outcomes.add(mark.omission() else mark.kind) }
+  }
+
+  for kind in ["ARC", "CIRCLE", "LWPOLYLINE", "POLYLINE"] {
+    expect outcomes.has(kind) and outcomes.has("{kind} distorted")
+  }
+
+  for reason in Reason.all {
+    expect outcomes.any(outcome => outcome.ends_with(reason.name))
+  }
+
+  expect outcomes.has("LINE")
 }

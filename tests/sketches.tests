@@ -6,9 +6,27 @@ import /dxf/samples
 pub type Spot = (F64, F64, F64)
 
 // `normal` says which way the item's plane faces. It needn't be one unit long.
-pub data Item { layer: Text, color: Int, at: Spot, normal: Spot, what: What }
+pub data Item {
+  layer: Text,
+  color: Int,
+  at: Spot,
+  normal: Spot,
+  is_invisible: Bool,
+  is_on_sheet: Bool,
+  what: What,
+}
 
-pub type What = line(Spot) | circle(F64) | arc(Sweep) | trail(Trail) | hatch | place(Place)
+pub type What =
+  | line(Spot)
+  | circle(F64)
+  | arc(Sweep)
+  | trail(Trail)
+  | place(Place)
+  // The placement of another file.
+  | reference
+  // A kind that isn't supported.
+  | other(Text)
+
 pub data Sweep { radius: F64, start: F64, degrees: F64 }
 
 // A polyline. Unless it's spatial, its corners are all at its item's height.
@@ -18,17 +36,25 @@ pub data Corner { at: Spot, bulge: F64 }
 
 pub data Place { block: Size, degrees: F64, scale: Spot, columns: Size, rows: Size }
 
-// Each group places only those before it, and the last is the model.
-pub data Group { base: Spot, items: List<Item> }
+// A block. None of its flags should change how it's placed.
+pub data Group { base: Spot, flags: Int, items: List<Item> }
+
+// Each group places only those before it, and the last is the model. `unit` is the format's number,
+// and `layers` has the name and color of each layer that's defined.
+pub data Sketch { unit: Int, layers: List<(Text, Int)>, groups: List<Group> }
 
 pub const by_block = 0
 pub const by_layer = 256
-pub const layer_colors: List<(Text, Int)> = [("0", 6), ("Trees", 3), ("Roads", 8)]
+pub const defined_layers: List<Text> = ["0", "Trees", "Roads"]
 pub const spacing = (7.0, 11.0)
 
 fn pick<T: Copy + Owned>(edit rng: Rng, choices: [T]) -> T { choices[rng.below(choices.size)] }
 fn random_length(edit rng: Rng) -> F64 { rng.float() * 20.0 - 10.0 }
 fn random_angle(edit rng: Rng) -> F64 { F64(rng.below(96) * 15 - 720) }
+
+pub fn in_any_case(edit rng: Rng, name: Str) -> Text {
+  pick<Text>(edit rng, [name, name, name.upper_ascii(), name.lower_ascii()])
+}
 
 fn random_spot(edit rng: Rng) -> Spot {
   (random_length(edit rng), random_length(edit rng), random_length(edit rng))
@@ -64,7 +90,7 @@ fn random_place(edit rng: Rng, block_count: Size) -> Place {
 fn random_trail(edit rng: Rng) -> Trail {
   form = pick(edit rng, Form.all)
   var corners = List<Corner>()
-  for _ in 0..2 + rng.below(4) {
+  for _ in 0..pick(edit rng, [0, 1, 2, 2, 2, 3, 3, 4, 4, 5]) {
     is_bent = form is not :spatial and rng.below(3) == 0
     bulge = if is_bent { pick(edit rng, [0.4, -1.0, 2.5]) } else { 0.0 }
     corners.push(Corner { at: random_spot(edit rng), bulge })
@@ -74,37 +100,43 @@ fn random_trail(edit rng: Rng) -> Trail {
 }
 
 fn random_item(edit rng: Rng, block_count: Size) -> Item {
-  what: What = match rng.below(if block_count == 0 { 6 } else { 12 }) {
-    0 => :line(random_spot(edit rng))
-    1 => :circle(1.0 + rng.float())
-    2 => :arc(Sweep {
-      radius: 2.0,
-      start: random_angle(edit rng),
-      degrees: F64(1 + rng.below(359)),
-    })
-    3 | 4 => :trail(random_trail(edit rng))
-    5 => :hatch
+  what: What = match rng.below(if block_count == 0 { 12 } else { 24 }) {
+    0 | 1 => :line(random_spot(edit rng))
+    2 | 3 => :circle(1.0 + rng.float())
+    4 | 5 =>
+      :arc(Sweep { radius: 2.0, start: random_angle(edit rng), degrees: F64(1 + rng.below(359)) })
+    6..=9 => :trail(random_trail(edit rng))
+    10 => :other(pick<Text>(edit rng, ["HATCH", "SPLINE"]))
+    11 => :reference
     else => :place(random_place(edit rng, block_count))
   }
 
+  layer = pick<Text>(edit rng, ["0", "0", "Trees", "Roads", "Undefined"])
   Item {
-    layer: pick<Text>(edit rng, ["0", "0", "Trees", "Roads", "Undefined"]),
+    layer: if defined_layers.has(layer) { in_any_case(edit rng, layer) } else { layer },
     color: pick(edit rng, [by_block, by_layer, 1 + rng.below(255)]),
     at: random_spot(edit rng),
     normal: random_normal(edit rng),
+    is_invisible: rng.below(20) == 0,
+    is_on_sheet: rng.below(20) == 0,
     what,
   }
 }
 
-pub fn random_groups(edit rng: Rng) -> List<Group> {
+pub fn random_sketch(edit rng: Rng) -> Sketch {
   var groups = List<Group>()
   for block_count in 0..4 {
     var items = List<Item>()
     for _ in 0..=rng.below(4) { items.push(random_item(edit rng, block_count)) }
-    groups.push(Group { base: random_spot(edit rng), items })
+    groups.push(Group { base: random_spot(edit rng), flags: pick(edit rng, [0, 1, 2, 67]), items })
   }
 
-  groups
+  var layers = List<(Text, Int)>()
+  for name in defined_layers {
+    layers.push((in_any_case(edit rng, name), 1 + rng.below(255)))
+  }
+
+  Sketch { unit: pick(edit rng, [0, 0, 1, 2, 4, 6]), layers, groups }
 }
 
 // ---- As DXF
@@ -114,14 +146,16 @@ fn point(code: Int, spot: Spot) -> Text {
 }
 
 fn records_for(item: Item) -> Text {
-  common = "8={item.layer} 62={item.color} {point(210, item.normal)}"
+  hidden = "60={Int(item.is_invisible)} 67={Int(item.is_on_sheet)}"
+  common = "8={item.layer} 62={item.color} {hidden} {point(210, item.normal)}"
   at = point(10, item.at)
   match item.what {
     :line(end) => "LINE {common} {at} {point(11, end)}"
     :circle(radius) => "CIRCLE {common} {at} 40={radius}"
     :arc(arc) => "ARC {common} {at} 40={arc.radius} 50={arc.start} 51={arc.start + arc.degrees}"
     :trail(trail) => trail_records(trail, common, item.at.2)
-    :hatch => "HATCH {common} {at}"
+    :other(kind) => "{kind} {common} {at}"
+    :reference => "INSERT {common} {at} 2=Survey 70=2"
     :place(place) => {
       scale = "41={place.scale.0} 42={place.scale.1} 43={place.scale.2}"
       grid = "70={place.columns} 71={place.rows} 44={spacing.0} 45={spacing.1}"
@@ -142,13 +176,13 @@ fn trail_records(trail: Trail, common: Str, height: F64) -> Text {
 }
 
 // Each block is defined after those that place it.
-pub fn dxf_for(groups: [Group]) -> Text {
-  var blocks = List<Text>()
-  for at, group in reverse groups[..groups.size - 1] {
-    records = group.items.map(item => records_for(item)).join(" ")
-    blocks.push("BLOCK 2=B{at} {point(10, group.base)} {records} ENDBLK")
+pub fn dxf_for(sketch: Sketch) -> Text {
+  records = sketch.groups.map(group => group.items.map(item => records_for(item)).join(" "))
+  var blocks: List<Text> = ["BLOCK 2=Survey 70=4 ENDBLK"]
+  for at, group in reverse sketch.groups[..records.size - 1] {
+    blocks.push("BLOCK 2=b{at} 70={group.flags} {point(10, group.base)} {records[at]} ENDBLK")
   }
 
-  layers = layer_colors.map(((name, color)) => "LAYER 2={name} 62={color}")
-  samples.drawing(layers, blocks, groups[groups.size - 1].items.map(item => records_for(item)))
+  layers = sketch.layers.map(((name, color)) => "LAYER 2={name} 62={color}")
+  samples.drawing(layers, blocks, records.last_items(1), "9=$INSUNITS 70={sketch.unit}")
 }
