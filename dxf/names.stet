@@ -68,8 +68,16 @@ fn parse_code_unit(digits: Str) -> u16? {
 // Writes a name in printable ASCII, which means the same in every code page.
 pub fn encode(name: Str) -> Text {
   var text = ""
-  for unit in code_units(name) {
-    if 0x20 <= unit <= 0x7e and unit != 0x5c {
+  units = code_units(name)
+  for at, unit in units {
+    // A reader takes a space at either end for padding.
+    is_plain = if unit == ' ' {
+      0 < at < units.size - 1
+    } else {
+      ' ' < unit <= '~' and unit != '\\'
+    }
+
+    if is_plain {
       text.push(u8(unit))
     } else {
       text.add("{escape_prefix}{Int(unit).hex(4).upper_ascii()}")

@@ -26,11 +26,12 @@ test "case doesn't tell names apart, but accents do" {
 
 test encode {
   "Site roads" => "Site roads"
+  " Roads "    => `\U+0020Roads\U+0020`
   "Bäume 🌳"   => `B\U+00E4ume \U+D83C\U+DF33`
   "a\n0\\"     => `a\U+000A0\U+005C`
 }
 
 test "a name is written as one line of ASCII that reads back the same" (name: Text) {
   expect encode(name).bytes.all(byte => byte is ' '..='~')
-  expect decoded(encode(name)) == name
+  expect decoded(encode(name).trim()) == name
 }

@@ -10,6 +10,7 @@ import ./sketches {
   Corner, Item, Place, Sketch, Spot, Sweep, What, by_block, by_layer, defined_layers, dxf_for,
   in_any_case, random_sketch, spacing,
 }
+import ./written { Written, written_records }
 
 // A circle's spots are its center and one on it. Any other shape's are the ends and the middle of
 // each edge. A shape with curves also has a `gauge`, which begins as the corner of a unit square in
@@ -194,40 +195,26 @@ fn scale_of(sketch: Sketch, plan_unit: Int) -> F64 {
 
 // ---- Reading the output
 
-data Written { kind: Text, values: Map<Text, Text> = Map() }
-
-fn Written.text(self, code: Str) -> Text { @values.get(code) else panic("no group {code}") }
-fn Written.number(self, code: Str) -> F64 { @text(code).to_float() else panic("not a number") }
-fn Written.spot(self) -> Spot { (@number("10"), @number("20"), 0.0) }
+fn spot_of(record: Written) -> Spot { (record.number("10"), record.number("20"), 0.0) }
 
 fn written_corners(records: [Written]) -> List<Corner> {
   count = records.find_where(record => record.kind != "VERTEX") else panic("no SEQEND")
   records[..count].map(vertex => Corner {
-    at: vertex.spot(),
+    at: spot_of(vertex),
     bulge: if vertex.values.has("42") { vertex.number("42") } else { 0.0 },
   })
-}
-
-fn written_records(dxf: Str) -> List<Written> {
-  var records = List<Written>()
-  for pair in dxf.lines().chunks(2) {
-    if pair[0] == "0" { records.push(Written { kind: pair[1] }) }
-    records[records.size - 1].values[pair[0]] = pair[1]
-  }
-
-  records
 }
 
 fn written_marks(records: [Written]) -> List<Mark> {
   var marks = List<Mark>()
   for at, record in records {
     spots: List<Spot> = match record.kind {
-      "LINE" => edge_spots(record.spot(), (record.number("11"), record.number("21"), 0.0), 0.0)
-      "CIRCLE" => circle_spots(record.spot(), record.number("40"))
+      "LINE" => edge_spots(spot_of(record), (record.number("11"), record.number("21"), 0.0), 0.0)
+      "CIRCLE" => circle_spots(spot_of(record), record.number("40"))
       "ARC" => {
         start = record.number("50")
         degrees = (record.number("51") - start).floor_mod(360.0)
-        arc_spots(record.spot(), Sweep { radius: record.number("40"), start, degrees })
+        arc_spots(spot_of(record), Sweep { radius: record.number("40"), start, degrees })
       }
       "POLYLINE" => trail_spots(written_corners(records[at + 1..]), record.text("70") == "1")
       else => continue

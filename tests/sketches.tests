@@ -48,7 +48,7 @@ pub const by_layer = 256
 pub const defined_layers: List<Text> = ["0", "Trees", "Roads"]
 pub const spacing = (7.0, 11.0)
 
-fn pick<T: Copy + Owned>(edit rng: Rng, choices: [T]) -> T { choices[rng.below(choices.size)] }
+pub fn pick<T: Copy + Owned>(edit rng: Rng, choices: [T]) -> T { choices[rng.below(choices.size)] }
 fn random_length(edit rng: Rng) -> F64 { rng.float() * 20.0 - 10.0 }
 fn random_angle(edit rng: Rng) -> F64 { F64(rng.below(96) * 15 - 720) }
 
