@@ -1,10 +1,14 @@
 // Expands a drawing's placements into the shapes that they show.
 
-import /dxf/drawing { Block, Drawing, Placement }
+import /dxf/drawing { Drawing, Placement }
 import /dxf/entities { Figure, Omitted }
 import /geometry/shape { Shape }
 import /geometry/transform { Transform, up }
 import /problem { Problem }
+import ./shown {
+  Outcome, outcome_of, own_outcomes, placed_among, shown_by, shown_from, shown_in, shown_inside,
+  times_omitted,
+}
 import ./style { Layer, Look, top_level }
 
 // Counts the work of expanding, in pieces. A polyline is one piece for each vertex. Any other shape
@@ -22,55 +26,48 @@ fn Budget.spend(edit self, pieces: Size) {
 }
 
 pub data Placed { shape: Shape, look: Look }
-pub data Expansion { shapes: List<Placed> = [], omitted: Map<Omitted, Size> = Map() }
+
+// `outcomes` lists what became of each shape so far.
+pub type Expansion {
+  pub readonly shapes: List<Placed> = [],
+  pub readonly omitted: Map<Omitted, Size> = Map(),
+  pub readonly outcomes: ProofOnly<List<Outcome>> = proof_only([]),
+}
+  claim identical(@shapes, placed_among(@outcomes))
+  claim every omitted: Omitted {
+    (@omitted.get(omitted) else 0) == times_omitted(@outcomes, omitted)
+  }
+  claim @shapes.size + @omitted.values().sum() == @outcomes.size
+
+pub fn Expansion.into_shapes(take self) -> List<Placed> { @shapes }
 
 pub spec fn Expansion.is_on(self, layers: [Layer]) -> Bool {
   every placed in @shapes { placed.look.layer < layers.size }
 }
 
-pub spec fn Expansion.total(self) -> Int { @shapes.size + @omitted.values().sum() }
-
-// How many shapes of any kind a block shows, including those in every copy of the blocks inside it.
-pub spec fn shown_by(blocks: [Block], at: Int) -> Int {
-  decreases (at, 1, 0)
-
-  block = blocks.get(at) else return 0
-  block.figures.size + block.omitted.size + shown_inside(blocks, at, block.placements)
-}
-
-// The same, for some of the placements in the block at `at`. A Drawing's blocks only place earlier
-// ones, and testing that here shows that the recursion ends.
-spec fn shown_inside(blocks: [Block], at: Int, placements: [Placement]) -> Int {
-  decreases (at, 0, placements.size)
-
-  first = placements.first() else return 0
-  if first.block >= at { return 0 }
-  first.grid.rows * first.grid.columns * shown_by(blocks, first.block)
-    + shown_inside(blocks, at, placements[1..])
-}
-
 // One copy of a block. `transform` takes the block's own coordinates to the plan's.
-data Instance { block: Size, transform: Transform, look: Look }
+pub data Instance { block: Size, transform: Transform, look: Look }
 
 spec fn Instance.is_in(self, drawing: Drawing) -> Bool {
   @block < drawing.blocks.size and @look.layer < drawing.layers.size
 }
 
-spec fn shown_by_all(blocks: [Block], instances: [Instance]) -> Int {
-  instances.sum(instance => shown_by(blocks, instance.block))
+// What the copies on a stack show, from the top down.
+spec fn shown_by_all(drawing: Drawing, pending: [Instance]) -> [Outcome] {
+  top = pending.last() else return []
+  shown_by(drawing, top) + shown_by_all(drawing, pending[..pending.size - 1])
 }
 
 // Returns every shape that the model shows, on any layer, after `transform`.
 pub fn expand(drawing: Drawing, transform: Transform, edit budget: Budget) -> Expansion {
   claim if succeeds { result.is_on(drawing.layers) }
 
-  // **Nothing goes missing.** Each shape that the model shows is either placed or counted.
-  claim if succeeds {
-    result.total() == shown_by(drawing.blocks, drawing.blocks.size - 1)
-  }
+  // **Layers and colors.** Each shape has the look that the placements around it hand down.
+  // **Nothing goes missing.** Each shape that the model shows is placed, or counted by its kind.
+  claim if succeeds { identical(result.outcomes, shown_in(drawing, transform)) }
 
   // **The limit.** Each of those shapes is paid for.
-  claim if succeeds { result.total() <= budget.spent - old budget.spent }
+  claim if succeeds { result.outcomes.size <= budget.spent - old budget.spent }
   claim budget.limit == old budget.limit and budget.spent >= old budget.spent
 
   var expansion = Expansion {}
@@ -81,9 +78,11 @@ pub fn expand(drawing: Drawing, transform: Transform, edit budget: Budget) -> Ex
   ]
   while pending.pop() is some(instance) {
     invariant expansion.is_on(drawing.layers) and every each in pending { each.is_in(drawing) }
-    invariant expansion.total() + shown_by_all(drawing.blocks, pending)
-      == shown_by(drawing.blocks, drawing.blocks.size - 1)
-    invariant expansion.total() <= budget.spent - old budget.spent
+    invariant identical(
+      expansion.outcomes + shown_by_all(drawing, pending),
+      shown_in(drawing, transform),
+    )
+    invariant expansion.outcomes.size <= budget.spent - old budget.spent
     decreases budget.limit - budget.spent + pending.size
 
     expansion.add_own_shapes(drawing, instance, edit budget)
@@ -95,23 +94,29 @@ pub fn expand(drawing: Drawing, transform: Transform, edit budget: Budget) -> Ex
 
 fn Expansion.add_own_shapes(edit self, drawing: Drawing, instance: Instance, edit budget: Budget) {
   proved require instance.is_in(drawing) and @is_on(drawing.layers)
-  spec own =
-    drawing.blocks[instance.block].figures.size + drawing.blocks[instance.block].omitted.size
+  spec own = own_outcomes(drawing, instance)
   claim if succeeds {
-    @is_on(drawing.layers) and @total() == (old self).total() + own
+    @is_on(drawing.layers) and identical(@outcomes, old @outcomes + own)
   }
 
-  claim if succeeds { budget.spent >= old budget.spent + own }
+  claim budget.spent >= old budget.spent + if succeeds { own.size } else { 0 }
   claim budget.limit == old budget.limit
 
   block = drawing.blocks[instance.block]
-  for figure in block.figures {
+  for at, figure in block.figures {
+    invariant @is_on(drawing.layers) and identical(@outcomes, old @outcomes + own[..at])
+    invariant budget.spent >= old budget.spent + at
+
     budget.spend(pieces_in(figure.shape))
     @add(figure, instance.transform, figure.style.resolve(instance.look, drawing.layers))
   }
 
   budget.spend(block.omitted.size)
-  for omitted in block.omitted { @count(omitted) }
+  for at, omitted in block.omitted {
+    invariant identical(@outcomes, old @outcomes + own[..block.figures.size + at])
+
+    @count(omitted)
+  }
 }
 
 fn pieces_in(shape: Shape) -> Size {
@@ -127,10 +132,10 @@ fn push_placements(
 ) {
   proved require outer.is_in(drawing) and every each in pending { each.is_in(drawing) }
 
-  spec nested = shown_inside(drawing.blocks, outer.block, drawing.blocks[outer.block].placements)
+  spec nested = shown_inside(drawing, outer, drawing.blocks[outer.block].placements)
   claim every each in pending { each.is_in(drawing) }
   claim if succeeds {
-    shown_by_all(drawing.blocks, pending) == shown_by_all(drawing.blocks, old pending) + nested
+    identical(shown_by_all(drawing, pending), nested + shown_by_all(drawing, old pending))
   }
 
   claim budget.spent - old budget.spent == pending.size - old pending.size >= 0
@@ -138,9 +143,10 @@ fn push_placements(
 
   placements = drawing.blocks[outer.block].placements
   for at, placement in reverse placements {
-    invariant shown_by_all(drawing.blocks, pending)
-      == shown_by_all(drawing.blocks, old pending)
-        + shown_inside(drawing.blocks, outer.block, placements[at..])
+    invariant identical(
+      shown_by_all(drawing, pending),
+      shown_inside(drawing, outer, placements[at..]) + shown_by_all(drawing, old pending),
+    )
 
     budget.spend(placement.grid.rows * placement.grid.columns)
     push_copies(edit pending, drawing, placement, outer)
@@ -154,20 +160,22 @@ fn push_copies(
   outer: Instance,
 ) {
   proved require outer.is_in(drawing) and every each in pending { each.is_in(drawing) }
-  proved require placement.block < drawing.blocks.size
-    and placement.style.layer < drawing.layers.size
+  proved require placement.block < outer.block and placement.style.layer < drawing.layers.size
   spec copies = placement.grid.rows * placement.grid.columns
-  spec shown = shown_by(drawing.blocks, placement.block)
   claim pending.size == old pending.size + copies and every each in pending { each.is_in(drawing) }
-  claim shown_by_all(drawing.blocks, pending)
-    == shown_by_all(drawing.blocks, old pending) + copies * shown
+  claim identical(
+    shown_by_all(drawing, pending),
+    shown_from(drawing, outer, placement, 0) + shown_by_all(drawing, old pending),
+  )
 
   look = placement.style.resolve(outer.look, drawing.layers)
   from_base = Transform.move(-drawing.blocks[placement.block].base)
   columns = placement.grid.columns
   for index in reverse 0..placement.grid.rows * columns {
-    invariant shown_by_all(drawing.blocks, pending)
-      == shown_by_all(drawing.blocks, old pending) + (copies - index) * shown
+    invariant identical(
+      shown_by_all(drawing, pending),
+      shown_from(drawing, outer, placement, index) + shown_by_all(drawing, old pending),
+    )
 
     cell = placement.grid.cell(index % columns, index / columns)
     transform = outer.transform.after(cell).after(from_base)
@@ -176,6 +184,10 @@ fn push_copies(
 }
 
 fn Expansion.add(edit self, figure: Figure, transform: Transform, look: Look) {
+  claim if succeeds {
+    identical(@outcomes, old @outcomes + [outcome_of(figure, transform, look)])
+  }
+
   from_plane = if figure.normal == up {
     transform
   } else {
@@ -186,7 +198,13 @@ fn Expansion.add(edit self, figure: Figure, transform: Transform, look: Look) {
     else return @count(Omitted { kind: figure.kind, reason: :distorted })
 
   if not shape.is_finite() { fail Problem.out_of_range }
+  @outcomes = proof_only(@outcomes + [Outcome.placed(Placed { shape, look })])
   @shapes.push(Placed { shape, look })
 }
 
-fn Expansion.count(edit self, omitted: Omitted) { @omitted.get_or_insert(omitted, 0) += 1 }
+fn Expansion.count(edit self, omitted: Omitted) {
+  claim identical(@outcomes, old @outcomes + [Outcome.omitted(omitted)])
+
+  @outcomes = proof_only(@outcomes + [Outcome.omitted(omitted)])
+  @omitted.get_or_insert(omitted, 0) += 1
+}

@@ -61,7 +61,7 @@ pub fn Plan.add(edit self, layers: [Layer], take expansion: Expansion) {
   for layer in layers { ids.push(@id_of(layer)) }
 
   add_counts(edit @omitted, expansion.omitted)
-  for at, placed in take expansion.shapes {
+  for at, placed in expansion.into_shapes() {
     invariant shape_total(@layers) == shape_total(old @layers) + at
 
     layer = ids[placed.look.layer]
