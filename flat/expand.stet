@@ -7,7 +7,7 @@ import /geometry/transform { Transform, up }
 import /problem { Problem }
 import ./shown {
   Outcome, outcome_of, own_outcomes, placed_among, shown_by, shown_from, shown_in, shown_inside,
-  times_omitted,
+  omitted_among,
 }
 import ./style { Layer, Look, top_level }
 
@@ -35,7 +35,7 @@ pub type Expansion {
 }
   claim identical(@shapes, placed_among(@outcomes))
   claim every omitted: Omitted {
-    (@omitted.get(omitted) else 0) == times_omitted(@outcomes, omitted)
+    (@omitted.get(omitted) else 0) == omitted_among(@outcomes).count_of(omitted)
   }
   claim @shapes.size + @omitted.values().sum() == @outcomes.size
 

@@ -2,12 +2,33 @@
 
 import /dxf/entities { Omitted, Reason }
 import /dxf/names
+import /geometry/shape { Shape }
 import /problem { Problem }
 import ./expand { Expansion, Placed }
+import ./shown { omitted_among }
 import ./style { ColorIndex, Layer, LayerId, Look }
 
 // Which layers to write. Names are matched in any case, against the layer that a shape ends up on.
 pub type Choice = all | only(List<Text>)
+
+pub spec fn is_wanted(choice: Choice, key: Text) -> Bool {
+  if choice is :only(chosen) {
+    any name in chosen { names.key(name) == key }
+  } else {
+    true
+  }
+}
+
+// A shape, with its layer's name as its own drawing spells it.
+pub data Mark { shape: Shape, layer: Text, color: ColorIndex }
+
+pub spec fn marks_on(layers: [Layer], shapes: [Placed]) -> [Mark] {
+  shapes.map(placed => Mark {
+    shape: placed.shape,
+    layer: layers.get(placed.look.layer)?.name else "",
+    color: placed.look.color,
+  })
+}
 
 // `shape_count` is how many supported shapes ended up on the layer, whether or not it was chosen.
 pub data PlanLayer { name: Text, color: ColorIndex, is_chosen: Bool, shape_count: Size = 0 }
@@ -23,16 +44,44 @@ pub type Plan {
   ids_by_key: Map<Text, LayerId> = Map(),
   // The name that was chosen for each key, or none if every layer was.
   chosen: Map<Text, Text>?,
+  // All that the plan was given, for the claims.
+  pub readonly choice: ProofOnly<Choice>,
+  pub readonly marks: ProofOnly<List<Mark>> = proof_only([]),
+  pub readonly left_out: ProofOnly<List<Omitted>> = proof_only([]),
 }
-  claim every _, id in @ids_by_key { id < @layers.size }
+  claim every key, id in @ids_by_key { id < @layers.size and names.key(@layers[id].name) == key }
+  claim every id, layer in @layers { @ids_by_key.get(names.key(layer.name)) == id }
+  claim every mark in @marks { @ids_by_key.has(names.key(mark.layer)) }
+  claim every key: Text { is_among(@chosen, key) == is_wanted(@choice, key) }
+  claim every layer in @layers { layer.shape_count == count_on(@marks, names.key(layer.name)) }
+  claim every omitted: Omitted {
+    (@omitted.get(omitted) else 0) == @left_out.count_of(omitted)
+  }
   // **Only the chosen layers.**
   claim every layer in @layers { layer.is_chosen == is_among(@chosen, names.key(layer.name)) }
+  claim are_marks(@shapes, @ids_by_key, wanted(@marks, @choice))
   claim every placed in @shapes {
     placed.look.layer < @layers.size and @layers[placed.look.layer].is_chosen
   }
   // **Nothing goes missing.** The plan holds as many shapes as its chosen layers say that they
   // have.
   claim @shapes.size == @layers.sum(layer => if layer.is_chosen { layer.shape_count } else { 0 })
+
+pub spec fn wanted(marks: [Mark], choice: Choice) -> [Mark] {
+  marks.filter(mark => is_wanted(choice, names.key(mark.layer)))
+}
+
+pub spec fn count_on(marks: [Mark], key: Text) -> Int {
+  marks.count(mark => names.key(mark.layer) == key)
+}
+
+spec fn are_marks(shapes: [Placed], ids_by_key: Map<Text, LayerId>, marks: [Mark]) -> Bool {
+  shapes.size == marks.size and every at, placed in shapes {
+    identical(placed.shape, marks[at].shape)
+      and placed.look.color == marks[at].color
+      and ids_by_key.get(names.key(marks[at].layer)) == placed.look.layer
+  }
+}
 
 spec fn is_among(chosen: Map<Text, Text>?, key: Str) -> Bool {
   if chosen is some(keys) { keys.has(key) } else { true }
@@ -41,9 +90,14 @@ spec fn is_among(chosen: Map<Text, Text>?, key: Str) -> Bool {
 pub spec fn shape_total(layers: [PlanLayer]) -> Int { layers.sum(layer => layer.shape_count) }
 
 pub fn Plan.new(choice: Choice) -> Plan {
+  claim result.choice == choice and result.marks.is_empty() and result.left_out.is_empty()
+
   match choice {
-    :all => Plan { chosen: none }
-    :only(chosen) => Plan { chosen: Map.of(chosen, name => (names.key(name), name)) }
+    :all => Plan { chosen: none, choice: proof_only(choice) }
+    :only(chosen) => Plan {
+      chosen: Map.of(chosen, name => (names.key(name), name)),
+      choice: proof_only(choice),
+    }
   }
 }
 
@@ -53,27 +107,52 @@ pub fn Plan.add(edit self, layers: [Layer], take expansion: Expansion) {
   proved require expansion.is_on(layers)
 
   // **Nothing goes missing.** Each shape is counted on a layer, or as left out.
+  spec added = marks_on(layers, old expansion.shapes)
+  claim identical(@marks, old @marks + added) and @choice == old @choice
+  claim @left_out == old @left_out + omitted_among(old expansion.outcomes)
   claim shape_total(@layers) == shape_total(old @layers) + old expansion.shapes.size
   claim @omitted.values().sum()
     == (old @omitted).values().sum() + (old expansion.omitted).values().sum()
 
   var ids = List<LayerId>()
-  for layer in layers { ids.push(@id_of(layer)) }
+  for done, layer in layers {
+    invariant ids.size == done
+      and every at, id in ids { @ids_by_key.get(names.key(layers[at].name)) == id }
+
+    ids.push(@id_of(layer))
+  }
 
   add_counts(edit @omitted, expansion.omitted)
+  @left_out = proof_only(@left_out + omitted_among(expansion.outcomes))
   for at, placed in expansion.into_shapes() {
     invariant shape_total(@layers) == shape_total(old @layers) + at
+    invariant identical(@marks, old @marks + added[..at])
+    invariant every each, id in ids { @ids_by_key.get(names.key(layers[each].name)) == id }
 
-    layer = ids[placed.look.layer]
-    @layers[layer].shape_count += 1
-    if @layers[layer].is_chosen {
-      @shapes.push(Placed { look: Look { layer, color: placed.look.color }, shape: placed.shape })
-    }
+    @add_shape(placed, ids[placed.look.layer], proof_only(added[at]))
+  }
+}
+
+fn Plan.add_shape(edit self, take placed: Placed, layer: LayerId, mark: ProofOnly<Mark>) {
+  require layer < @layers.size
+  proved require identical(mark.shape, placed.shape) and mark.color == placed.look.color
+  proved require @ids_by_key.get(names.key(mark.layer)) == layer
+  claim identical(self, Plan { ..old self, layers: @layers, shapes: @shapes, marks: @marks })
+  claim identical(@marks, old @marks + [mark])
+  claim shape_total(@layers) == shape_total(old @layers) + 1
+
+  @marks = proof_only(@marks + [mark])
+  @layers[layer].shape_count += 1
+  if @layers[layer].is_chosen {
+    @shapes.push(Placed { look: Look { layer, color: placed.look.color }, shape: placed.shape })
   }
 }
 
 fn add_counts(edit totals: Map<Omitted, Size>, counts: Map<Omitted, Size>) {
   claim totals.values().sum() == (old totals).values().sum() + counts.values().sum()
+  claim every key: Omitted {
+    (totals.get(key) else 0) == ((old totals).get(key) else 0) + (counts.get(key) else 0)
+  }
 
   for omitted, count in counts {
     edit total = totals.get_or_insert(omitted, 0)
@@ -84,6 +163,9 @@ fn add_counts(edit totals: Map<Omitted, Size>, counts: Map<Omitted, Size>) {
 fn Plan.id_of(edit self, layer: Layer) -> LayerId {
   claim result < @layers.size and @layers.size >= old @layers.size
   claim shape_total(@layers) == shape_total(old @layers)
+  claim @ids_by_key.get(names.key(layer.name)) == result
+  claim every key, id in old @ids_by_key { @ids_by_key.get(key) == id }
+  claim identical(self, Plan { ..old self, layers: @layers, ids_by_key: @ids_by_key })
 
   key = names.key(layer.name)
   if @ids_by_key.get(key) is some(id) { return id }
@@ -103,7 +185,19 @@ pub fn Plan.check_choice(self) {
   }
 }
 
+pub spec fn times_reported(omissions: [Omission], omitted: Omitted) -> Int {
+  omissions.sum(each => if each.kind == omitted.kind and each.reason == omitted.reason {
+    each.count
+  } else {
+    0
+  })
+}
+
 pub fn Plan.omissions(self) -> List<Omission> {
+  claim every omitted: Omitted {
+    times_reported(result, omitted) == @left_out.count_of(omitted)
+  }
+
   @omitted
     .map((omitted, count) => Omission { kind: omitted.kind, reason: omitted.reason, count })
     .sorted_by(omission => (omission.kind[..], Int(omission.reason)))

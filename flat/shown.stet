@@ -96,8 +96,8 @@ pub spec fn placed_among(outcomes: [Outcome]) -> [Placed] {
   outcomes.flat_map(outcome => if outcome is :placed(placed) { [placed] } else { [] })
 }
 
-pub spec fn times_omitted(outcomes: [Outcome], omitted: Omitted) -> Int {
-  outcomes.count(outcome => outcome is :omitted(found) and found == omitted)
+pub spec fn omitted_among(outcomes: [Outcome]) -> [Omitted] {
+  outcomes.flat_map(outcome => if outcome is :omitted(omitted) { [omitted] } else { [] })
 }
 
 // ---- What follows for the person who cuts the plan
