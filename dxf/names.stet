@@ -67,6 +67,9 @@ fn parse_code_unit(digits: Str) -> u16? {
 
 // Writes a name in printable ASCII, which means the same in every code page.
 pub fn encode(name: Str) -> Text {
+  // So a name can't begin a line of its own, and pass for a shape.
+  claim every byte in result.bytes { ' ' <= byte <= '~' }
+
   var text = ""
   units = code_units(name)
   for at, unit in units {

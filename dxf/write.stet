@@ -5,11 +5,14 @@ import /flat/style { ColorIndex }
 import /geometry/shape { Circle, Polyline, Shape }
 import /geometry/transform { Vector }
 import /problem { Problem }
+import ./format
 import ./names
 import ./units { Unit }
 
 pub fn write_plan(plan: Plan, unit: Unit, max_bytes: Size) -> Text {
-  claim if succeeds { result.size <= max_bytes }
+  spec whole = format.dxf_text(unit, plan.layers, plan.cuts())
+  claim if succeeds { result == whole and result.size <= max_bytes }
+  claim fails == (whole.size > max_bytes)
 
   var writer = Writer { max_bytes }
   layer_names = plan.layers.map(layer => names.encode(layer.name))
@@ -22,10 +25,7 @@ pub fn write_plan(plan: Plan, unit: Unit, max_bytes: Size) -> Text {
   writer.text(0, "ENDSEC")
 
   writer.begin("SECTION", "ENTITIES")
-  for placed in plan.shapes {
-    writer.shape(placed.shape, layer_names[placed.look.layer], placed.look.color)
-  }
-
+  writer.shapes(plan, layer_names)
   writer.text(0, "ENDSEC")
   writer.text(0, "EOF")
   writer.output
@@ -33,8 +33,17 @@ pub fn write_plan(plan: Plan, unit: Unit, max_bytes: Size) -> Text {
 
 type Writer { output: Text = "", max_bytes: Size }
 
+// Says that a call added this text, or else that it failed because the text wouldn't fit.
+spec fn Writer.has_added(self, before: Writer, text: [u8], has_succeeded: Bool) -> Bool {
+  if not has_succeeded { return before.output.size + text.size > before.max_bytes }
+  @output == before.output + text and @max_bytes == before.max_bytes
+}
+
 // Every vertex repeats its layer's name, so a limit on pieces isn't enough to limit the output.
 fn Writer.text(edit self, code: Int, value: Str) {
+  claim @has_added(old self, format.group(code, value), succeeds)
+  claim if succeeds { @output.size <= @max_bytes }
+
   @output.add_int(code)
   @output.push('\n')
   @output.add(value)
@@ -48,6 +57,8 @@ fn Writer.integer(edit self, code: Int, value: Int) { @text(code, "{value}") }
 fn Writer.number(edit self, code: Int, value: F64) { @text(code, "{value + 0.0}") }
 
 fn Writer.point(edit self, x_code: u8, point: Vector) {
+  claim @has_added(old self, format.point(x_code, point), succeeds)
+
   @number(x_code, point.x)
   @number(Int(x_code) + 10, point.y)
 }
@@ -59,6 +70,8 @@ fn Writer.begin(edit self, kind: Str, name: Str) {
 
 // $INSUNITS is newer than release 12, but without it a plan could be cut at the wrong size.
 fn Writer.header(edit self, unit: Unit) {
+  claim @has_added(old self, format.header_text(unit), succeeds)
+
   @begin("SECTION", "HEADER")
   @text(9, "$ACADVER")
   @text(1, "AC1009")
@@ -73,6 +86,8 @@ fn Writer.header(edit self, unit: Unit) {
 const line_type = "CONTINUOUS"
 
 fn Writer.line_type_table(edit self) {
+  claim @has_added(old self, format.line_types_text(), succeeds)
+
   @begin("TABLE", "LTYPE")
   @integer(70, 1)
   @begin("LTYPE", line_type)
@@ -86,10 +101,15 @@ fn Writer.line_type_table(edit self) {
 
 fn Writer.layer_table(edit self, plan: Plan, layer_names: [Text]) {
   require layer_names.size == plan.layers.size
+  proved require every id, layer in plan.layers { layer_names[id] == names.encode(layer.name) }
+  claim @has_added(old self, format.layers_text(plan.layers), succeeds)
 
   @begin("TABLE", "LAYER")
   @integer(70, plan.layers.count(layer => layer.is_chosen))
+  spec start = self
   for id, layer in plan.layers {
+    invariant @has_added(start, plan.layers[..id].flat_map(each => format.layer_text(each)), true)
+
     if not layer.is_chosen { continue }
     @begin("LAYER", layer_names[id])
     @integer(70, 0)
@@ -100,7 +120,21 @@ fn Writer.layer_table(edit self, plan: Plan, layer_names: [Text]) {
   @text(0, "ENDTAB")
 }
 
+fn Writer.shapes(edit self, plan: Plan, layer_names: [Text]) {
+  require layer_names.size == plan.layers.size
+  proved require every id, layer in plan.layers { layer_names[id] == names.encode(layer.name) }
+  claim @has_added(old self, plan.cuts().flat_map(mark => format.mark_text(mark)), succeeds)
+
+  for at, placed in plan.shapes {
+    invariant @has_added(old self, plan.cuts()[..at].flat_map(mark => format.mark_text(mark)), true)
+
+    @shape(placed.shape, layer_names[placed.look.layer], placed.look.color)
+  }
+}
+
 fn Writer.shape(edit self, shape: Shape, layer: Str, color: ColorIndex) {
+  claim @has_added(old self, format.shape_text(shape, layer, color), succeeds)
+
   match shape {
     :line(line) => {
       @entity("LINE", layer, color)
@@ -122,6 +156,8 @@ fn Writer.shape(edit self, shape: Shape, layer: Str, color: ColorIndex) {
 }
 
 fn Writer.entity(edit self, kind: Str, layer: Str, color: ColorIndex) {
+  claim @has_added(old self, format.entity(kind, layer, color), succeeds)
+
   @text(0, kind)
   @text(8, layer)
   @integer(62, color)
@@ -133,12 +169,21 @@ fn Writer.circle(edit self, circle: Circle) {
 }
 
 fn Writer.polyline(edit self, polyline: Polyline, layer: Str, color: ColorIndex) {
+  claim @has_added(old self, format.polyline_text(polyline, layer, color), succeeds)
+
   @entity("POLYLINE", layer, color)
   @integer(66, 1)  // Vertices follow.
   @number(10, 0.0)
   @number(20, 0.0)
   @integer(70, Int(polyline.is_closed))
-  for vertex in polyline.vertices {
+  spec start = self
+  for at, vertex in polyline.vertices {
+    invariant @has_added(
+      start,
+      polyline.vertices[..at].flat_map(each => format.vertex_text(each, layer, color)),
+      true,
+    )
+
     @entity("VERTEX", layer, color)
     @point(10, vertex.point)
     if vertex.bulge != 0.0 { @number(42, vertex.bulge) }

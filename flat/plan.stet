@@ -89,6 +89,15 @@ spec fn is_among(chosen: Map<Text, Text>?, key: Str) -> Bool {
 
 pub spec fn shape_total(layers: [PlanLayer]) -> Int { layers.sum(layer => layer.shape_count) }
 
+// The shapes to write, each with its layer's name as the plan spells it.
+pub spec fn Plan.cuts(self) -> [Mark] {
+  @shapes.map(placed => Mark {
+    shape: placed.shape,
+    layer: @layers.get(placed.look.layer)?.name else "",
+    color: placed.look.color,
+  })
+}
+
 pub fn Plan.new(choice: Choice) -> Plan {
   claim result.choice == choice and result.marks.is_empty() and result.left_out.is_empty()
 
