@@ -6,11 +6,17 @@ must terminate
 
 import vectors { vec3 }
 import ./dxf/drawing { Drawing }
+import ./dxf/entities { Omitted }
+import ./dxf/format { dxf_text }
 import ./dxf/sections { Ignored }
 import ./dxf/units { Unit }
 import ./dxf/write { write_plan }
 import ./flat/expand { Budget, expand }
-import ./flat/plan { Choice, Omission, Plan, PlanLayer, shape_total }
+import ./flat/inventory { Inventory, drawing_in, inventory_of }
+import ./flat/plan {
+  Choice, Omission, Plan, PlanLayer, accounts_for, plan_is_faithful, respelled, shape_total,
+  times_reported, wanted,
+}
 import ./geometry/transform { Transform }
 import ./problem { Problem }
 
@@ -53,16 +59,39 @@ pub data Refusal { drawing: Size?, problem: Problem }
 // Combines the drawings, each at its own coordinates, and writes the chosen layers. To find out
 // which layers there are, choose none and read the report.
 export fn flatten(drawings: [[u8]], options: Options) -> Flat fails Refusal {
+  // No drawing is passed over.
+  claim if succeeds {
+    every file in drawings { drawing_in(file) is not none }
+  }
+
+  claim if succeeds { result.is_true_to(inventory_of(drawings), options.layers) }
+
   // **The limits.**
   claim if succeeds { shape_total(result.report.layers) <= options.max_pieces }
   claim if succeeds { result.dxf.size <= options.max_bytes }
 
   var job = Job { plan: Plan.new(options.layers), budget: Budget.new(options.max_pieces) }
   for at, file in drawings {
+    invariant identical(job.inventory(), inventory_of(drawings[..at]))
+    invariant every each in drawings[..at] { drawing_in(each) is not none }
+    invariant job.plan.choice == options.layers and job.budget.limit == options.max_pieces
+
     job.add(file) catch problem { fail Refusal { drawing: at, problem } }
   }
 
   job.finish(options.max_bytes) catch problem { fail Refusal { drawing: none, problem } }
+}
+
+spec fn Flat.is_true_to(self, shown: Inventory, choice: Choice) -> Bool {
+  // **Only the chosen layers.** The text has every shape that ends up on one, and nothing else.
+  cuts = respelled(wanted(shown.marks, choice), @report.layers)
+  @dxf == dxf_text(shown.unit, @report.layers, cuts)
+    and @report.unit == shown.unit
+    // **Nothing goes missing.** The report counts each shape on its layer, or else by its kind.
+    and accounts_for(@report.layers, shown.marks, choice)
+    and every omitted: Omitted {
+      times_reported(@report.omissions, omitted) == shown.left_out.count_of(omitted)
+    }
 }
 
 // Says what's wrong, in a phrase for the person who chose the drawings.
@@ -71,7 +100,18 @@ export fn describe(problem: Problem) -> Text { "{problem}" }
 type Job { plan: Plan, budget: Budget, unit: Unit = :unstated, sources: List<Source> = [] }
   claim shape_total(@plan.layers) <= @budget.spent
 
+spec fn Job.inventory(self) -> Inventory {
+  Inventory { unit: @unit, marks: @plan.marks, left_out: @plan.left_out }
+}
+
 fn Job.add(edit self, file: [u8]) {
+  claim if succeeds {
+    drawing_in(file) is some(added)
+      and identical(@inventory(), (old self).inventory().and_then(added))
+  }
+
+  claim @plan.choice == old @plan.choice and @budget.limit == old @budget.limit
+
   drawing = Drawing.parse(file)
   if @unit is :unstated { @unit = drawing.unit }
   scale = drawing.unit.scale_to(@unit)
@@ -81,6 +121,12 @@ fn Job.add(edit self, file: [u8]) {
 }
 
 fn Job.finish(self, max_bytes: Size) -> Flat {
+  claim if succeeds { result.is_true_to(@inventory(), @plan.choice) }
+  claim if succeeds {
+    result.report.layers == @plan.layers and result.dxf.size <= max_bytes
+  }
+
+  proof plan_is_faithful(@plan)
   @plan.check_choice()
   report = Report {
     unit: @unit,

@@ -98,6 +98,33 @@ pub spec fn Plan.cuts(self) -> [Mark] {
   })
 }
 
+// Gives each mark's layer the spelling that it has among these layers.
+pub spec fn respelled(marks: [Mark], layers: [PlanLayer]) -> [Mark] {
+  marks.map(mark => Mark {
+    ..mark,
+    layer: layers.first_where(layer => names.key(layer.name) == names.key(mark.layer))?.name
+      else mark.layer,
+  })
+}
+
+// Says that these layers count each mark once, under its layer's name, and say which were chosen.
+pub spec fn accounts_for(layers: [PlanLayer], marks: [Mark], choice: Choice) -> Bool {
+  (every mark in marks {
+    any layer in layers { names.key(layer.name) == names.key(mark.layer) }
+  })
+    and every at, layer in layers {
+      layer.shape_count == count_on(marks, names.key(layer.name))
+        and layer.is_chosen == is_wanted(choice, names.key(layer.name))
+        and every earlier in 0..at { names.key(layers[earlier].name) != names.key(layer.name) }
+    }
+}
+
+// What a plan's claims come to, in terms that don't need its private fields.
+pub proof fn plan_is_faithful(plan: Plan) {
+  claim identical(plan.cuts(), respelled(wanted(plan.marks, plan.choice), plan.layers))
+  claim accounts_for(plan.layers, plan.marks, plan.choice)
+}
+
 pub fn Plan.new(choice: Choice) -> Plan {
   claim result.choice == choice and result.marks.is_empty() and result.left_out.is_empty()
 
