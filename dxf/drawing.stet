@@ -1,13 +1,13 @@
 // A drawing whose placements have been linked to their blocks, with no circles among them.
 
-import graph { Graph }
+import graph { Cycle, Graph }
 import vectors { Vec3 }
 import /flat/style { Layer, Style }
 import /geometry/transform { Vector }
 import /problem { Problem }
 import ./entities { Entity, Figure, Grid, Omitted }
 import ./names
-import ./sections { Definition, Ignored, read_contents }
+import ./sections { Definition, Ignored, are_on, read_contents }
 import ./units { Unit }
 
 // `block` is a position in the drawing's list of blocks.
@@ -30,11 +30,15 @@ pub type Drawing {
   claim is_sound(@blocks, @layers.size)
 
 // Says that every number refers to something, and that no block can contain itself.
-fn is_sound(blocks: [Block], layer_count: Size) -> Bool {
-  blocks.size > 0 and layer_count > 0 and every at in 0..blocks.size {
-    blocks[at].figures.all(figure => figure.style.layer < layer_count)
-      and blocks[at].placements.all(each => each.block < at and each.style.layer < layer_count)
-  }
+spec fn is_sound(blocks: [Block], layer_count: Int) -> Bool {
+  blocks.size > 0
+    and layer_count > 0
+    and every at, block in blocks { block.is_sound(at, layer_count) }
+}
+
+spec fn Block.is_sound(self, at: Int, layer_count: Int) -> Bool {
+  (every figure in @figures { figure.style.layer < layer_count })
+    and every each in @placements { each.block < at and each.style.layer < layer_count }
 }
 
 pub fn Drawing.parse(file: [u8]) -> Drawing {
@@ -42,12 +46,14 @@ pub fn Drawing.parse(file: [u8]) -> Drawing {
   definitions = dependencies_first(contents.definitions)
   directory = Directory.new(definitions)
   var blocks = List<Block>()
-  for definition in definitions {
+  for done, definition in definitions {
+    invariant blocks.size == done
+      and every at, block in blocks { block.is_sound(at, contents.layers.size) }
+
     blocks.push(link(definition.base, definition.entities, directory))
   }
 
   blocks.push(link(Vec3.zero(), contents.model, directory))
-  if not is_sound(blocks, contents.layers.size) { panic("linking leaves a drawing sound") }
   Drawing { unit: contents.unit, layers: contents.layers, blocks, ignored: contents.ignored }
 }
 
@@ -56,10 +62,30 @@ type Target = local(Size) | external | ambiguous
 // Finds blocks by name.
 type Directory { targets: Map<Text, Target> }
 
+// Says that every name is listed, and that a name with a position has only the definition there.
+spec fn lists(targets: Map<Text, Target>, definitions: [Definition]) -> Bool {
+  (every at, definition in definitions {
+    targets.get(names.key(definition.name)) is some(target)
+      and if target is :local(found) { found == at and not definition.is_external }
+  })
+    and every key, target in targets {
+      if target is :local(at) {
+        at < definitions.size and names.key(definitions[at].name) == key
+      }
+        and if target is :external {
+          any each in definitions { each.is_external and names.key(each.name) == key }
+        }
+    }
+}
+
 // Two definitions with one name do no harm until that name is placed.
 fn Directory.new(definitions: [Definition]) -> Directory {
+  claim lists(result.targets, definitions)
+
   var targets = Map<Text, Target>()
   for at, definition in definitions {
+    invariant lists(targets, definitions[..at])
+
     key = names.key(definition.name)
     target: Target = if definition.is_external { :external } else { :local(at) }
     targets[key] = if targets.has(key) { :ambiguous } else { target }
@@ -77,30 +103,143 @@ fn Directory.find(self, name: Str) -> Size? {
   }
 }
 
-// Fails if any blocks are circular, even ones that the model never places.
-fn dependencies_first(definitions: [Definition]) -> List<Definition> {
-  directory = Directory.new(definitions)
-  var placed = List<List<Int>>()
-  for definition in definitions {
-    var targets = List<Int>()
-    for entity in definition.entities {
-      if entity is :insert(insert) and directory.find(insert.block_name) is some(at) {
-        targets.push(at)
+// Says that each block that a definition places is defined before it, or is in another file.
+spec fn is_ordered(definitions: [Definition]) -> Bool {
+  every at, definition in definitions {
+    every entity in definition.entities {
+      if entity is :insert(insert) {
+        any found, each in definitions {
+          names.key(each.name) == names.key(insert.block_name) and (found < at or each.is_external)
+        }
       }
     }
+  }
+}
 
-    placed.push(targets)
+// Fails if any blocks are circular, even ones that the model never places.
+fn dependencies_first(definitions: [Definition]) -> List<Definition> {
+  claim if succeeds { is_ordered(result) }
+  claim if succeeds {
+    every each in result {
+      any given in definitions { identical(each, given) }
+    }
   }
 
-  order = Graph.of_lists(placed).reverse_toposort() catch cycle {
-    members = cycle.nodes.map(at => definitions.get(at) else panic("each node is a block"))
-    fail Problem.circular_blocks(members.map(member => member.name))
+  directory = Directory.new(definitions)
+  var placed = List<List<Int>>()
+  for done, definition in definitions {
+    invariant placed.size == done
+      and every at, targets in placed { directory.finds(definitions[at].entities, targets) }
+    invariant every targets in placed {
+      every at in targets { 0 <= at < definitions.size }
+    }
+
+    placed.push(directory.blocks_placed_by(definition.entities))
   }
 
-  order.map(at => definitions[at])
+  order = successors_first(placed) catch cycle {
+    fail Problem.circular_blocks(names_in(cycle, definitions))
+  }
+
+  sorted = order.map(at => definitions[at])
+  prove every key, target in directory.targets {
+    if target is :external {
+      any each in sorted { each.is_external and names.key(each.name) == key }
+    }
+  }
+
+  prove every at, definition in sorted { directory.finds(definition.entities, placed[order[at]]) }
+  prove every at in 0..sorted.size {
+    every key, target in directory.targets {
+      if target is :local(node) and placed[order[at]].has(node) {
+        any found in 0..at { names.key(sorted[found].name) == key }
+      }
+    }
+  }
+
+  sorted
+}
+
+spec fn Directory.finds(self, entities: [Entity], found: [Int]) -> Bool {
+  every entity in entities {
+    if entity is :insert(insert) {
+      @targets.get(names.key(insert.block_name)) is some(target)
+        and (target is :external or (target is :local(at) and found.has(at)))
+    }
+  }
+}
+
+fn Directory.blocks_placed_by(self, entities: [Entity]) -> List<Int> {
+  claim if succeeds { @finds(entities, result) }
+  claim if succeeds {
+    every at in result {
+      any _, target in @targets { target is :local(found) and found == at }
+    }
+  }
+
+  var targets = List<Int>()
+  for entity in entities {
+    if entity is :insert(insert) and @find(insert.block_name) is some(at) { targets.push(at) }
+  }
+
+  targets
+}
+
+fn successors_first(successors: [List<Int>]) -> List<u32> {
+  proved require every targets in successors {
+    every next in targets { 0 <= next < successors.size }
+  }
+
+  claim if succeeds {
+    every node in 0..successors.size {
+      any each in result { each == node }
+    }
+  }
+
+  claim if succeeds {
+    every at, node in result {
+      node < successors.size and every next in successors[node] {
+        any earlier in 0..at { result[earlier] == next }
+      }
+    }
+  }
+
+  var graph = Graph.new()
+  for done, targets in successors {
+    invariant graph.node_count == done
+    invariant every at in 0..done {
+      every next in successors[at] { graph.successors(at).has(u32.wrap(next)) }
+    }
+
+    graph.add_all(targets)
+    graph.end_node()
+  }
+
+  graph.reverse_toposort()
+}
+
+fn names_in(cycle: Cycle, definitions: [Definition]) -> List<Text> {
+  members = cycle.nodes.map(at => definitions.get(at) else panic("each node is a block"))
+  members.map(member => member.name)
 }
 
 fn link(base: Vector, entities: [Entity], directory: Directory) -> Block {
+  claim if succeeds {
+    every figure in result.figures {
+      any entity in entities { entity is :figure(given) and given.style == figure.style }
+    }
+  }
+
+  claim if succeeds {
+    every placement in result.placements {
+      any entity in entities {
+        entity is :insert(insert)
+          and insert.style == placement.style
+          and directory.targets.get(names.key(insert.block_name)) == Target.local(placement.block)
+      }
+    }
+  }
+
   var block = Block { base }
   for entity in entities {
     match entity {

@@ -11,6 +11,14 @@ import ./records { Group, Reader, Record }
 
 pub type Entity = figure(Figure) | insert(Insert) | omitted(Omitted)
 
+pub spec fn Entity.is_on(self, layer_count: Int) -> Bool {
+  match self {
+    :figure(figure) => figure.style.layer < layer_count
+    :insert(insert) => insert.style.layer < layer_count
+    :omitted(_) => true
+  }
+}
+
 // A shape, in the coordinates of the plane that has this unit normal. `kind` is the format's name
 // for it.
 pub data Figure { kind: Text, shape: Shape, normal: Vector, style: Style }
@@ -58,6 +66,8 @@ pub fn read_entity(
   is_in_block: Bool,
 ) -> Entity {
   claim if succeeds { reader.rest.size <= old reader.rest.size }
+  claim if succeeds { result.is_on(table.layers.size) }
+  claim table.layers.size >= old table.layers.size
 
   vertices = if record.kind == "POLYLINE" { vertex_records(edit reader) } else { [] }
 

@@ -21,12 +21,16 @@ pub fn LayerTable.new() -> LayerTable {
 // Reads a LAYER record. A layer has nothing to inherit a color from, so if it claims to, it keeps
 // the default.
 pub fn LayerTable.define(edit self, record: Record, code_page: CodePage) {
+  claim @layers.size >= old @layers.size
+
   id = @id_of(record.required(name_code), code_page)
   if read_color(record) is :own(color) { @layers[id].color = color }
 }
 
 // Reads an entity's layer and color. Its layer needn't have been defined.
 pub fn LayerTable.read_style(edit self, record: Record, code_page: CodePage) -> Style {
+  claim @layers.size >= old @layers.size and if succeeds { result.layer < @layers.size }
+
   layer = if record.find(layer_code) is some(name) {
     @id_of(name, code_page)
   } else {

@@ -41,9 +41,20 @@ type Parser {
   model: List<Entity> = [],
   ignored: Ignored = Ignored {},
 }
+  claim are_on(@definitions, @model, @table.layers.size)
+
+// Says that every entity's layer is one of this many.
+pub spec fn are_on(definitions: [Definition], model: [Entity], layer_count: Int) -> Bool {
+  (every entity in model { entity.is_on(layer_count) }) and every definition in definitions {
+    every entity in definition.entities { entity.is_on(layer_count) }
+  }
+}
 
 pub fn read_contents(file: [u8]) -> Contents {
   claim terminates
+  claim if succeeds {
+    result.layers.size > 0 and are_on(result.definitions, result.model, result.layers.size)
+  }
 
   var parser = Parser { reader: Reader.new(file) }
   while parser.reader.next() is some(record) {
@@ -123,6 +134,9 @@ fn Parser.read_block(edit self, record: Record) {
 
 fn Parser.read_entities(edit self, end: Str) -> List<Entity> {
   claim if succeeds { @reader.rest.size <= old @reader.rest.size }
+  claim if succeeds {
+    every entity in result { entity.is_on(@table.layers.size) }
+  }
 
   var entities = List<Entity>()
   while @next_before(end) is some(record) {
