@@ -99,6 +99,7 @@ export fn describe(problem: Problem) -> Text { "{problem}" }
 
 type Job { plan: Plan, budget: Budget, unit: Unit = :unstated, sources: List<Source> = [] }
   claim shape_total(@plan.layers) <= @budget.spent
+  claim @plan.marks.size + @plan.left_out.size <= @budget.spent
 
 spec fn Job.inventory(self) -> Inventory {
   Inventory { unit: @unit, marks: @plan.marks, left_out: @plan.left_out }
@@ -121,6 +122,7 @@ fn Job.add(edit self, file: [u8]) {
 }
 
 fn Job.finish(self, max_bytes: Size) -> Flat {
+  claim never panics
   claim if succeeds { result.is_true_to(@inventory(), @plan.choice) }
   claim if succeeds {
     result.report.layers == @plan.layers and result.dxf.size <= max_bytes

@@ -81,6 +81,7 @@ spec fn lists(targets: Map<Text, Target>, definitions: [Definition]) -> Bool {
 // Two definitions with one name do no harm until that name is placed.
 fn Directory.new(definitions: [Definition]) -> Directory {
   claim lists(result.targets, definitions)
+  claim never panics
 
   var targets = Map<Text, Target>()
   for at, definition in definitions {
@@ -170,6 +171,7 @@ spec fn Directory.finds(self, entities: [Entity], found: [Int]) -> Bool {
 }
 
 fn Directory.blocks_placed_by(self, entities: [Entity]) -> List<Int> {
+  claim never panics
   claim if succeeds { @finds(entities, result) }
   claim if succeeds {
     every at in result {
@@ -224,6 +226,7 @@ fn names_in(cycle: Cycle, definitions: [Definition]) -> List<Text> {
 }
 
 fn link(base: Vector, entities: [Entity], directory: Directory) -> Block {
+  claim never panics
   claim if succeeds {
     every figure in result.figures {
       any entity in entities { entity is :figure(given) and given.style == figure.style }

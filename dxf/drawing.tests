@@ -69,7 +69,17 @@ test "of all the ways that three blocks can place each other, just the circular 
       blocks.push(block("B{outer}", inner.map(at => insert("B{at}"))))
     }
 
-    _ = with_blocks(blocks, [insert("B0")]) catch :circular_blocks(_) { continue }
+    _ = with_blocks(blocks, [insert("B0")]) catch :circular_blocks(names) {
+      // The blocks that it names really do place each other.
+      circle = names.map(name => Int(name[1] - '0'))
+      expect not circle.is_empty()
+      for at, outer in circle {
+        expect ((links >> (outer * 3 + circle[(at + 1) % circle.size])) & 1) == 1
+      }
+
+      continue
+    }
+
     accepted += 1
   }
 

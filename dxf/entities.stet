@@ -65,7 +65,7 @@ pub fn read_entity(
   code_page: CodePage,
   is_in_block: Bool,
 ) -> Entity {
-  claim if succeeds { reader.rest.size <= old reader.rest.size }
+  claim reader.rest.size <= old reader.rest.size
   claim if succeeds { result.is_on(table.layers.size) }
   claim table.layers.size >= old table.layers.size
 
@@ -157,7 +157,7 @@ fn y_after(x: Group, next: Group?) -> F64 {
 }
 
 fn vertex_records(edit reader: Reader) -> List<Record> {
-  claim if succeeds { reader.rest.size <= old reader.rest.size }
+  claim reader.rest.size <= old reader.rest.size
 
   var vertices = List<Record>()
   loop {

@@ -10,6 +10,7 @@ pub data Group { code: Int, value: [u8], line: Int }
 pub data Record { kind: Str, line: Int, groups: List<Group> }
 
 pub type Reader { pub readonly rest: [u8], lines_read: Int }
+  claim 0 <= @lines_read <= Size.max_items() - @rest.size
 
 const kind_code = 0
 const application_code = 102
@@ -26,7 +27,7 @@ pub fn Reader.new(file: [u8]) -> Reader {
 
 // Returns the next record, or none at the EOF record. Whatever follows that is never read.
 pub fn Reader.next(edit self) -> Record? {
-  claim if succeeds { @rest.size < old @rest.size }
+  claim @rest.size <= old @rest.size and if succeeds { @rest.size < old @rest.size }
 
   var head = @next_group()
   while head.code == comment_code { head = @next_group() }
@@ -55,7 +56,7 @@ pub fn Reader.next(edit self) -> Record? {
 fn Reader.is_at_record(self) -> Bool { @rest.cut('\n').0.trim().to_int() == kind_code }
 
 fn Reader.next_group(edit self) -> Group {
-  claim if succeeds { @rest.size < old @rest.size }
+  claim @rest.size <= old @rest.size and if succeeds { @rest.size < old @rest.size }
 
   code = @next_line().to_int() else fail Problem.at(@lines_read, "a group code")
   value = @next_line()
@@ -63,7 +64,7 @@ fn Reader.next_group(edit self) -> Group {
 }
 
 fn Reader.next_line(edit self) -> [u8] {
-  claim if succeeds { @rest.size < old @rest.size }
+  claim @rest.size <= old @rest.size and if succeeds { @rest.size < old @rest.size }
 
   if @rest.is_empty() { fail Problem.truncated }
   (line, rest) = @rest.cut('\n')

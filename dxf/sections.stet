@@ -42,6 +42,8 @@ type Parser {
   ignored: Ignored = Ignored {},
 }
   claim are_on(@definitions, @model, @table.layers.size)
+  // Each thing that's counted has used up some of the file, so no count can overflow.
+  claim max(@ignored.true_colors, @ignored.clips) <= Size.max_items() - @reader.rest.size
 
 // Says that every entity's layer is one of this many.
 pub spec fn are_on(definitions: [Definition], model: [Entity], layer_count: Int) -> Bool {
@@ -52,6 +54,7 @@ pub spec fn are_on(definitions: [Definition], model: [Entity], layer_count: Int)
 
 pub fn read_contents(file: [u8]) -> Contents {
   claim terminates
+  claim never panics
   claim if succeeds {
     result.layers.size > 0 and are_on(result.definitions, result.model, result.layers.size)
   }
@@ -154,5 +157,7 @@ fn Parser.read_entities(edit self, end: Str) -> List<Entity> {
 }
 
 fn Parser.count_true_color(edit self, record: Record) {
+  proved require @ignored.true_colors < Size.max_items() - @reader.rest.size
+
   if record.find(420) is not none { @ignored.true_colors += 1 }
 }

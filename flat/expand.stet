@@ -37,6 +37,7 @@ pub type Expansion {
   claim every omitted: Omitted {
     (@omitted.get(omitted) else 0) == omitted_among(@outcomes).count_of(omitted)
   }
+  claim @shapes.size + omitted_among(@outcomes).size == @outcomes.size
   claim @shapes.size + @omitted.values().sum() == @outcomes.size
 
 pub fn Expansion.into_shapes(take self) -> List<Placed> { @shapes }
@@ -60,6 +61,7 @@ spec fn shown_by_all(drawing: Drawing, pending: [Instance]) -> [Outcome] {
 
 // Returns every shape that the model shows, on any layer, after `transform`.
 pub fn expand(drawing: Drawing, transform: Transform, edit budget: Budget) -> Expansion {
+  claim never panics
   claim if succeeds { result.is_on(drawing.layers) }
 
   // **Layers and colors.** Each shape has the look that the placements around it hand down.
@@ -94,6 +96,7 @@ pub fn expand(drawing: Drawing, transform: Transform, edit budget: Budget) -> Ex
 
 fn Expansion.add_own_shapes(edit self, drawing: Drawing, instance: Instance, edit budget: Budget) {
   proved require instance.is_in(drawing) and @is_on(drawing.layers)
+  proved require @outcomes.size <= budget.spent
   spec own = own_outcomes(drawing, instance)
   claim if succeeds {
     @is_on(drawing.layers) and identical(@outcomes, old @outcomes + own)
@@ -184,6 +187,7 @@ fn push_copies(
 }
 
 fn Expansion.add(edit self, figure: Figure, transform: Transform, look: Look) {
+  proved require @outcomes.size < Size.largest()
   claim if succeeds {
     identical(@outcomes, old @outcomes + [outcome_of(figure, transform, look)])
   }
@@ -203,6 +207,8 @@ fn Expansion.add(edit self, figure: Figure, transform: Transform, look: Look) {
 }
 
 fn Expansion.count(edit self, omitted: Omitted) {
+  proved require @outcomes.size < Size.largest()
+  claim never panics
   claim identical(@outcomes, old @outcomes + [Outcome.omitted(omitted)])
 
   @outcomes = proof_only(@outcomes + [Outcome.omitted(omitted)])

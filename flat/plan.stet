@@ -126,6 +126,7 @@ pub proof fn plan_is_faithful(plan: Plan) {
 }
 
 pub fn Plan.new(choice: Choice) -> Plan {
+  claim never panics
   claim result.choice == choice and result.marks.is_empty() and result.left_out.is_empty()
 
   match choice {
@@ -141,6 +142,8 @@ pub fn Plan.new(choice: Choice) -> Plan {
 // they stay as they are even if an earlier drawing has the same layer in another color.
 pub fn Plan.add(edit self, layers: [Layer], take expansion: Expansion) {
   proved require expansion.is_on(layers)
+  proved require @marks.size + @left_out.size + expansion.outcomes.size <= Size.largest()
+  claim never panics
 
   // **Nothing goes missing.** Each shape is counted on a layer, or as left out.
   spec added = marks_on(layers, old expansion.shapes)
@@ -173,6 +176,8 @@ fn Plan.add_shape(edit self, take placed: Placed, layer: LayerId, mark: ProofOnl
   require layer < @layers.size
   proved require identical(mark.shape, placed.shape) and mark.color == placed.look.color
   proved require @ids_by_key.get(names.key(mark.layer)) == layer
+  proved require @marks.size < Size.largest()
+  claim never panics
   claim identical(self, Plan { ..old self, layers: @layers, shapes: @shapes, marks: @marks })
   claim identical(@marks, old @marks + [mark])
   claim shape_total(@layers) == shape_total(old @layers) + 1
@@ -185,15 +190,14 @@ fn Plan.add_shape(edit self, take placed: Placed, layer: LayerId, mark: ProofOnl
 }
 
 fn add_counts(edit totals: Map<Omitted, Size>, counts: Map<Omitted, Size>) {
+  proved require every key, count in counts { (totals.get(key) else 0) + count <= Size.largest() }
+  claim never panics
   claim totals.values().sum() == (old totals).values().sum() + counts.values().sum()
   claim every key: Omitted {
     (totals.get(key) else 0) == ((old totals).get(key) else 0) + (counts.get(key) else 0)
   }
 
-  for omitted, count in counts {
-    edit total = totals.get_or_insert(omitted, 0)
-    total = Size.of(total + count) else panic("the drawings share a budget, which is a Size")
-  }
+  for omitted, count in counts { totals.get_or_insert(omitted, 0) += count }
 }
 
 fn Plan.id_of(edit self, layer: Layer) -> LayerId {
