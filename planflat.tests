@@ -81,6 +81,7 @@ test "a converted drawing keeps its proportions, so its circles stay round" {
 }
 
 test "a unit that the format doesn't have is refused" {
+  expect flatten_one(in_unit(24)).report.unit == :survey_miles
   expect flatten_one(in_unit(each(-1, 25))) fails Refusal { drawing: 0, problem: :malformed(_) }
 }
 
@@ -94,6 +95,15 @@ test "RGB colors and clipping boundaries are reported, since the plan doesn't ha
   flat = flatten_one(dxf)
   expect flat.report.sources[0].ignored == Ignored { true_colors: 2, clips: 1 }
   expect flat.dxf.contains("LINE\n8\n0\n62\n1\n")
+}
+
+test "only what's kept counts as an RGB color, and only a boundary as a clip" {
+  dxf = file([
+    "SECTION 2=ENTITIES HATCH 420=1 {line("60=1 420=1")} {line()} ENDSEC",
+    "SECTION 2=OBJECTS DICTIONARY ENDSEC",
+  ])
+
+  expect flatten_one(dxf).report.sources[0].ignored == Ignored { true_colors: 0, clips: 0 }
 }
 
 test "a refusal says which drawing it's about" {
@@ -131,6 +141,8 @@ test "no drawings make an empty plan" {
 
 test describe {
   :not_text                    => "this is a binary drawing, so save it as a text (ASCII) DXF"
+  :truncated                   => "the file ends before its EOF record"
+  :unknown_layer("A")          => "no drawing has a layer named A"
   :missing_block("A")          => "block A is placed, but never defined"
   :ambiguous_block("A")        => "block A is defined more than once"
   :too_many_bytes(9)           => "the flat drawing would be more than 9 bytes (max_bytes)"

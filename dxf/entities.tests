@@ -46,6 +46,24 @@ test "both kinds of polyline are read" {
     and heavy.shape == light.shape
 }
 
+test "a curve-fitted polyline keeps the vertices that fitting added" {
+  fitted = figure(["POLYLINE 70=2 VERTEX 10=1 20=2 70=1 VERTEX 10=3 20=4 70=2 SEQEND"])
+  expect fitted.shape is :polyline(Polyline { vertices: [_, _], .. })
+}
+
+test "a group that's left out has the format's default" {
+  (short, full) = each(
+    ("LINE 10=1 20=2 11=3 21=4", "30=0 31=0"),
+    ("CIRCLE 10=1 20=2 40=0 210=1", "30=0 220=0 230=1"),
+    ("INSERT 2=Oak 10=1 20=2", "30=0 41=1 42=1 43=1 44=0 45=0 50=0 70=1 71=1 210=0 220=0 230=1"),
+    ("LWPOLYLINE 10=1 20=2 10=3 20=4", "38=0 42=0 70=0"),
+  )
+  expect entity([short]) == entity([short, full])
+
+  vertices = "VERTEX 10=1 20=2 VERTEX 10=3 20=4 SEQEND"
+  expect entity(["POLYLINE", vertices]) == entity(["POLYLINE 30=0 70=0", vertices])
+}
+
 test "a 3D polyline keeps its heights, and has straight edges" {
   contour = figure([
     "POLYLINE 70=8 230=-1",

@@ -26,6 +26,7 @@ test "case doesn't tell names apart, but accents do" {
 
 test encode {
   "Site roads" => "Site roads"
+  "A ~ B"      => "A ~ B"
   " Roads "    => `\U+0020Roads\U+0020`
   "Bäume 🌳"   => `B\U+00E4ume \U+D83C\U+DF33`
   "a\n0\\"     => `a\U+000A0\U+005C`

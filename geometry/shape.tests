@@ -36,6 +36,12 @@ test "an arc that goes all the way round is a circle" {
   expect arc(0.0, 1.0, 30.0, each(30.0, 30.001, 29.999)) is :arc(_)
 }
 
+test "whether an arc goes round doesn't depend on where it starts" {
+  start = each(-180.0, 30.0, 200.0)
+  expect arc(0.0, 1.0, start, start + 360.0) is :circle(_)
+  expect arc(0.0, 1.0, start, start + each(0.0, 1e-8, 180.0, 360.0 - 1e-8)) is :arc(_)
+}
+
 test "a mirrored polyline bulges the other way" {
   expect path(4.0, 0.5, -1.0, true).flattened(scaled(-1.0, 1.0)) == path(-4.0, -0.5, 1.0, true)
   expect path(4.0, 0.5, -1.0, true).flattened(scaled(-1.0, -1.0)) == path(-4.0, 0.5, -1.0, true)
@@ -52,4 +58,10 @@ test "a shape can be scaled past the largest number" {
   shape = each(arc(1e300, 1.0, 0.0, 90.0), arc(0.0, 1e300, 0.0, 360.0), path(1e300, 0.0, 0.0, true))
   expect shape.is_finite()
   expect not (try shape.flattened(scaled(1e10, 1e10))).is_finite()
+}
+
+test "a line isn't finite if either end is too far away" {
+  (near, far) = (at(0.0, 0.0), each(at(F64.infinity(), 0.0), at(0.0, F64.infinity())))
+  expect not Shape.line(each(Line { start: near, end: far }, Line { start: far, end: near }))
+    .is_finite()
 }

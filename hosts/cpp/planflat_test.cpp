@@ -72,6 +72,19 @@ void converts_units() {
   EXPECT(flat.sources[1].unit == planflat_Unit_feet && flat.sources[1].scale == 12);
 }
 
+void reports_what_the_plan_drops() {
+  std::string clips = lines("0 SECTION 2 OBJECTS 0 SPATIAL_FILTER 0 SPATIAL_FILTER 0 ENDSEC ");
+  std::string model = line + "420 255 " + line + "60 1 ";
+  planflat::Flat flat = planflat::flatten({clips + drawing("", model)});
+  EXPECT(flat.sources[0].true_colors == 1 && flat.sources[0].clips == 2);
+  EXPECT(flat.omissions[0].kind == "LINE" && flat.omissions[0].reason == planflat_Reason_invisible);
+}
+
+void has_the_default_limits_in_the_readme() {
+  planflat::Options options;
+  EXPECT(options.max_pieces == 2000000 && options.max_bytes == 1000000000);
+}
+
 void takes_empty_arguments() {
   planflat::Options none_chosen;
   none_chosen.layers.emplace();
@@ -126,6 +139,8 @@ void expands_deep_nesting() {
 int main() {
   writes_the_chosen_layers();
   converts_units();
+  reports_what_the_plan_drops();
+  has_the_default_limits_in_the_readme();
   takes_empty_arguments();
   throws_refusals();
   survives_bad_options();
