@@ -176,6 +176,7 @@ fn heavy_polyline(record: Record, vertex_records: [Record]) -> Polyline {
   elevation = record.number(30, 0.0)
   var vertices = List<Vertex>()
   for vertex in vertex_records {
+    vertex.check_whole()
     if vertex.has_flag(70, control_point_flag) { continue }
     given = point(vertex, 10)
     vertices.push(

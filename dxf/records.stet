@@ -7,7 +7,8 @@ import /problem { Problem }
 // value's.
 pub data Group { code: Int, value: [u8], line: Int }
 
-pub data Record { kind: Str, line: Int, groups: List<Group> }
+// `unclosed_at` is the line where an application's list begins, if it's never closed.
+pub data Record { kind: Str, line: Int, groups: List<Group>, unclosed_at: Int? }
 
 pub type Reader { pub readonly rest: [u8], lines_read: Int }
   claim 0 <= @lines_read <= Size.max_items() - @rest.size
@@ -40,17 +41,17 @@ pub fn Reader.next(edit self) -> Record? {
   if kind == "EOF" { return none }
 
   // An application can keep groups of its own between "{NAME" and "}", and they may use any code.
-  var groups = List<Group>(), is_in_application = false
+  var groups = List<Group>(), unclosed_at: Int? = none
   while not @is_at_record() {
     group = @next_group()
     if group.code == application_code {
-      is_in_application = group.value.starts_with("\{")
-    } else if not is_in_application and group.code != comment_code {
+      unclosed_at = if group.value.starts_with("\{") { group.line } else { none }
+    } else if unclosed_at is none and group.code != comment_code {
       groups.push(group)
     }
   }
 
-  Record { kind, line: head.line, groups }
+  Record { kind, line: head.line, groups, unclosed_at }
 }
 
 fn Reader.is_at_record(self) -> Bool { @rest.cut('\n').0.trim().to_int() == kind_code }
@@ -78,6 +79,12 @@ pub fn Group.number(self) -> F64 { @value.to_float() else fail Problem.at(@line,
 pub fn Group.integer(self, low: Int, high: Int) -> Int {
   if @value.to_int() is some(number) and low <= number <= high { return number }
   fail Problem.at(@line, "a whole number from {low} to {high}")
+}
+
+// Call this before relying on a record's groups. A list that's never closed hides all those after
+// it, which could be a polyline's last vertices or a placement's layer.
+pub fn Record.check_whole(self) {
+  if @unclosed_at is some(line) { fail Problem.at(line, "a group 102 to close this one") }
 }
 
 // Returns the first group that has this code.

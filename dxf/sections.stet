@@ -125,6 +125,7 @@ fn Parser.read_block(edit self, record: Record) {
   claim if succeeds { @reader.rest.size <= old @reader.rest.size }
 
   if record.kind != "BLOCK" { fail Problem.at(record.line, "BLOCK or ENDSEC") }
+  record.check_whole()
   name = names.decode(record.required(2), @code_page)
   base = vec3(record.number(10, 0.0), record.number(20, 0.0), record.number(30, 0.0))
   is_external = record.has_flag(70, external_flags)

@@ -62,6 +62,20 @@ test expected_in {
   "SECTION 2=BLOCKS BLOCK 2=A BLOCK 2=B ENDBLK" => "ENDBLK"
 }
 
+test "an application's list that's never closed is refused, if it hides groups that are read" {
+  damaged = each(
+    `ENTITIES LWPOLYLINE 10=0 20=0 10=4 20=0 102={MINE 10=4 20=3`,
+    `ENTITIES POLYLINE VERTEX 10=0 20=0 102={MINE 42=1 VERTEX 10=4 20=0 SEQEND`,
+    `ENTITIES INSERT 2=Oak 10=0 20=0 102={MINE 8=Trees 50=90`,
+    `TABLES LAYER 2=Trees 102={MINE 62=3`,
+    `BLOCKS BLOCK 2=Oak 102={MINE 10=1 20=1 ENDBLK`,
+  )
+  expect expected_in("SECTION 2={damaged} ENDSEC") == "a group 102 to close this one"
+
+  harmless = each(`ENTITIES HATCH 102={MINE`, `OBJECTS XRECORD 102={MINE`)
+  expect expected_in("SECTION 2={harmless} ENDSEC") == "nothing else"
+}
+
 test "a file that's cut off anywhere is refused" {
   text = drawing(["LAYER 2=Trees"], [block("Oak", [line()])], [insert("Oak")]).trim_end()
   for size in 0..text.size { expect read_contents(text[..size]) fails :truncated }
