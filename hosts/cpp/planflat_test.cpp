@@ -2,6 +2,7 @@
 #include "planflat.hpp"
 
 #include <algorithm>
+#include <chrono>
 #include <cstdlib>
 #include <future>
 #include <iostream>
@@ -134,6 +135,44 @@ void expands_deep_nesting() {
   EXPECT(dxf.find(lines("LINE 8 Deep 62 7 10 100001 20 0 ")) != std::string::npos);
 }
 
+// Joins many copies of a text, with each # in it replaced by the copy's number.
+std::string many(const std::string &text) {
+  std::string all;
+  for (int i = 0; i < 300000; i++) {
+    for (char c : text) all += c == '#' ? std::to_string(i) : std::string(1, c);
+  }
+  return all;
+}
+
+// Each of these takes about a second, and would take minutes if the work were quadratic.
+void keeps_up_with_hostile_drawings() {
+  const std::string drawings[] = {
+      drawing("", line + "8 a" + many("\u0301") + many("\u0316") + " "),  // Accents out of order.
+      drawing("", line + "8 " + many("\\U+00E4") + " "),
+      drawing("", line + "30 0." + many("1234567890") + " "),
+      drawing("", many(line + "8 Layer# ")),
+      drawing("", many("0 KIND# ")),
+      drawing("", "0 LWPOLYLINE " + many("10 # 20 0 42 1 ")),
+      drawing("", "0 POLYLINE " + many("0 VERTEX 10 # 20 0 ") + "0 SEQEND "),
+      drawing(block("Wide", many(insert("B#"))) + many(block("B#", "")), insert("Wide")),
+  };
+  for (const std::string &hostile : drawings) {
+    auto start = std::chrono::steady_clock::now();
+    planflat::flatten({hostile});
+    EXPECT(std::chrono::steady_clock::now() - start < std::chrono::seconds(30));
+  }
+}
+
+void refuses_a_long_circle() {
+  const int length = 100000;
+  std::string blocks;
+  for (int i = 0; i < length; i++) {
+    blocks += block(std::to_string(i), insert(std::to_string((i + 1) % length)));
+  }
+  auto refusal = thrown<planflat::Refusal>({drawing(blocks, "")});
+  EXPECT(refusal.problem == planflat_Problem_circular_blocks);
+}
+
 }  // namespace
 
 int main() {
@@ -146,4 +185,6 @@ int main() {
   survives_bad_options();
   runs_on_several_threads();
   expands_deep_nesting();
+  keeps_up_with_hostile_drawings();
+  refuses_a_long_circle();
 }
