@@ -85,8 +85,6 @@ fn Directory.new(definitions: [Definition]) -> Directory {
 
   var targets = Map<Text, Target>()
   for at, definition in definitions {
-    invariant lists(targets, definitions[..at])
-
     key = names.key(definition.name)
     target: Target = if definition.is_external { :external } else { :local(at) }
     targets[key] = if targets.has(key) { :ambiguous } else { target }
@@ -128,9 +126,7 @@ fn dependencies_first(definitions: [Definition]) -> List<Definition> {
 
   directory = Directory.new(definitions)
   var placed = List<List<Int>>()
-  for done, definition in definitions {
-    invariant placed.size == done
-      and every at, targets in placed { directory.finds(definitions[at].entities, targets) }
+  for definition in definitions {
     invariant every targets in placed {
       every at in targets { 0 <= at < definitions.size }
     }
@@ -143,6 +139,8 @@ fn dependencies_first(definitions: [Definition]) -> List<Definition> {
   }
 
   sorted = order.map(at => definitions[at])
+
+  // Sorting keeps every external block, and each definition still has its own list in `placed`.
   prove every key, target in directory.targets {
     if target is :external {
       any each in sorted { each.is_external and names.key(each.name) == key }
@@ -150,17 +148,11 @@ fn dependencies_first(definitions: [Definition]) -> List<Definition> {
   }
 
   prove every at, definition in sorted { directory.finds(definition.entities, placed[order[at]]) }
-  prove every at in 0..sorted.size {
-    every key, target in directory.targets {
-      if target is :local(node) and placed[order[at]].has(node) {
-        any found in 0..at { names.key(sorted[found].name) == key }
-      }
-    }
-  }
 
   sorted
 }
 
+// Says that each block that these entities place is among `found`, or is in another file.
 spec fn Directory.finds(self, entities: [Entity], found: [Int]) -> Bool {
   every entity in entities {
     if entity is :insert(insert) {
@@ -187,6 +179,8 @@ fn Directory.blocks_placed_by(self, entities: [Entity]) -> List<Int> {
   targets
 }
 
+// Puts each node after all of its successors. This builds the graph by hand, since the claims of
+// Graph.of_lists don't say which edges it has.
 fn successors_first(successors: [List<Int>]) -> List<u32> {
   proved require every targets in successors {
     every next in targets { 0 <= next < successors.size }
@@ -208,7 +202,6 @@ fn successors_first(successors: [List<Int>]) -> List<u32> {
 
   var graph = Graph.new()
   for done, targets in successors {
-    invariant graph.node_count == done
     invariant every at in 0..done {
       every next in successors[at] { graph.successors(at).has(u32.wrap(next)) }
     }

@@ -146,6 +146,7 @@ fn push_placements(
 
   placements = drawing.blocks[outer.block].placements
   for at, placement in reverse placements {
+    // The placements that are done come off the stack first.
     invariant identical(
       shown_by_all(drawing, pending),
       shown_inside(drawing, outer, placements[at..]) + shown_by_all(drawing, old pending),

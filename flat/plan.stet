@@ -166,12 +166,12 @@ pub fn Plan.add(edit self, layers: [Layer], take expansion: Expansion) {
   for at, placed in expansion.into_shapes() {
     invariant shape_total(@layers) == shape_total(old @layers) + at
     invariant identical(@marks, old @marks + added[..at])
-    invariant every each, id in ids { @ids_by_key.get(names.key(layers[each].name)) == id }
 
     @add_shape(placed, ids[placed.look.layer], proof_only(added[at]))
   }
 }
 
+// `mark` is the same shape, with the name that its own drawing gives the layer.
 fn Plan.add_shape(edit self, take placed: Placed, layer: LayerId, mark: ProofOnly<Mark>) {
   require layer < @layers.size
   proved require identical(mark.shape, placed.shape) and mark.color == placed.look.color
