@@ -220,6 +220,12 @@ fn names_in(cycle: Cycle, definitions: [Definition]) -> List<Text> {
 
 fn link(base: Vector, entities: [Entity], directory: Directory) -> Block {
   claim never panics
+
+  // **Nothing goes missing.**
+  claim if succeeds {
+    result.figures.size + result.placements.size + result.omitted.size == entities.size
+  }
+
   claim if succeeds {
     every figure in result.figures {
       any entity in entities { entity is :figure(given) and given.style == figure.style }
