@@ -40,7 +40,8 @@
 - Color 7 goes to a layer with no color or definition, and to "by block" outside every block.
 - Every shape is written with its own color number. An RGB color gives way to the palette color
   that's saved with it, or to its layer's if there's none.
-- Characters outside ASCII are written as escapes, such as `\U+00E4`.
+- Characters outside printable ASCII are written as escapes, such as `\U+00E4`. So are backslashes,
+  and a space at either end of a name.
 
 ### Several drawings
 - Each keeps its own coordinates and its own blocks. Layers with the same name become one, which has
@@ -50,8 +51,10 @@
 
 ### Refusals
 - One refused drawing refuses the whole call, and nothing is written.
-- A binary file, one with no EOF record, and a damaged layer, placement or supported shape are
-  refused.
+- A binary file, one with no EOF record, and a damaged layer, block, placement or supported shape
+  are refused. That includes one with an application's list (group 102) that's never closed.
+- Damage that leaves a well-formed file isn't noticed. A section with an unknown name is passed
+  over, and a polyline's stated number of vertices isn't checked.
 - A name that isn't UTF-8 is read as Windows-1252, or refused if the header gives another code page.
 - Circular blocks are refused even if the model never places them, and so is a placement of a block
   that has no definition or several.

@@ -60,27 +60,62 @@ Two million lines, in a file of 330 MB, took the small caller about 6 seconds an
 
 ## What's proved
 
-- Given its placement's layer and color, a shape on layer 0 takes that layer, and any other keeps
-  its own. Its color is its own, its placement's or that of the layer it ends up on, as it asks.
-- When a drawing is expanded, as many shapes are placed or counted as left out as its model shows,
-  through every copy of every nested block. Combining drawings keeps both totals.
-- The plan that's handed to the writer has shapes only on layers that it has marked as chosen, and
-  exactly as many as those layers' counts add up to.
-- A result never has more than `max_pieces` shapes or `max_bytes` bytes.
-- Every call ends, and no index in the library's own code is out of range.
+These hold for every call of `flatten` that returns a plan. They start from the layers, blocks and
+shapes that the reader found in each file. Reading is only tested.
+
+- **Layers.** Through any depth of blocks, a shape on layer 0 takes the layer of the nearest
+  placement around it that has another, and any other shape keeps its own. So nothing in a block
+  that's placed on a named layer is left on layer 0.
+- **Colors.** A shape has its own color, its placement's or that of the layer it ends up on, as it
+  asks. A placement gets its color in the same way.
+- **Only the chosen layers.** The text has one entity for each time that a drawing shows a shape on
+  a chosen layer, with that layer and color, and has no others. Shapes that the report counts as
+  left out aren't among them. Names are written in printable ASCII, so none can pass for a shape.
+- **Nothing goes missing.** No drawing is passed over. The report counts each shape exactly once
+  for each time that it's shown: on the layer that it ends up on, chosen or not, or else under its
+  kind and the reason that it was left out.
+- **Units.** The plan has the unit of the first drawing that states one, and each drawing is scaled
+  by one factor in every direction.
+- **Limits.** The report's layers count at most `max_pieces` shapes, and the text has at most
+  `max_bytes` bytes.
+- **Circles.** In a drawing that's accepted, no block contains itself.
+
+And for any call:
+
+- It ends, and no index in the library's own code is out of range.
+- A plan is refused for its size in bytes only if its text really is over `max_bytes`.
+- Reading, linking a block, expanding, combining and writing never panic.
+
+The claims compare the code with flat/shown.stet, flat/inventory.stet and dxf/format.stet, which say
+what a drawing shows and what text that makes.
+
+### Where the proofs stop
+
+- The claims call the library's own code for the geometry, the factors between units, matching names
+  in any case, escaping names and printing numbers. So they don't show that those are right. That
+  includes where a shape lands, and whether a curve counts as distorted.
+- They show that the text is as dxf/format.stet says, and not that this is good DXF.
+- They don't show that a good drawing is accepted, or which refusal a bad one gets.
+- Sorting the blocks isn't proved not to panic. It would on more than 2^30 blocks or placements, or
+  if Stet's graph library named a block that it wasn't given. C++ gets a panic as
+  `std::logic_error`.
+- They say nothing about how much time or memory a call takes.
 
 ## What's checked on every call
 
-A drawing is expanded only after a check that each block places only earlier ones, so none can
-contain itself. Every coordinate is checked to be finite before it's written.
+Every coordinate is checked to be finite before it's written.
 
 ## What's only tested
 
-Reading and writing DXF, all of the geometry, handing layers and colors down through nested blocks,
-matching layers by name, which kind and layer a shape is counted under, copying those counts into
-the report, converting units, refusing only what should be refused, and the C++ code.
-tests/model.tests compares the whole library with a plain model on random nested drawings, and
-test/hosts.sh runs the C++ tests.
+All that the proofs stop short of, and also the report's `sources`, the colors and spellings in the
+layer table, what counts as a piece, and the C++ code.
+
+- tests/model.tests compares the whole library with a plain model, on up to three random drawings at
+  once. They have units, nested blocks and grids, uneven scales, tilted planes, every kind of
+  polyline and every reason for leaving a shape out.
+- tests/damage.tests damages drawings at random. Each has to be refused without a panic, or make a
+  plan that reads back unchanged.
+- test/hosts.sh runs the C++ tests, which include very deep, wide and long drawings.
 
 All of the test drawings were written for this project. None came from a CAD program, and the output
 hasn't been opened in one.
