@@ -61,7 +61,8 @@ Two million lines, in a file of 330 MB, took the small caller about 6 seconds an
 ## What's proved
 
 These hold for every call of `flatten` that returns a plan. They start from the layers, blocks and
-shapes that the reader found in each file. Reading is only tested.
+shapes that the reader found in each file, and the block that it found for each placement. Reading
+is only tested.
 
 - **Layers.** Through any depth of blocks, a shape on layer 0 takes the layer of the nearest
   placement around it that has another, and any other shape keeps its own. So nothing in a block
@@ -78,12 +79,12 @@ shapes that the reader found in each file. Reading is only tested.
   by one factor in every direction.
 - **Limits.** The report's layers count at most `max_pieces` shapes, and the text has at most
   `max_bytes` bytes.
-- **Circles.** In a drawing that's accepted, no block contains itself.
+- **Circular blocks.** In a drawing that's accepted, no block contains itself.
 
 And for any call:
 
 - It ends, and no index in the library's own code is out of range.
-- A plan is refused for its size in bytes only if its text really is over `max_bytes`.
+- The writer refuses a plan only if its text really is over the limit that it's given.
 - Reading, linking a block, expanding, combining and writing never panic.
 
 The claims compare the code with flat/shown.stet, flat/inventory.stet and dxf/format.stet, which say
