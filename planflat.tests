@@ -38,6 +38,13 @@ test "the chosen layers are written as one flat drawing" {
   expect flat.report.layers.map(layer => layer.is_chosen) == [false, true, true, false]
 }
 
+test "layers whose names are different words stay apart" {
+  plan = samples.drawing([], [], [line("8=Maße"), line("8=Masse")])
+  layers = flatten_one(plan, Options { layers: :only(["MASSE"]) }).report.layers
+  expect layers.map(layer => "{layer.name} {layer.shape_count} {layer.is_chosen}")
+    == ["0 0 false", "Maße 1 false", "Masse 1 true"]
+}
+
 test "flattening a flat drawing changes nothing" {
   once = flatten_one(park()).dxf
   expect flatten_one(once).dxf == once
