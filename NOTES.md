@@ -34,7 +34,8 @@
 - A clipped block is written whole. The report counts a drawing's clipping boundaries.
 
 ### Layers and colors
-- Names of layers and blocks match in any case. A layer keeps its first spelling.
+- Names of layers and blocks match in any case, and spaces at their ends don't count. ß doesn't
+  match ss. A layer keeps its first spelling.
 - Only the caller's choice decides what's written, by the layer that a shape ends up on. It doesn't
   matter whether a layer is off or frozen, or whether the placement's own layer was chosen.
 - Color 7 goes to a layer with no color or definition, and to "by block" outside every block.

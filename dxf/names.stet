@@ -11,8 +11,9 @@ pub fn CodePage.named(name: [u8]) -> CodePage {
   if name.equals_no_case_ascii("ANSI_1252") { :windows_1252 } else { :other }
 }
 
-// Two names mean the same layer or block if they have the same key.
-pub fn key(name: Str) -> Text { unicode.name_key(name) }
+// Two names mean the same layer or block if they have the same key. Case is folded a letter at a
+// time, since unicode.name_key would take Maße and Masse for one word.
+pub fn key(name: Str) -> Text { unicode.fold_simple(unicode.nfd(unicode.trim(name))) }
 
 // Many programs write UTF-8 whatever their header says, so that's tried first.
 pub fn decode(group: Group, code_page: CodePage) -> Text {

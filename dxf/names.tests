@@ -24,6 +24,14 @@ test "case doesn't tell names apart, but accents do" {
   expect key("BÄUME") == key("bäume") and key("Bäume") != key("Baume")
 }
 
+test "nor does the way that an accent is typed, or a space at either end" {
+  expect key(each("Ba\u{308}ume", " Bäume\u{a0}")) == key("Bäume")
+}
+
+test "ß matches its own capital, and not ss" {
+  expect key("MAẞE") == key("Maße") and key("MASSE") != key("Maße")
+}
+
 test encode {
   "Site roads" => "Site roads"
   "A ~ B"      => "A ~ B"
