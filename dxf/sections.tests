@@ -62,6 +62,11 @@ test expected_in {
   "SECTION 2=BLOCKS BLOCK 2=A BLOCK 2=B ENDBLK" => "ENDBLK"
 }
 
+test "shapes are refused, and not passed over, if their section is misnamed" {
+  text = file(["SECTION 2={each("ENTITES", "entities", "TABLES")}", line(), "ENDSEC"])
+  expect read_contents(text) fails :malformed(_)
+}
+
 test "an application's list that's never closed is refused, if it hides groups that are read" {
   damaged = each(
     `ENTITIES LWPOLYLINE 10=0 20=0 10=4 20=0 102={MINE 10=4 20=3`,
