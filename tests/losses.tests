@@ -1,0 +1,39 @@
+// Damages drawings in ways that leave every code and value in step. Such a file may be refused, but
+// if it isn't, its plan has to be the one that the whole drawing makes.
+
+import random { Rng }
+import /planflat { Options, flatten }
+import ./sketches { dxf_for, random_sketch }
+
+// Each is a code and its value, with their line breaks.
+type Groups = List<Text>
+
+fn random_groups(edit rng: Rng) -> Groups {
+  dxf_for(random_sketch(edit rng)).lines().chunks(2).map(pair => "{pair[0]}\n{pair[1]}\n")
+}
+
+fn plan_of(groups: [Text]) -> Text { flatten([groups.join("").bytes], Options {}).dxf }
+
+fn loses_nothing(damaged: [Text], whole_plan: Str) -> Bool {
+  plan = plan_of(damaged) catch _ { return true }
+  plan == whole_plan
+}
+
+test "nothing is lost when a section is misspelled, or runs on from the one before" (seed: u32) {
+  var rng = random.new(seed)
+  groups = random_groups(edit rng)
+  plan = plan_of(groups)
+  for at, group in groups {
+    if group != "0\nSECTION\n" { continue }
+
+    name = groups[at + 1]
+    cut = 2 + rng.below(name.size - 3)
+    for misspelled in [name.lower_ascii(), name[..cut] + name[cut + 1..]] {
+      expect loses_nothing(groups[..=at] + [misspelled] + groups[at + 2..], plan)
+    }
+
+    if at > 0 {
+      expect loses_nothing(groups[..at - 1] + groups[at + 2..], plan)
+    }
+  }
+}
