@@ -54,8 +54,10 @@
 - One refused drawing refuses the whole call, and nothing is written.
 - A binary file, one with no EOF record, and a damaged layer, block, placement or supported shape
   are refused. That includes one with an application's list (group 102) that's never closed.
-- Damage that leaves a well-formed file isn't noticed. A section with an unknown name is passed
-  over, and a polyline's stated number of vertices isn't checked.
+- A section that the format doesn't have is refused. So is a layer, block, placement or supported
+  shape in a section that would otherwise be passed over.
+- Other damage that leaves a well-formed file isn't noticed. A polyline's stated number of vertices
+  isn't checked.
 - A name that isn't UTF-8 is read as Windows-1252, or refused if the header gives another code page.
 - Circular blocks are refused even if the model never places them, and so is a placement of a block
   that has no definition or several.

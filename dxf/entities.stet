@@ -56,6 +56,10 @@ pub type Reason =
 // `kind` is the format's name for the entity.
 pub data Omitted { kind: Text, reason: Reason }
 
+pub fn is_supported(kind: Str) -> Bool {
+  kind is "LINE" | "CIRCLE" | "ARC" | "LWPOLYLINE" | "POLYLINE" | "INSERT"
+}
+
 // Reads the entity that begins with `record`. If that's a POLYLINE, its vertices come from
 // `reader`.
 pub fn read_entity(

@@ -4,7 +4,7 @@ import vectors { vec3 }
 import /flat/style { Layer }
 import /geometry/transform { Vector }
 import /problem { Problem }
-import ./entities { Entity, read_entity }
+import ./entities { Entity, is_supported, read_entity }
 import ./layers { LayerTable }
 import ./names { CodePage }
 import ./records { Group, Reader, Record }
@@ -74,10 +74,18 @@ pub fn read_contents(file: [u8]) -> Contents {
   }
 }
 
+// Any other name could be one of these misspelled, and passing over that section would lose the
+// drawing's unit, its colors or its shapes.
+const section_names: List<Text> = [
+  "HEADER", "CLASSES", "TABLES", "BLOCKS", "ENTITIES", "OBJECTS", "THUMBNAILIMAGE", "ACDSDATA",
+]
+
 fn Parser.read_section(edit self, section: Record) {
   claim if succeeds { @reader.rest.size <= old @reader.rest.size }
 
-  name = section.required(2).value
+  title = section.required(2)
+  name = title.value.utf8() else ""
+  if not section_names.has(name) { fail Problem.at(title.line, "the name of a DXF section") }
   if name == "HEADER" { @read_header(section) }
   if name == "ENTITIES" { return @model.append(@read_entities("ENDSEC")) }
 
@@ -85,10 +93,13 @@ fn Parser.read_section(edit self, section: Record) {
     if name == "TABLES" and record.kind == "LAYER" {
       @table.define(record, @code_page)
       @count_true_color(record)
+    } else if name == "BLOCKS" {
+      @read_block(record)
+    } else if name == "OBJECTS" and record.kind == "SPATIAL_FILTER" {
+      @ignored.clips += 1
+    } else if record.kind is "LAYER" | "BLOCK" or is_supported(record.kind) {
+      fail Problem.at(record.line, "ENDSEC, since {name} can't hold this {record.kind}")
     }
-
-    if name == "BLOCKS" { @read_block(record) }
-    if name == "OBJECTS" and record.kind == "SPATIAL_FILTER" { @ignored.clips += 1 }
   }
 }
 

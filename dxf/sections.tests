@@ -18,8 +18,10 @@ test "layers, blocks and the model are read" {
   expect map.is_external and not oak.is_external
 }
 
-test "a file needs only its entities, and other sections are passed over" {
-  text = file(["SECTION 2=ENTITIES", line(), "ENDSEC SECTION 2=OBJECTS LAYER DICTIONARY ENDSEC"])
+test "a file needs only its entities, and the format's other sections are passed over" {
+  other =
+    each("OBJECTS LAYOUT DICTIONARY", "CLASSES CLASS", "THUMBNAILIMAGE", "ACDSDATA ACDSSCHEMA")
+  text = file(["SECTION 2=ENTITIES", line(), "ENDSEC SECTION 2={other} ENDSEC"])
   expect read_contents(text).model is [:figure(_)]
 }
 
@@ -57,6 +59,8 @@ test expected_in {
   "LINE"                                        => "SECTION or EOF"
   "SECTION 2=TABLES SECTION 2=ENTITIES ENDSEC"  => "ENDSEC"
   "SECTION 2=ENTITIES ENDBLK ENDSEC"            => "ENDSEC"
+  "SECTION 2=NOTES ENDSEC"                      => "the name of a DXF section"
+  "SECTION 2=OBJECTS LAYER ENDSEC"              => "ENDSEC, since OBJECTS can't hold this LAYER"
   "SECTION 2=BLOCKS LINE ENDSEC"                => "BLOCK or ENDSEC"
   "SECTION 2=BLOCKS BLOCK 2=A ENDSEC"           => "ENDBLK"
   "SECTION 2=BLOCKS BLOCK 2=A BLOCK 2=B ENDBLK" => "ENDBLK"
