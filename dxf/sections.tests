@@ -71,6 +71,15 @@ test "shapes are refused, and not passed over, if their section is misnamed" {
   expect read_contents(text) fails :malformed(_)
 }
 
+test "a polyline that has lost a vertex is refused" {
+  wall = "LWPOLYLINE 90=4 70=1 10=0 20=0 10=4 20=0 10=4 20=3"
+  expect read_contents(drawing([], [], [wall])) fails :malformed(_)
+}
+
+test "a shape that has lost its kind, and so runs on from the one before, is refused" {
+  expect read_contents(drawing([], [], [line(), "10=5 20=5 11=6 21=6"])) fails :malformed(_)
+}
+
 test "an application's list that's never closed is refused, if it hides groups that are read" {
   damaged = each(
     `ENTITIES LWPOLYLINE 10=0 20=0 10=4 20=0 102={MINE 10=4 20=3`,
