@@ -37,3 +37,23 @@ test "nothing is lost when a section is misspelled, or runs on from the one befo
     }
   }
 }
+
+test "nothing is lost with a record's kind, or with a polyline's vertex" (seed: u32) {
+  var rng = random.new(seed), kind = ""
+  groups = random_groups(edit rng)
+  plan = plan_of(groups)
+  for at in (try groups.find("2\nBLOCKS\n"))..groups.size {
+    if groups[at].strip_prefix("0\n") is some(next_kind) {
+      // An unsupported shape may have any groups, so there's no telling what has run on from one.
+      if kind is not "HATCH" | "SPLINE" {
+        expect loses_nothing(groups[..at] + groups[at + 1..], plan)
+      }
+
+      kind = next_kind.trim()
+    } else if kind == "LWPOLYLINE" and groups[at].starts_with("10\n") {
+      for lost in 1..=3 {
+        expect loses_nothing(groups[..at] + groups[at + lost..], plan)
+      }
+    }
+  }
+}

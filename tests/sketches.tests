@@ -168,11 +168,11 @@ fn trail_records(trail: Trail, common: Str, height: F64) -> Text {
   flags = Int(trail.is_closed) + if trail.form is :spatial { 8 } else { 0 }
   if trail.form is :light {
     corners = trail.corners.map(corner => "10={corner.at.0} 20={corner.at.1} 42={corner.bulge}")
-    return "LWPOLYLINE {common} 70={flags} 38={height} {corners.join(" ")}"
+    return "LWPOLYLINE {common} 90={corners.size} 70={flags} 38={height} {corners.join(" ")}"
   }
 
   vertices = trail.corners.map(corner => "VERTEX {point(10, corner.at)} 42={corner.bulge}")
-  "POLYLINE {common} 70={flags} 30={height} {vertices.join(" ")} SEQEND"
+  "POLYLINE {common} 70={flags} 10=0 20=0 30={height} {vertices.join(" ")} SEQEND"
 }
 
 // Each block is defined after those that place it.
