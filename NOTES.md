@@ -56,8 +56,10 @@
   are refused. That includes one with an application's list (group 102) that's never closed.
 - A section that the format doesn't have is refused. So is a layer, block, placement or supported
   shape in a section that would otherwise be passed over.
-- Other damage that leaves a well-formed file isn't noticed. A polyline's stated number of vertices
-  isn't checked.
+- A polyline is refused if it states a number of vertices and has another. So is a block, placement
+  or other supported shape with a point (group 10) too many, even one that would be left out.
+- Other damage that leaves a well-formed file isn't noticed, such as a changed number, a lost layer,
+  or a shape that has run on from an unsupported one.
 - A name that isn't UTF-8 is read as Windows-1252, or refused if the header gives another code page.
 - Circular blocks are refused even if the model never places them, and so is a placement of a block
   that has no definition or several.

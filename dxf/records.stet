@@ -14,6 +14,8 @@ pub type Reader { pub readonly rest: [u8], lines_read: Int }
   claim 0 <= @lines_read <= Size.max_items() - @rest.size
 
 const kind_code = 0
+const point_code = 10
+const vertex_count_code = 90
 const application_code = 102
 const comment_code = 999
 
@@ -51,7 +53,29 @@ pub fn Reader.next(edit self) -> Record? {
     }
   }
 
-  Record { kind, line: head.line, groups, unclosed_at }
+  record = Record { kind, line: head.line, groups, unclosed_at }
+  record.check_points()
+  record
+}
+
+// Each shape has a point. So a record with too many has run on into a shape that lost its group 0,
+// and a polyline with too few has lost a vertex.
+fn Record.check_points(self) {
+  points = @groups.count(group => group.code == point_code)
+  most = match @kind {
+    "LINE" | "CIRCLE" | "ARC" | "POLYLINE" | "VERTEX" | "INSERT" | "BLOCK" => 1
+    "SEQEND" => 0
+    "SECTION" if @find(2) is some(name) and name.value != "HEADER" => 0
+    "LWPOLYLINE" if @find(vertex_count_code) is some(stated) => {
+      if stated.value.to_int() == points { return }
+      fail Problem.at(stated.line, "{points}, the number of vertices in this LWPOLYLINE")
+    }
+    else => return
+  }
+
+  if points > most {
+    fail Problem.at(@line, "fewer points (group 10) in this {@kind}")
+  }
 }
 
 fn Reader.is_at_record(self) -> Bool { @rest.cut('\n').0.trim().to_int() == kind_code }

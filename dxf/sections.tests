@@ -71,13 +71,19 @@ test "shapes are refused, and not passed over, if their section is misnamed" {
   expect read_contents(text) fails :malformed(_)
 }
 
-test "a polyline that has lost a vertex is refused" {
-  wall = "LWPOLYLINE 90=4 70=1 10=0 20=0 10=4 20=0 10=4 20=3"
-  expect read_contents(drawing([], [], [wall])) fails :malformed(_)
+test "a polyline that has lost or gained a vertex is refused" {
+  wall = "LWPOLYLINE 90={each(2, 4)} 70=1 10=0 20=0 10=4 20=0 10=4 20=3"
+  expect expected_in("SECTION 2=ENTITIES {wall} ENDSEC")
+    == "3, the number of vertices in this LWPOLYLINE"
 }
 
 test "a shape that has lost its kind, and so runs on from the one before, is refused" {
   expect read_contents(drawing([], [], [line(), "10=5 20=5 11=6 21=6"])) fails :malformed(_)
+}
+
+test "a header and an unsupported shape may have any number of points" {
+  header = "9=$EXTMIN 10=0 20=0 9=$EXTMAX 10=9 20=9 9=$DIMSTYLE 2=Standard"
+  expect read_contents(drawing([], [], ["SPLINE 10=0 20=0 10=1 20=1"], header)) succeeds
 }
 
 test "an application's list that's never closed is refused, if it hides groups that are read" {
