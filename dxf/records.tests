@@ -30,6 +30,11 @@ test "comments, an application's groups and whatever follows EOF are skipped" {
   expect outline(file) == ["LINE 8=Right"]
 }
 
+test "an application's list goes on after one that's inside it" {
+  nested = `LINE 102={MINE 102={INNER 102=} 8=Wrong 102=MINE} 8=Right`
+  expect outline(samples.file([nested])) == ["LINE 8=Right"]
+}
+
 test "a file that's cut short is refused" {
   expect outline(
     each("", "0", "0\n", "0\nLINE\n", "0\nLINE\n8\n", "0\nLINE\n0\nEO")

@@ -93,6 +93,9 @@ test "an application's list that's never closed is refused, if it hides groups t
     `ENTITIES INSERT 2=Oak 10=0 20=0 102={MINE 8=Trees 50=90`,
     `TABLES LAYER 2=Trees 102={MINE 62=3`,
     `BLOCKS BLOCK 2=Oak 102={MINE 10=1 20=1 ENDBLK`,
+    `ENTITIES LINE 102={MINE 8=Roads 102={YOURS 102=} 10=0 20=0 11=1 21=0`,
+    `ENTITIES LWPOLYLINE 10=0 20=0 102={MINE 10=4 20=0`,
+    `HEADER 102={MINE 9=$INSUNITS 70=4`,
   )
   expect expected_in("SECTION 2={damaged} ENDSEC") == "a group 102 to close this one"
 
