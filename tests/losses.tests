@@ -3,7 +3,7 @@
 
 import random { Rng }
 import /planflat { Options, flatten }
-import ./sketches { dxf_for, random_sketch }
+import ./sketches { dxf_for, pick, random_sketch }
 
 // Each is a code and its value, with their line breaks.
 type Groups = List<Text>
@@ -55,5 +55,34 @@ test "nothing is lost with a record's kind, or with a polyline's vertex" (seed: 
         expect loses_nothing(groups[..at] + groups[at + lost..], plan)
       }
     }
+  }
+}
+
+// An application's list, whose groups would change the plan if they were read.
+fn random_list(edit rng: Rng) -> Text {
+  var list = "102\n\{MINE\n"
+  for _ in 0..rng.below(4) {
+    list += if rng.below(4) == 0 {
+      random_list(edit rng)
+    } else {
+      "{pick(edit rng, [2, 8, 10, 42, 60, 62, 70, 102])}\n1\n"
+    }
+  }
+
+  list + "102\n}\n"
+}
+
+test "lists change nothing wherever they are, and one that's left open loses nothing" (seed: u32) {
+  var rng = random.new(seed), groups = random_groups(edit rng)
+  plan = plan_of(groups)
+  for _ in 0..50 {
+    groups.insert(1 + rng.below(groups.size - 1), random_list(edit rng))
+  }
+
+  expect plan_of(groups) == plan
+
+  for _ in 0..20 {
+    at = 1 + rng.below(groups.size - 1)
+    expect loses_nothing(groups[..at] + ["102\n\{OPEN\n"] + groups[at..], plan)
   }
 }
