@@ -56,10 +56,6 @@ pub type Reason =
 // `kind` is the format's name for the entity.
 pub data Omitted { kind: Text, reason: Reason }
 
-pub fn is_supported(kind: Str) -> Bool {
-  kind is "LINE" | "CIRCLE" | "ARC" | "LWPOLYLINE" | "POLYLINE" | "INSERT"
-}
-
 // Reads the entity that begins with `record`. If that's a POLYLINE, its vertices come from
 // `reader`.
 pub fn read_entity(
@@ -180,7 +176,6 @@ fn heavy_polyline(record: Record, vertex_records: [Record]) -> Polyline {
   elevation = record.number(30, 0.0)
   var vertices = List<Vertex>()
   for vertex in vertex_records {
-    vertex.check_whole()
     if vertex.has_flag(70, control_point_flag) { continue }
     given = point(vertex, 10)
     vertices.push(

@@ -23,7 +23,6 @@ pub fn LayerTable.new() -> LayerTable {
 pub fn LayerTable.define(edit self, record: Record, code_page: CodePage) {
   claim @layers.size >= old @layers.size
 
-  record.check_whole()
   id = @id_of(record.required(name_code), code_page)
   if read_color(record) is :own(color) { @layers[id].color = color }
 }
@@ -32,7 +31,6 @@ pub fn LayerTable.define(edit self, record: Record, code_page: CodePage) {
 pub fn LayerTable.read_style(edit self, record: Record, code_page: CodePage) -> Style {
   claim @layers.size >= old @layers.size and if succeeds { result.layer < @layers.size }
 
-  record.check_whole()
   layer = if record.find(layer_code) is some(name) {
     @id_of(name, code_page)
   } else {

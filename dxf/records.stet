@@ -7,8 +7,13 @@ import /problem { Problem }
 // value's.
 pub data Group { code: Int, value: [u8], line: Int }
 
-// `unclosed_at` is the line where an application's list begins, if it's never closed.
-pub data Record { kind: Str, line: Int, groups: List<Group>, unclosed_at: Int? }
+pub data Record { kind: Str, line: Int, groups: List<Group> }
+
+// Says that the plan depends on the groups of this kind of record.
+pub fn is_read(kind: Str) -> Bool {
+  kind is "SECTION" | "LAYER" | "BLOCK" | "INSERT"
+    or kind is "LINE" | "CIRCLE" | "ARC" | "LWPOLYLINE" | "POLYLINE" | "VERTEX"
+}
 
 pub type Reader { pub readonly rest: [u8], lines_read: Int }
   claim 0 <= @lines_read <= Size.max_items() - @rest.size
@@ -42,18 +47,26 @@ pub fn Reader.next(edit self) -> Record? {
 
   if kind == "EOF" { return none }
 
-  // An application can keep groups of its own between "{NAME" and "}", and they may use any code.
-  var groups = List<Group>(), unclosed_at: Int? = none
+  // An application can keep a list of its own groups between "{NAME" and "}". They may use any
+  // code, and may include other lists. `open_lists` has the line where each began.
+  var groups = List<Group>(), open_lists = List<Int>()
   while not @is_at_record() {
     group = @next_group()
-    if group.code == application_code {
-      unclosed_at = if group.value.starts_with("\{") { group.line } else { none }
-    } else if unclosed_at is none and group.code != comment_code {
-      groups.push(group)
+    if group.code != application_code {
+      if open_lists.is_empty() and group.code != comment_code { groups.push(group) }
+    } else if group.value.starts_with("\{") {
+      open_lists.push(group.line)
+    } else if group.value.ends_with("}") {
+      _ = open_lists.pop()
     }
   }
 
-  record = Record { kind, line: head.line, groups, unclosed_at }
+  // A list that's never closed hides all the groups after it, such as a placement's layer.
+  if open_lists.first() is some(line) and is_read(kind) {
+    fail Problem.at(line, "a group 102 to close this one")
+  }
+
+  record = Record { kind, line: head.line, groups }
   record.check_points()
   record
 }
@@ -103,12 +116,6 @@ pub fn Group.number(self) -> F64 { @value.to_float() else fail Problem.at(@line,
 pub fn Group.integer(self, low: Int, high: Int) -> Int {
   if @value.to_int() is some(number) and low <= number <= high { return number }
   fail Problem.at(@line, "a whole number from {low} to {high}")
-}
-
-// Call this before relying on a record's groups. A list that's never closed hides all those after
-// it, which could be a polyline's last vertices or a placement's layer.
-pub fn Record.check_whole(self) {
-  if @unclosed_at is some(line) { fail Problem.at(line, "a group 102 to close this one") }
 }
 
 // Returns the first group that has this code.

@@ -4,10 +4,10 @@ import vectors { vec3 }
 import /flat/style { Layer }
 import /geometry/transform { Vector }
 import /problem { Problem }
-import ./entities { Entity, is_supported, read_entity }
+import ./entities { Entity, read_entity }
 import ./layers { LayerTable }
 import ./names { CodePage }
-import ./records { Group, Reader, Record }
+import ./records { Group, Reader, Record, is_read }
 import ./units { Unit }
 
 // What a file says, before the names of its blocks have been looked up.
@@ -97,7 +97,7 @@ fn Parser.read_section(edit self, section: Record) {
       @read_block(record)
     } else if name == "OBJECTS" and record.kind == "SPATIAL_FILTER" {
       @ignored.clips += 1
-    } else if record.kind is "LAYER" | "BLOCK" or is_supported(record.kind) {
+    } else if is_read(record.kind) {
       fail Problem.at(record.line, "ENDSEC, since {name} can't hold this {record.kind}")
     }
   }
@@ -136,7 +136,6 @@ fn Parser.read_block(edit self, record: Record) {
   claim if succeeds { @reader.rest.size <= old @reader.rest.size }
 
   if record.kind != "BLOCK" { fail Problem.at(record.line, "BLOCK or ENDSEC") }
-  record.check_whole()
   name = names.decode(record.required(2), @code_page)
   base = vec3(record.number(10, 0.0), record.number(20, 0.0), record.number(30, 0.0))
   is_external = record.has_flag(70, external_flags)
