@@ -68,6 +68,12 @@ test "each drawing has its own blocks" {
   expect omissions.map(omission => "{omission.count} {omission.kind}") == ["1 HATCH", "1 SPLINE"]
 }
 
+test "what's on each print sheet is counted" {
+  second = block(each("*Paper_Space0", "*Paper_Space", "$PAPER_SPACE"), ["TEXT 67=1", "TEXT"])
+  expect flatten_one(samples.drawing([], [second], ["TEXT 67=1"])).report.omissions
+    == [Omission { kind: "TEXT", reason: :paper_space, count: 3 }]
+}
+
 fn in_unit(number: Int) -> Text { samples.drawing([], [], [line()], "9=$INSUNITS 70={number}") }
 
 test "drawings are converted to the first unit that's given" {
