@@ -270,7 +270,7 @@ fn Order.unit(self) -> Int {
 }
 
 fn Order.pieces(self) -> Int {
-  @sketches.sum(sketch => pieces_in(sketch, sketch.groups.size - 1))
+  @sketches.sum(sketch => pieces_in(sketch, sketch.groups.size - 1) + on_sheets(sketch).size)
 }
 
 fn Order.flattened(self, max_pieces: Size) -> Flat {
@@ -279,7 +279,18 @@ fn Order.flattened(self, max_pieces: Size) -> Flat {
   flatten(files.map(file => file.bytes), Options { layers, max_pieces })
 }
 
-fn shown_by(sketch: Sketch) -> List<Mark> { marks_in(sketch, sketch.groups.size - 1, "0", 7) }
+fn on_sheets(sketch: Sketch) -> List<Mark> {
+  sketch.sheets.flat_map(items => items.map(item => Mark {
+    kind: kind_of(item.what),
+    layer: "0",
+    color: 7,
+    left_out_as: "paper_space",
+  }))
+}
+
+fn shown_by(sketch: Sketch) -> List<Mark> {
+  marks_in(sketch, sketch.groups.size - 1, "0", 7) + on_sheets(sketch)
+}
 
 test "the plan has the shapes that a plain model gives" (seed: u32) {
   var rng = random.new(seed)

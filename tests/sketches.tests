@@ -40,8 +40,14 @@ pub data Place { block: Size, degrees: F64, scale: Spot, columns: Size, rows: Si
 pub data Group { base: Spot, flags: Int, items: List<Item> }
 
 // Each group places only those before it, and the last is the model. `unit` is the format's number,
-// and `layers` has the name and color of each layer that's defined.
-pub data Sketch { unit: Int, layers: List<(Text, Int)>, groups: List<Group> }
+// and `layers` has the name and color of each layer that's defined. `sheets` has the items of each
+// print sheet that's kept in a block.
+pub data Sketch {
+  unit: Int,
+  layers: List<(Text, Int)>,
+  groups: List<Group>,
+  sheets: List<List<Item>>,
+}
 
 pub const by_block = 0
 pub const by_layer = 256
@@ -136,7 +142,12 @@ pub fn random_sketch(edit rng: Rng) -> Sketch {
     layers.push((in_any_case(edit rng, name), 1 + rng.below(255)))
   }
 
-  Sketch { unit: pick(edit rng, [0, 0, 1, 2, 4, 6]), layers, groups }
+  var sheets = List<List<Item>>()
+  for _ in 0..rng.below(3) {
+    sheets.push([random_item(edit rng, 3), random_item(edit rng, 3)])
+  }
+
+  Sketch { unit: pick(edit rng, [0, 0, 1, 2, 4, 6]), layers, groups, sheets }
 }
 
 // ---- As DXF
@@ -181,6 +192,10 @@ pub fn dxf_for(sketch: Sketch) -> Text {
   var blocks: List<Text> = ["BLOCK 2=Survey 70=4 ENDBLK"]
   for at, group in reverse sketch.groups[..records.size - 1] {
     blocks.push("BLOCK 2=b{at} 70={group.flags} {point(10, group.base)} {records[at]} ENDBLK")
+  }
+
+  for at, items in sketch.sheets {
+    blocks.push(samples.block("*Paper_Space{at}", items.map(item => records_for(item))))
   }
 
   layers = sketch.layers.map(((name, color)) => "LAYER 2={name} 62={color}")
