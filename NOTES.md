@@ -29,8 +29,8 @@
 - An arc, a circle or a curved polyline that ends up out of round by more than a millionth is left
   out whole, and counted as distorted. Straight shapes can be stretched freely.
 - An arc that goes all the way round is written as a circle. One with equal angles stays as it is.
-- Meshes, polylines with fewer than two vertices, invisible entities, paper space entities and
-  placements of other files are left out and counted. A placement that's left out counts as one.
+- Meshes, polylines with fewer than two vertices, invisible entities, entities on any print sheet
+  and placements of other files are left out and counted. A placement that's left out counts as one.
 - A clipped block is written whole. The report counts a drawing's clipping boundaries.
 
 ### Layers and colors

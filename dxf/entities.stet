@@ -56,6 +56,10 @@ pub type Reason =
 // `kind` is the format's name for the entity.
 pub data Omitted { kind: Text, reason: Reason }
 
+// Where a file keeps an entity. The ENTITIES section has the model and one print sheet, and each
+// other sheet has a block of its own.
+pub type Home = entities_section | block | sheet
+
 // Reads the entity that begins with `record`. If that's a POLYLINE, its vertices come from
 // `reader`.
 pub fn read_entity(
@@ -63,7 +67,7 @@ pub fn read_entity(
   edit reader: Reader,
   edit table: LayerTable,
   code_page: CodePage,
-  is_in_block: Bool,
+  home: Home,
 ) -> Entity {
   claim reader.rest.size <= old reader.rest.size
   claim if succeeds { result.is_on(table.layers.size) }
@@ -72,7 +76,8 @@ pub fn read_entity(
   vertices = if record.kind == "POLYLINE" { vertex_records(edit reader) } else { [] }
 
   // What's in a block goes wherever that is placed, even if it was first drawn on a print sheet.
-  if not is_in_block and record.has_flag(67, 1) { return omit(record.kind, :paper_space) }
+  is_on_sheet = home is :sheet or (home is :entities_section and record.has_flag(67, 1))
+  if is_on_sheet { return omit(record.kind, :paper_space) }
   if record.has_flag(60, 1) { return omit(record.kind, :invisible) }
 
   shape: Shape = match record.kind {

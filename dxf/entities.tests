@@ -5,7 +5,7 @@ fn entity(records: [Text]) -> Entity {
   text = file(records)
   var reader = Reader.new(text), table = LayerTable.new()
   record = reader.next() else panic("the sample has a record")
-  found = read_entity(record, edit reader, edit table, :windows_1252, is_in_block: false)
+  found = read_entity(record, edit reader, edit table, :windows_1252, :entities_section)
   if reader.next() is not none { panic("the sample has just one entity") }
   found
 }

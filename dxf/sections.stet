@@ -4,7 +4,7 @@ import vectors { vec3 }
 import /flat/style { Layer }
 import /geometry/transform { Vector }
 import /problem { Problem }
-import ./entities { Entity, read_entity }
+import ./entities { Entity, Home, read_entity }
 import ./layers { LayerTable }
 import ./names { CodePage }
 import ./records { Group, Reader, Record, is_read }
@@ -87,7 +87,7 @@ fn Parser.read_section(edit self, section: Record) {
   name = title.value.utf8() else ""
   if not section_names.has(name) { fail Problem.at(title.line, "the name of a DXF section") }
   if name == "HEADER" { @read_header(section) }
-  if name == "ENTITIES" { return @model.append(@read_entities("ENDSEC")) }
+  if name == "ENTITIES" { return @model.append(@read_entities(:entities_section)) }
 
   while @next_before("ENDSEC") is some(record) {
     if name == "TABLES" and record.kind == "LAYER" {
@@ -139,27 +139,30 @@ fn Parser.read_block(edit self, record: Record) {
   name = names.decode(record.required(2), @code_page)
   base = vec3(record.number(10, 0.0), record.number(20, 0.0), record.number(30, 0.0))
   is_external = record.has_flag(70, external_flags)
-  entities = @read_entities("ENDBLK")
+  key = names.key(name)
+  is_sheet = key.starts_with("*paper_space") or key == "$paper_space"
+  entities = @read_entities(if is_sheet { :sheet } else { :block })
 
-  // The model has a block of its own, which most programs leave empty.
-  if names.key(name) is "*model_space" | "$model_space" { return @model.append(entities) }
+  // The model has a block of its own too, which most programs leave empty. Nothing places that or a
+  // sheet, so their entities go where they'll be counted.
+  if is_sheet or key is "*model_space" | "$model_space" { return @model.append(entities) }
   @definitions.push(Definition { name, base, is_external, entities })
 }
 
-fn Parser.read_entities(edit self, end: Str) -> List<Entity> {
+fn Parser.read_entities(edit self, home: Home) -> List<Entity> {
   claim if succeeds { @reader.rest.size <= old @reader.rest.size }
   claim if succeeds {
     every entity in result { entity.is_on(@table.layers.size) }
   }
 
+  end = if home is :entities_section { "ENDSEC" } else { "ENDBLK" }
   var entities = List<Entity>()
   while @next_before(end) is some(record) {
     if record.kind == "BLOCK" { fail Problem.at(record.line, end) }
 
     // A SEQEND only closes the list of a placement's attributes.
     if record.kind == "SEQEND" { continue }
-    entity =
-      read_entity(record, edit @reader, edit @table, @code_page, is_in_block: end == "ENDBLK")
+    entity = read_entity(record, edit @reader, edit @table, @code_page, home)
     if entity is not :omitted(_) { @count_true_color(record) }
     entities.push(entity)
   }

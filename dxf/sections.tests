@@ -30,7 +30,7 @@ test "shapes in the model's own block are part of the model" {
   expect contents.model.size == 2 and contents.definitions.is_empty()
 }
 
-test "only an entity outside every block can be in paper space" {
+test "an entity in an ordinary block is never in paper space" {
   contents = read_contents(drawing([], [block("Oak", [line("67=1")])], [line("67=1")]))
   expect contents.definitions[0].entities is [:figure(_)]
   expect contents.model is [:omitted(Omitted { kind: "LINE", reason: :paper_space })]
