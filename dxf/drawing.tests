@@ -19,6 +19,12 @@ test "a block that contains itself is refused" {
   expect with_blocks([block("A", [insert("a")])], [insert("A")]) fails :circular_blocks(["A"])
 }
 
+test "a block that contains itself invisibly is refused too" {
+  expect with_blocks([block("A", [insert("A", "60=1")])], [insert("A")]) fails :circular_blocks([
+    "A",
+  ])
+}
+
 test "circular blocks are refused by name, whether or not they're placed" {
   blocks: List<Text> = [
     block("Outer", [insert("A")]),
