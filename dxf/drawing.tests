@@ -67,12 +67,15 @@ test "a block is placed even if it's anonymous, has attributes or came from anot
 }
 
 test "of all the ways that three blocks can place each other, just the circular ones are refused" {
+  // Each link has a bit here, and in `links`.
+  invisible = each(0, 0b111_111_111, 0b101_010_101, 0b010_101_010)
   var accepted = 0
   for links in 0..512 {
     var blocks = List<Text>()
     for outer in 0..3 {
       inner = [0, 1, 2].filter(at => ((links >> (outer * 3 + at)) & 1) == 1)
-      blocks.push(block("B{outer}", inner.map(at => insert("B{at}"))))
+      placements = inner.map(at => insert("B{at}", "60={(invisible >> (outer * 3 + at)) & 1}"))
+      blocks.push(block("B{outer}", placements))
     }
 
     _ = with_blocks(blocks, [insert("B0")]) catch :circular_blocks(names) {
