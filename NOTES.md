@@ -61,6 +61,8 @@
 - Other damage that leaves a well-formed file isn't noticed, such as a changed number, a lost layer,
   or a shape that has run on from an unsupported one.
 - A name that isn't UTF-8 is read as Windows-1252, or refused if the header gives another code page.
-- Circular blocks are refused even if the model never places them, and so is a placement of a block
-  that has no definition or several.
+- Circular blocks are refused even if the model never places them, or they place each other
+  invisibly.
+- A placement of a block that has no definition or several is refused, unless it's invisible or on a
+  print sheet.
 - Choosing a layer that no drawing has is refused, since it's probably misspelled.

@@ -174,6 +174,11 @@ fn Directory.blocks_placed_by(self, entities: [Entity]) -> List<Int> {
   var targets = List<Int>()
   for entity in entities {
     if entity is :insert(insert) and @find(insert.block_name) is some(at) { targets.push(at) }
+
+    // An invisible placement loses nothing if its block is missing, so that isn't refused.
+    if entity is :invisible_insert(name) and @targets.get(names.key(name)) is some(:local(at)) {
+      targets.push(at)
+    }
   }
 
   targets
@@ -247,6 +252,7 @@ fn link(base: Vector, entities: [Entity], directory: Directory) -> Block {
     match entity {
       :figure(figure) => block.figures.push(figure)
       :omitted(omitted) => block.omitted.push(omitted)
+      :invisible_insert(_) => block.omitted.push(Omitted { kind: "INSERT", reason: :invisible })
       :insert(insert) => if directory.find(insert.block_name) is some(at) {
         block.placements.push(Placement { block: at, grid: insert.grid, style: insert.style })
       } else {

@@ -54,6 +54,13 @@ test "a placement has to name exactly one block" {
   expect with_blocks(twins, [insert("Elm")]) fails :missing_block("Elm")
 }
 
+test "an invisible placement is left out, and needn't name a block" {
+  unseen = insert("Elm", "60=1")
+  for each in with_blocks([block("Oak", [unseen])], [unseen]).blocks {
+    expect each.omitted == [Omitted { kind: "INSERT", reason: :invisible }]
+  }
+}
+
 test "the placement of another file is left out" {
   model = with_blocks(["BLOCK 2=Map 70={each(4, 8, 12, 36)} ENDBLK"], [insert("Map")]).blocks[1]
   expect model.placements.is_empty()

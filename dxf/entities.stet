@@ -9,13 +9,18 @@ import ./layers { LayerTable }
 import ./names { CodePage }
 import ./records { Group, Reader, Record }
 
-pub type Entity = figure(Figure) | insert(Insert) | omitted(Omitted)
+pub type Entity =
+  | figure(Figure)
+  | insert(Insert)
+  // The name of a block that's placed invisibly. That shows nothing, but can still be circular.
+  | invisible_insert(Text)
+  | omitted(Omitted)
 
 pub spec fn Entity.is_on(self, layer_count: Int) -> Bool {
   match self {
     :figure(figure) => figure.style.layer < layer_count
     :insert(insert) => insert.style.layer < layer_count
-    :omitted(_) => true
+    :invisible_insert(_) | :omitted(_) => true
   }
 }
 
@@ -78,7 +83,10 @@ pub fn read_entity(
   // What's in a block goes wherever that is placed, even if it was first drawn on a print sheet.
   is_on_sheet = home is :sheet or (home is :entities_section and record.has_flag(67, 1))
   if is_on_sheet { return omit(record.kind, :paper_space) }
-  if record.has_flag(60, 1) { return omit(record.kind, :invisible) }
+  if record.has_flag(60, 1) {
+    if record.kind != "INSERT" { return omit(record.kind, :invisible) }
+    return :invisible_insert(names.decode(record.required(2), code_page))
+  }
 
   shape: Shape = match record.kind {
     "LINE" => :line(Line { start: point(record, 10), end: point(record, 11) })

@@ -88,7 +88,7 @@ test entity {
   ["SPLINE 10=x"]                                 => omit("SPLINE", :unsupported)
   ["POLYLINE 70=64", "VERTEX 71=1", "SEQEND"]     => omit("POLYLINE mesh", :unsupported)
   ["LWPOLYLINE 10=1 20=2"]                        => omit("LWPOLYLINE", :empty)
-  ["INSERT 60=1 2=Oak 10=0 20=0"]                 => omit("INSERT", :invisible)
+  ["INSERT 60=1 2=Oak 10=0 20=0"]                 => :invisible_insert("Oak")
   ["POLYLINE 67=1", "VERTEX 10=1 20=2", "SEQEND"] => omit("POLYLINE", :paper_space)
 }
 

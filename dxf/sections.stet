@@ -163,7 +163,7 @@ fn Parser.read_entities(edit self, home: Home) -> List<Entity> {
     // A SEQEND only closes the list of a placement's attributes.
     if record.kind == "SEQEND" { continue }
     entity = read_entity(record, edit @reader, edit @table, @code_page, home)
-    if entity is not :omitted(_) { @count_true_color(record) }
+    if entity is :figure(_) | :insert(_) { @count_true_color(record) }
     entities.push(entity)
   }
 
