@@ -42,6 +42,10 @@ test "whether an arc goes round doesn't depend on where it starts" {
   expect arc(0.0, 1.0, start, start + each(0.0, 1e-8, 180.0, 360.0 - 1e-8)) is :arc(_)
 }
 
+test "a sliver that ends at 0 degrees isn't a circle" {
+  expect arc(0.0, 50.0, 359.9999999999, 0.0) is :arc(_)
+}
+
 test "a mirrored polyline bulges the other way" {
   expect path(4.0, 0.5, -1.0, true).flattened(scaled(-1.0, 1.0)) == path(-4.0, -0.5, 1.0, true)
   expect path(4.0, 0.5, -1.0, true).flattened(scaled(-1.0, -1.0)) == path(-4.0, 0.5, -1.0, true)
