@@ -46,6 +46,25 @@ test "a sliver that ends at 0 degrees isn't a circle" {
   expect arc(0.0, 50.0, 359.9999999999, 0.0) is :arc(_)
 }
 
+fn sweep_of(shape: Shape) -> F64 {
+  if shape is :arc(found) { (found.end - found.start).floor_mod(360.0) } else { 360.0 }
+}
+
+test "an arc keeps its length, however nearly its ends meet and however it's turned" (turn: u16) {
+  gap = each(1e-13, 1e-10, 1e-8, 1.0)
+  meeting = each(0.0, 30.0, 180.0)
+  (before, after) = (meeting - gap * each(0.5, 1.0), meeting + gap * each(0.0, 0.5))
+
+  // Programs write angles from 0 to 360, or from -180 to 180.
+  lowest = each(0.0, -180.0)
+  [start, end] = [before, after].map(angle => (angle - lowest).floor_mod(360.0) + lowest)
+    else panic("there are two angles")
+
+  transform = Transform.turn(F64(turn) / 7.0).after(scaled(each(1.0, -1.0), 1.0))
+  expect sweep_of(try arc(0.0, 1.0, start, end).flattened(transform)) < 2.0 * gap + 1e-12
+  expect sweep_of(try arc(0.0, 1.0, end, start).flattened(transform)) > 360.0 - 2.0 * gap - 1e-9
+}
+
 test "a mirrored polyline bulges the other way" {
   expect path(4.0, 0.5, -1.0, true).flattened(scaled(-1.0, 1.0)) == path(-4.0, -0.5, 1.0, true)
   expect path(4.0, 0.5, -1.0, true).flattened(scaled(-1.0, -1.0)) == path(-4.0, 0.5, -1.0, true)
