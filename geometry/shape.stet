@@ -24,7 +24,9 @@ const full_turn_tolerance = 1e-9
 // equal, and a reader could take it for an empty one.
 pub fn Shape.arc_or_circle(circle: Circle, start: F64, end: F64) -> Shape {
   sweep = (end - start).floor_mod(360.0)
-  has_gone_round = sweep < full_turn_tolerance and (end - start).abs() > 180.0
+
+  // Angles that are just under a turn apart, as from 359.9 to 0, only make a sliver.
+  has_gone_round = sweep < full_turn_tolerance and (end - start).abs() >= 360.0
   if has_gone_round or sweep > 360.0 - full_turn_tolerance { return :circle(circle) }
   :arc(Arc { circle, start: start.floor_mod(360.0), end: end.floor_mod(360.0) })
 }
