@@ -86,6 +86,12 @@ void has_the_default_limits_in_the_readme() {
   EXPECT(options.max_pieces == 2000000 && options.max_bytes == 1000000000);
 }
 
+void takes_the_largest_limits() {
+  planflat::Options options;
+  options.max_pieces = options.max_bytes = INT64_MAX;
+  EXPECT(planflat::flatten({park}, options).dxf == planflat::flatten({park}).dxf);
+}
+
 void takes_empty_arguments() {
   planflat::Options none_chosen;
   none_chosen.layers.emplace();
@@ -180,6 +186,7 @@ int main() {
   converts_units();
   reports_what_the_plan_drops();
   has_the_default_limits_in_the_readme();
+  takes_the_largest_limits();
   takes_empty_arguments();
   throws_refusals();
   survives_bad_options();
