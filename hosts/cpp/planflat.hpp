@@ -1,6 +1,7 @@
 // The library in C++17's own types. It keeps no state, and frees all that a call allocates.
 #pragma once
 
+#include <algorithm>
 #include <cstdint>
 #include <new>
 #include <optional>
@@ -73,6 +74,9 @@ inline void check(planflat_TryStatus status) {
   if (status != planflat_RETURNED) throw std::logic_error(planflat_stopped());
 }
 
+// Nothing in the library can be larger than 2^56, so a higher limit means the same as that one.
+inline int64_t to_size(int64_t limit) { return std::min(limit, int64_t{1} << 56); }
+
 inline std::string copy(const planflat_Text &text) { return {text.data, text.size}; }
 
 inline Flat copy(const planflat_Flat &given) {
@@ -117,8 +121,8 @@ inline Flat flatten(const std::vector<std::string_view> &drawings, const Options
 
   planflat_Options settings{};
   settings.layers.kind = planflat_Choice_all;
-  settings.max_pieces = options.max_pieces;
-  settings.max_bytes = options.max_bytes;
+  settings.max_pieces = detail::to_size(options.max_pieces);
+  settings.max_bytes = detail::to_size(options.max_bytes);
 
   std::vector<planflat_Text> names;
   if (options.layers) {
