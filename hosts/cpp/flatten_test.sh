@@ -33,6 +33,19 @@ refuses 1 "flatten: can't read examples" examples
 refuses 1 "flatten: can't read $work/missing.dxf" "$work/missing.dxf"
 refuses 2 "usage: flatten [--layer NAME]... [--max-pieces N] DRAWING.dxf... > PLAN.dxf" --layer
 
+# A drawing can't add a line to the report, or erase one, through a name or a kind.
+printf '%s\n' 0 SECTION 2 ENTITIES 0 LINE 8 'A\U+000Aleft out: 9' 10 0 20 0 11 1 21 1 \
+  0 "$(printf 'B\033[2J')" 0 ENDSEC 0 EOF > "$work/forged.dxf"
+"$flatten" "$work/forged.dxf" > /dev/null 2> "$work/report"
+diff - "$work/report" <<END
+written: 0 on layer 0
+written: 1 on layer A�left out: 9
+left out: 1 B�[2J (unsupported)
+END
+printf '%s\n' 0 SECTION 2 ENTITIES 0 INSERT 2 'A\U+000D\U+0000B' 10 0 20 0 0 ENDSEC 0 EOF \
+  > "$work/forged.dxf"
+refuses 1 "$work/forged.dxf: block A��B is placed, but never defined" "$work/forged.dxf"
+
 # The largest plan that the default limit allows has a million trees, of two pieces each.
 forest() {
   printf '%s\n' 0 SECTION 2 BLOCKS 0 BLOCK 2 Tree 0 CIRCLE 10 0 20 0 40 2 0 ENDBLK 0 ENDSEC \
