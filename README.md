@@ -37,7 +37,8 @@ std::optional<std::string> plan_to_cut(std::string_view site, std::string_view s
   try {
     planflat::Flat flat = planflat::flatten({site, survey}, options);
     for (const planflat::Omission &omission : flat.omissions) {
-      std::cerr << "left out " << omission.count << " " << omission.kind << "\n";
+      std::string kind = planflat::printable(omission.kind);
+      std::cerr << "left out " << omission.count << " " << kind << "\n";
     }
     return flat.dxf;
   } catch (const planflat::Refusal &refusal) {
@@ -49,6 +50,7 @@ std::optional<std::string> plan_to_cut(std::string_view site, std::string_view s
 
 The report's `layers` lists every layer, chosen or not. Its `sources` says which drawings were
 scaled to another unit, and which had RGB colors or clipped blocks, neither of which the plan keeps.
+Names and kinds are as the drawings give them, and `printable` replaces their control characters.
 NOTES.md has the detailed rules.
 
 | Option | Default | What it limits |

@@ -4,6 +4,7 @@
 must only panic explicitly
 must terminate
 
+import printf
 import vectors { vec3 }
 import ./dxf/drawing { Drawing }
 import ./dxf/entities { Omitted }
@@ -95,7 +96,10 @@ spec fn Flat.is_true_to(self, shown: Inventory, choice: Choice) -> Bool {
 }
 
 // Says what's wrong, in a phrase for the person who chose the drawings.
-export fn describe(problem: Problem) -> Text { "{problem}" }
+export fn describe(problem: Problem) -> Text { printable("{problem}") }
+
+// Replaces the control characters in a name or a kind, so that it can't forge or erase other lines.
+export fn printable(text: Str) -> Text { printf.replace_control_chars(text) }
 
 type Job { plan: Plan, budget: Budget, unit: Unit = :unstated, sources: List<Source> = [] }
   claim shape_total(@plan.layers) <= @budget.spent

@@ -72,11 +72,11 @@ void print_report(const planflat::Flat &flat, const std::vector<std::string> &pa
   }
   for (const planflat::Layer &layer : flat.layers) {
     std::cerr << (layer.is_chosen ? "written: " : "not chosen: ") << layer.shape_count
-              << " on layer " << layer.name << "\n";
+              << " on layer " << planflat::printable(layer.name) << "\n";
   }
   for (const planflat::Omission &omission : flat.omissions) {
-    std::cerr << "left out: " << omission.count << " " << omission.kind << " ("
-              << explain(omission.reason) << ")\n";
+    std::cerr << "left out: " << omission.count << " " << planflat::printable(omission.kind)
+              << " (" << explain(omission.reason) << ")\n";
   }
 }
 

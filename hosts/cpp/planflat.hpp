@@ -139,4 +139,13 @@ inline Flat flatten(const std::vector<std::string_view> &drawings, const Options
   return detail::copy(result.ok);
 }
 
+// A drawing can put any characters in a layer's name or an omission's kind, so pass those through
+// this before you show them. A Refusal's message is safe already.
+inline std::string printable(std::string_view text) {
+  detail::Heap memory;
+  planflat_Text result;
+  detail::check(planflat_try_printable(&memory.heap, {text.data(), text.size()}, &result));
+  return detail::copy(result);
+}
+
 }  // namespace planflat
