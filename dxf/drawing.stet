@@ -124,6 +124,13 @@ fn dependencies_first(definitions: [Definition]) -> List<Definition> {
     }
   }
 
+  // No block is dropped, so a circular one can't get through that way.
+  claim if succeeds {
+    every given in definitions {
+      any each in result { identical(each, given) }
+    }
+  }
+
   directory = Directory.new(definitions)
   var placed = List<List<Int>>()
   for definition in definitions {
@@ -223,12 +230,33 @@ fn names_in(cycle: Cycle, definitions: [Definition]) -> List<Text> {
   members.map(member => member.name)
 }
 
+// Says that a block has this entity as it was read. A placement is only left out if it's invisible
+// or its block is in another file.
+spec fn Block.holds(self, entity: Entity, directory: Directory) -> Bool {
+  match entity {
+    :figure(figure) => any each in @figures { identical(each, figure) }
+    :omitted(omitted) => @omitted.has(omitted)
+    :invisible_insert(_) => @omitted.has(Omitted { kind: "INSERT", reason: :invisible })
+    :insert(insert) => match directory.targets.get(names.key(insert.block_name)) {
+      some(:local(block)) => any each in @placements {
+        identical(each, Placement { block, grid: insert.grid, style: insert.style })
+      }
+      some(:external) => @omitted.has(Omitted { kind: "INSERT", reason: :external })
+      else => false
+    }
+  }
+}
+
 fn link(base: Vector, entities: [Entity], directory: Directory) -> Block {
   claim never panics
 
   // **Nothing goes missing.**
   claim if succeeds {
     result.figures.size + result.placements.size + result.omitted.size == entities.size
+  }
+
+  claim if succeeds {
+    identical(result.base, base) and every entity in entities { result.holds(entity, directory) }
   }
 
   claim if succeeds {
