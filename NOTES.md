@@ -11,6 +11,16 @@
   ellipses or RGB colors, which is why stretched curves and RGB colors are reported and not written.
   The output goes beyond that release in two ways: it has `$INSUNITS`, and it keeps layer names that
   are long or have spaces.
+- **Should a file's size be limited?** That's left to the caller. A file is read whole before its
+  pieces are counted, and a contrived one can take about 120 times its size in memory.
+- **Should what a drawing hides be cut?** Layers that are off or frozen are written if they're
+  chosen, as all are by default, and clipped blocks are written whole. Both could be left out and
+  counted instead.
+- **Should a stretched curve be cut?** It's left out and counted. It could be written as short lines
+  instead, given a tolerance.
+- **How strict should reading be?** An unknown section, a wrong count of vertices, color 257 and a
+  whole number written as `1.0` are all refused. If the studio's programs write any of those, it
+  could be accepted, though the first two can hide lost shapes.
 
 ## Rules that must always hold
 1. A shape on the default layer inside a block takes its placement's layer. Any other keeps its own.
@@ -31,6 +41,7 @@
 - An arc that goes all the way round is written as a circle. One with equal angles stays as it is.
 - Meshes, polylines with fewer than two vertices, invisible entities, entities on any print sheet
   and placements of other files are left out and counted. A placement that's left out counts as one.
+- A placement's attribute counts once, even in a grid. Its definition counts for each copy.
 - A clipped block is written whole. The report counts a drawing's clipping boundaries.
 
 ### Layers and colors
@@ -38,6 +49,7 @@
   match ss. A layer keeps its first spelling.
 - Only the caller's choice decides what's written, by the layer that a shape ends up on. It doesn't
   matter whether a layer is off or frozen, or whether the placement's own layer was chosen.
+- A layer that's defined twice in one drawing has the last color that it's given.
 - Color 7 goes to a layer with no color or definition, and to "by block" outside every block.
 - Every shape is written with its own color number. An RGB color gives way to the palette color
   that's saved with it, or to its layer's if there's none.
@@ -58,8 +70,10 @@
   shape in a section that would otherwise be passed over.
 - A polyline is refused if it states a number of vertices and has another. So is a block, placement
   or other supported shape with a point (group 10) too many, even one that would be left out.
-- Other damage that leaves a well-formed file isn't noticed, such as a changed number, a lost layer,
-  or a shape that has run on from an unsupported one.
+- Other damage that leaves a well-formed file isn't noticed, such as a changed number, a lost group
+  that has a default, or a shape that has run on from a record whose points can't be counted.
+- Whatever follows the EOF record is ignored, so of two files that are joined end to end, only the
+  first is read.
 - A name that isn't UTF-8 is read as Windows-1252, or refused if the header gives another code page.
 - Circular blocks are refused even if the model never places them, or they place each other
   invisibly.

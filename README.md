@@ -59,11 +59,13 @@ NOTES.md has the detailed rules.
 | `max_bytes` | 1,000,000,000 | The flat drawing's size |
 
 Two million lines, in a file of 330 MB, took the small caller about 6 seconds and 1.1 GB.
+Neither limit covers reading: a contrived file of 40 MB took 4.8 GB. So if drawings come from
+strangers, limit their size. Lower `max_bytes` too, since a tiny file can expand to reach it.
 
 ## What's proved
 
 These hold for every call of `flatten` that returns a plan. They start from the layers, blocks and
-shapes that the reader found in each file, and the block that it found for each placement. Reading
+shapes that the reader found in each file, once each placement has been linked to its block. Reading
 is only tested.
 
 - **Layers.** Through any depth of blocks, a shape on layer 0 takes the layer of the nearest
@@ -81,7 +83,8 @@ is only tested.
   by one factor in every direction.
 - **Limits.** The report's layers count at most `max_pieces` shapes, and the text has at most
   `max_bytes` bytes.
-- **Circular blocks.** In a drawing that's accepted, no block contains itself.
+- **Circular blocks.** In a drawing that's accepted, no block contains itself through visible
+  placements. Refusing a circle that has an invisible one is only tested.
 
 And for any call:
 
@@ -97,6 +100,8 @@ what a drawing shows and what text that makes.
 - The claims call the library's own code for the geometry, the factors between units, matching names
   in any case, escaping names and printing numbers. So they don't show that those are right. That
   includes where a shape lands, and whether a curve counts as distorted.
+- Sorting is proved to keep every block, and linking to keep every entity of a block as it was read.
+  That `Drawing.parse` passes each of them the right things is only tested.
 - They show that the text is as dxf/format.stet says, and not that this is good DXF.
 - They don't show that a good drawing is accepted, or which refusal a bad one gets.
 - Sorting the blocks isn't proved not to panic. It would on more than 2^30 blocks or placements, or
@@ -118,6 +123,8 @@ layer table, what counts as a piece, and the C++ code.
   polyline and every reason for leaving a shape out.
 - tests/damage.tests damages drawings at random. Each has to be refused without a panic, or make a
   plan that reads back unchanged.
+- tests/losses.tests damages sections, records, vertices and applications' lists in ways that leave
+  a well-formed file. Each has to be refused, or make the same plan as the whole drawing.
 - test/hosts.sh runs the C++ tests, which include very deep, wide and long drawings.
 
 All of the test drawings were written for this project. None came from a CAD program, and the output

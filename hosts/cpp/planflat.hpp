@@ -16,7 +16,8 @@ namespace planflat {
 
 // planflat.h says what each field of these means.
 struct Options {
-  std::optional<std::vector<std::string>> layers;  // In UTF-8. Leave this unset to write them all.
+  // In UTF-8. Leave this unset to write them all. To write none, call emplace(), as {} unsets it.
+  std::optional<std::vector<std::string>> layers;
   int64_t max_pieces = planflat_default_max_pieces;
   int64_t max_bytes = planflat_default_max_bytes;
 };
