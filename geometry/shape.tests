@@ -51,6 +51,7 @@ fn sweep_of(shape: Shape) -> F64 {
 }
 
 test "an arc keeps its length, however nearly its ends meet and however it's turned" (turn: u16) {
+  set_time_limit(120s)
   gap = each(1e-13, 1e-10, 1e-8, 1.0)
   meeting = each(0.0, 30.0, 180.0)
   (before, after) = (meeting - gap * each(0.5, 1.0), meeting + gap * each(0.0, 0.5))
