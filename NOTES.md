@@ -1,43 +1,36 @@
 # Notes
 
 ## Open questions
-- **Which shapes are "a basic set"?** Taken as lines, arcs, circles and polylines, since buildings
-  are nearly always drawn as polylines.
-- **How much expansion is "excessive"?** The caller sets the limit, and there's a default.
-- **What does "every unsupported shape" cover?** Taken as every one that the plan would have had:
-  once for each time that its block is placed, and whether or not its layer was chosen. A block that
-  is never placed adds nothing to the count.
-- **Does the cutting program read release 12?** It's taken to, as the simplest version. That has no
-  ellipses or RGB colors, which is why stretched curves and RGB colors are reported and not written.
-  The output goes beyond that release in two ways: it has `$INSUNITS`, and it keeps layer names that
-  are long or have spaces.
-- **Should a file's size be limited?** That's left to the caller. A file is read whole before its
-  pieces are counted, and a contrived one can take about 120 times its size in memory.
-- **Should what a drawing hides be cut?** Layers that are off or frozen are written if they're
-  chosen, as all are by default, and clipped blocks are written whole. Both could be left out and
-  counted instead.
-- **Should a stretched curve be cut?** It's left out and counted. It could be written as short lines
-  instead, given a tolerance.
-- **How strict should reading be?** An unknown section, a wrong count of vertices, color 257 and a
-  whole number written as `1.0` are all refused. If the studio's programs write any of those, it
-  could be accepted, though the first two can hide lost shapes.
+None.
 
 ## Rules that must always hold
 1. A shape on the default layer inside a block takes its placement's layer. Any other keeps its own.
 2. Every shape comes out in the palette color that the drawing gives it.
 3. Every shape lands where the drawing shows it, however its blocks were moved, turned or mirrored.
-4. Nothing goes missing silently. Each shape is written, is on a layer that wasn't chosen, or is
-   counted by kind in the report.
-5. Only the chosen layers get cut.
+   A window and a scale move the whole plan as one.
+4. Nothing goes missing silently. Each shape is written, is on a layer that wasn't chosen, is
+   counted as trimmed by the window or outside it, or is counted by kind in the report.
+5. Only the chosen layers get cut. The frame is the one exception.
 6. Circular blocks and excessive expansion are refused. No drawing hangs or crashes the cutting
    program.
+7. Everything on a chosen layer that lies inside the window is cut, once and in its right place, and
+   nothing outside it is.
+8. Each layer's whole, trimmed and outside shapes add up to its count without a window.
+9. At 1:N, every length on the model is the real length divided by N, whatever units the drawings
+   use.
 
 ## Other rules
 ### Shapes
+- The supported shapes are lines, arcs, circles and polylines. Any other is counted once for each
+  time that its block is placed, whether or not its layer was chosen, and wherever it lies. A block
+  that is never placed adds nothing to the count.
+- The plan is release 12, which has no ellipses or RGB colors. It goes beyond that release in two
+  ways: it has `$INSUNITS`, and it keeps layer names that are long or have spaces.
 - The plan is seen from above, so heights are dropped. So are line types and widths.
 - Blocks may also be scaled, and placed in a grid. A block's own shapes come before those it places.
 - An arc, a circle or a curved polyline that ends up out of round by more than a millionth is left
-  out whole, and counted as distorted. Straight shapes can be stretched freely.
+  out whole, and counted as distorted. It's never written as short lines. Straight shapes can be
+  stretched freely.
 - An arc that goes all the way round is written as a circle. One with equal angles stays as it is.
 - Meshes, polylines with fewer than two vertices, invisible entities, entities on any print sheet
   and placements of other files are left out and counted. A placement that's left out counts as one.
@@ -60,7 +53,35 @@
 - Each keeps its own coordinates and its own blocks. Layers with the same name become one, which has
   the first drawing's color, though each shape keeps the color that its own drawing gave it.
 - Lengths are converted to the unit of the first drawing that states one. A drawing that states none
-  isn't scaled.
+  is taken to be in that unit. The caller's unit only counts if none of them states one, and the
+  plan then states it.
+
+### The window
+- Its edge is inside, so a line along it is kept. Touching it from outside at a point leaves no
+  part. What's within half a millionth of its longer side is taken as on the edge, and a part that's
+  no longer than that is taken as a point.
+- Lines stay lines, and trimmed arcs and circles become arcs. Trimmed polylines become open ones
+  that keep their direction and their true curves.
+- Each unbroken stretch is one part, even where it passes a closed shape's starting point. An open
+  polyline isn't closed, even if its ends meet.
+- Parts keep their shape's layer, color and place in the order. Among themselves, they're in the
+  order that they begin along the shape, which for a circle is counterclockwise from the window's x
+  axis.
+- A shape with no length, such as an arc with equal angles, is whole if its point is inside.
+- A shape counts once, however many parts it leaves. A window with nothing in it isn't an error.
+
+### The scale and the frame
+- The window is given at full size. Without one, scaling is about 0,0.
+- The small caller takes a fractional scale as a decimal, such as 2.5, and refuses 1/500 and 1:500.
+- The factor that the report gives for a drawing is the one to the drawings' combined unit. It
+  doesn't include the scale.
+- The frame is written last, as one closed polyline, counterclockwise from 0,0, in color 7. The plan
+  defines its layer, but the report doesn't list it, and it can't be chosen.
+
+### Limits
+- The caller says how much expansion is excessive, and there's a default. Pieces are counted before
+  trimming, and the frame isn't one. The limit on bytes applies to what's written, frame included.
+- Limiting a file's size is left to the caller. A file is read whole before its pieces are counted.
 
 ### Refusals
 - One refused drawing refuses the whole call, and nothing is written.
@@ -68,6 +89,7 @@
   are refused. That includes one with an application's list (group 102) that's never closed.
 - A section that the format doesn't have is refused. So is a layer, block, placement or supported
   shape in a section that would otherwise be passed over.
+- Color 257 is refused, and so is a whole number that's written as `1.0`.
 - A polyline is refused if it states a number of vertices and has another. So is a block, placement
   or other supported shape with a point (group 10) too many, even one that would be left out.
 - Other damage that leaves a well-formed file isn't noticed, such as a changed number, a lost group
@@ -80,3 +102,9 @@
 - A placement of a block that has no definition or several is refused, unless it's invisible or on a
   print sheet.
 - Choosing a layer that no drawing has is refused, since it's probably misspelled.
+- A setting's refusal says which setting is wrong. These are refused: a number that isn't finite; a
+  width, height or scale that isn't above zero; a scale when no unit is stated or given; a frame
+  without a window; and a frame whose layer is blank, is 0, or is one that a drawing has.
+- For choosing and for the frame, a drawing has a layer if it defines it, or puts a supported shape
+  or a placement on it.
+- A call is refused if the window or the scale takes a shape past the largest number.
