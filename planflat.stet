@@ -31,6 +31,8 @@ pub data Options {
   max_pieces: Size = default_max_pieces,
   // The largest that the flat drawing may be.
   max_bytes: Size = default_max_bytes,
+  // The drawings' unit, if none of them states one. It's ignored otherwise.
+  unit: Unit = :unstated,
 }
 
 // What was done to one of the drawings.
@@ -43,7 +45,8 @@ pub data Source {
 }
 
 pub data Report {
-  // The flat drawing's unit, which is that of the first drawing that gives one.
+  // The flat drawing's unit, which is that of the first drawing that gives one, or else the
+  // caller's.
   unit: Unit,
   // One for each drawing, in order.
   sources: List<Source>,
@@ -65,7 +68,7 @@ export fn flatten(drawings: [[u8]], options: Options) -> Flat fails Refusal {
     every file in drawings { drawing_in(file) is not none }
   }
 
-  claim if succeeds { result.is_true_to(inventory_of(drawings), options.layers) }
+  claim if succeeds { result.is_true_to(inventory_of(drawings), options) }
 
   // **The limits.**
   claim if succeeds { shape_total(result.report.layers) <= options.max_pieces }
@@ -80,16 +83,18 @@ export fn flatten(drawings: [[u8]], options: Options) -> Flat fails Refusal {
     job.add(file) catch problem { fail Refusal { drawing: at, problem } }
   }
 
-  job.finish(options.max_bytes) catch problem { fail Refusal { drawing: none, problem } }
+  job.finish(options) catch problem { fail Refusal { drawing: none, problem } }
 }
 
-spec fn Flat.is_true_to(self, shown: Inventory, choice: Choice) -> Bool {
+spec fn Flat.is_true_to(self, shown: Inventory, options: Options) -> Bool {
+  unit = if shown.unit is :unstated { options.unit } else { shown.unit }
+
   // **Only the chosen layers.** The text has every shape that ends up on one, and nothing else.
-  cuts = respelled(wanted(shown.marks, choice), @report.layers)
-  @dxf == dxf_text(shown.unit, @report.layers, cuts)
-    and @report.unit == shown.unit
+  cuts = respelled(wanted(shown.marks, options.layers), @report.layers)
+  @dxf == dxf_text(unit, @report.layers, cuts)
+    and @report.unit == unit
     // **Nothing goes missing.** The report counts each shape on its layer, or else by its kind.
-    and accounts_for(@report.layers, shown.marks, choice)
+    and accounts_for(@report.layers, shown.marks, options.layers)
     and every omitted: Omitted {
       times_reported(@report.omissions, omitted) == shown.left_out.count_of(omitted)
     }
@@ -125,21 +130,18 @@ fn Job.add(edit self, file: [u8]) {
   @sources.push(Source { unit: drawing.unit, scale, ignored: drawing.ignored })
 }
 
-fn Job.finish(self, max_bytes: Size) -> Flat {
+fn Job.finish(self, options: Options) -> Flat {
+  proved require @plan.choice == options.layers
   claim never panics
-  claim if succeeds { result.is_true_to(@inventory(), @plan.choice) }
+  claim if succeeds { result.is_true_to(@inventory(), options) }
   claim if succeeds {
-    result.report.layers == @plan.layers and result.dxf.size <= max_bytes
+    result.report.layers == @plan.layers and result.dxf.size <= options.max_bytes
   }
 
   proof plan_is_faithful(@plan)
   @plan.check_choice()
-  report = Report {
-    unit: @unit,
-    sources: @sources,
-    layers: @plan.layers,
-    omissions: @plan.omissions(),
-  }
+  unit = if @unit is :unstated { options.unit } else { @unit }
+  report = Report { unit, sources: @sources, layers: @plan.layers, omissions: @plan.omissions() }
 
-  Flat { dxf: write_plan(@plan, @unit, max_bytes), report }
+  Flat { dxf: write_plan(@plan, unit, options.max_bytes), report }
 }

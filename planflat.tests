@@ -93,6 +93,16 @@ test "a converted drawing keeps its proportions, so its circles stay round" {
   ]))
 }
 
+test "the caller's unit only counts if no drawing states one" {
+  unstated = flatten([in_unit(0).bytes, in_unit(0).bytes], Options { unit: :feet })
+  expect unstated.report.unit == :feet and unstated.report.sources[0].unit == :unstated
+  expect unstated.dxf == flatten([in_unit(2).bytes, in_unit(2).bytes], Options {}).dxf
+
+  (first, second) = each((0, 6), (6, 0))
+  expect flatten([in_unit(first).bytes, in_unit(second).bytes], Options { unit: :feet })
+    == flatten([in_unit(first).bytes, in_unit(second).bytes], Options {})
+}
+
 test "a unit that the format doesn't have is refused" {
   expect flatten_one(in_unit(24)).report.unit == :survey_miles
   expect flatten_one(in_unit(each(-1, 25))) fails Refusal { drawing: 0, problem: :malformed(_) }

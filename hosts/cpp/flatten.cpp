@@ -8,7 +8,8 @@
 namespace {
 
 const char usage[] =
-    "usage: flatten [--layer NAME]... [--max-pieces N] DRAWING.dxf... > PLAN.dxf\n";
+    "usage: flatten [--layer NAME]... [--max-pieces N] [--unit mm|cm|m|in|ft]\n"
+    "               DRAWING.dxf... > PLAN.dxf\n";
 
 struct Command {
   std::vector<std::string> paths;
@@ -20,6 +21,16 @@ bool parse_limit(std::string_view text, int64_t &limit) {
   return error == std::errc() && end == text.data() + text.size() && limit >= 0;
 }
 
+planflat_Unit parse_unit(std::string_view text) {
+  if (text == "mm") return planflat_Unit_millimeters;
+  if (text == "cm") return planflat_Unit_centimeters;
+  if (text == "m") return planflat_Unit_meters;
+  if (text == "in") return planflat_Unit_inches;
+  if (text == "ft") return planflat_Unit_feet;
+  throw std::runtime_error("the unit has to be mm, cm, m, in or ft");
+}
+
+// Returns nothing if the usage should be shown, and throws for a setting that can't be read.
 std::optional<Command> parse_command(int count, char **arguments) {
   Command command;
   for (int i = 1; i < count; i++) {
@@ -29,6 +40,8 @@ std::optional<Command> parse_command(int count, char **arguments) {
       command.options.layers->push_back(arguments[++i]);
     } else if (argument == "--max-pieces" && i + 1 < count) {
       if (!parse_limit(arguments[++i], command.options.max_pieces)) return std::nullopt;
+    } else if (argument == "--unit" && i + 1 < count) {
+      command.options.unit = parse_unit(arguments[++i]);
     } else if (argument[0] == '-') {
       return std::nullopt;
     } else {
@@ -93,13 +106,14 @@ void run(const Command &command) {
 }  // namespace
 
 int main(int count, char **arguments) {
-  std::optional<Command> command = parse_command(count, arguments);
-  if (!command) {
-    std::cerr << usage;
-    return 2;
-  }
-
+  std::optional<Command> command;
   try {
+    command = parse_command(count, arguments);
+    if (!command) {
+      std::cerr << usage;
+      return 2;
+    }
+
     run(*command);
     return 0;
   } catch (const planflat::Refusal &refusal) {

@@ -31,7 +31,18 @@ refuses 1 "$work/cut.dxf: the file ends before its EOF record" examples/street.d
 refuses 1 "flatten: no drawing has a layer named Tres" --layer Tres examples/street.dxf
 refuses 1 "flatten: can't read examples" examples
 refuses 1 "flatten: can't read $work/missing.dxf" "$work/missing.dxf"
-refuses 2 "usage: flatten [--layer NAME]... [--max-pieces N] DRAWING.dxf... > PLAN.dxf" --layer
+refuses 2 "usage: flatten [--layer NAME]... [--max-pieces N] [--unit mm|cm|m|in|ft]
+               DRAWING.dxf... > PLAN.dxf" --layer
+
+# Expects the plan to have these groups in a row. Spaces stand for line breaks.
+plan_has() { tr '\n' ' ' < "$work/plan.dxf" | grep -qF " $1 "; }
+
+printf '%s\n' 0 SECTION 2 ENTITIES 0 LINE 10 0 20 0 11 10 21 0 0 ENDSEC 0 EOF > "$work/bare.dxf"
+for unit in in=1 ft=2 mm=4 cm=5 m=6; do
+  "$flatten" --unit "${unit%=*}" "$work/bare.dxf" > "$work/plan.dxf" 2> "$work/report"
+  plan_has "\$INSUNITS 70 ${unit#*=}"
+done
+refuses 1 "flatten: the unit has to be mm, cm, m, in or ft" --unit km "$work/bare.dxf"
 
 # A drawing can't add a line to the report, or erase one, through a name or a kind.
 printf '%s\n' 0 SECTION 2 ENTITIES 0 LINE 8 'A\U+000Aleft out: 9' 10 0 20 0 11 1 21 1 \

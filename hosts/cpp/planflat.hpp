@@ -20,6 +20,7 @@ struct Options {
   std::optional<std::vector<std::string>> layers;
   int64_t max_pieces = planflat_default_max_pieces;
   int64_t max_bytes = planflat_default_max_bytes;
+  planflat_Unit unit = planflat_Unit_unstated;
 };
 
 struct Source {
@@ -124,6 +125,7 @@ inline Flat flatten(const std::vector<std::string_view> &drawings, const Options
   settings.layers.kind = planflat_Choice_all;
   settings.max_pieces = detail::to_size(options.max_pieces);
   settings.max_bytes = detail::to_size(options.max_bytes);
+  settings.unit = options.unit;
 
   std::vector<planflat_Text> names;
   if (options.layers) {
