@@ -11,9 +11,10 @@ import ./dxf/entities { Omitted }
 import ./dxf/format { dxf_text }
 import ./dxf/sections { Ignored }
 import ./dxf/units { Unit }
-import ./dxf/write { write_plan }
+import ./dxf/write { write_pattern }
 import ./flat/expand { Budget, expand }
 import ./flat/inventory { Inventory, drawing_in, inventory_of }
+import ./flat/pattern { Pattern, scaled }
 import ./flat/plan {
   Choice, Omission, Plan, PlanLayer, accounts_for, plan_is_faithful, respelled, shape_total,
   times_reported, wanted,
@@ -33,20 +34,30 @@ pub data Options {
   max_bytes: Size = default_max_bytes,
   // The drawings' unit, if none of them states one. It's ignored otherwise.
   unit: Unit = :unstated,
+  // With 500, the plan is written in millimeters at 1:500.
+  scale: F64? = none,
 }
+
+// Refuses the settings that would be wrong for any drawings.
+fn Options.check(self) {
+  if @scale is some(scale) and not is_positive(scale) { fail Problem.bad_scale }
+}
+
+fn is_positive(number: F64) -> Bool { number.is_finite() and number > 0.0 }
 
 // What was done to one of the drawings.
 pub data Source {
   // The unit that its header gives.
   unit: Unit,
-  // What its lengths were multiplied by, to put them in the plan's unit.
+  // What its lengths were multiplied by, to put them in the drawings' combined unit. The options'
+  // scale is applied after that.
   scale: F64,
   ignored: Ignored,
 }
 
 pub data Report {
-  // The flat drawing's unit, which is that of the first drawing that gives one, or else the
-  // caller's.
+  // The flat drawing's unit. With a scale it's millimeters. Otherwise it's the drawings' combined
+  // unit, which is that of the first one that gives one, or else the caller's.
   unit: Unit,
   // One for each drawing, in order.
   sources: List<Source>,
@@ -74,6 +85,8 @@ export fn flatten(drawings: [[u8]], options: Options) -> Flat fails Refusal {
   claim if succeeds { shape_total(result.report.layers) <= options.max_pieces }
   claim if succeeds { result.dxf.size <= options.max_bytes }
 
+  options.check() catch problem { fail Refusal { drawing: none, problem } }
+
   var job = Job { plan: Plan.new(options.layers), budget: Budget.new(options.max_pieces) }
   for at, file in drawings {
     invariant identical(job.inventory(), inventory_of(drawings[..at]))
@@ -87,12 +100,22 @@ export fn flatten(drawings: [[u8]], options: Options) -> Flat fails Refusal {
 }
 
 spec fn Flat.is_true_to(self, shown: Inventory, options: Options) -> Bool {
-  unit = if shown.unit is :unstated { options.unit } else { shown.unit }
+  full_size_unit = if shown.unit is :unstated { options.unit } else { shown.unit }
 
   // **Only the chosen layers.** The text has every shape that ends up on one, and nothing else.
-  cuts = respelled(wanted(shown.marks, options.layers), @report.layers)
+  full_size = respelled(wanted(shown.marks, options.layers), @report.layers)
+
+  // **The scale.** All of them are scaled by one factor.
+  unit = if options.scale is none { full_size_unit } else { Unit.millimeters }
+  cuts = if options.scale is some(scale) {
+    scaled(full_size, full_size_unit.scale_to(:millimeters) / scale)
+  } else {
+    full_size
+  }
+
   @dxf == dxf_text(unit, @report.layers, cuts)
     and @report.unit == unit
+    and (options.scale is none or full_size_unit is not :unstated)
     // **Nothing goes missing.** The report counts each shape on its layer, or else by its kind.
     and accounts_for(@report.layers, shown.marks, options.layers)
     and every omitted: Omitted {
@@ -130,18 +153,22 @@ fn Job.add(edit self, file: [u8]) {
   @sources.push(Source { unit: drawing.unit, scale, ignored: drawing.ignored })
 }
 
-fn Job.finish(self, options: Options) -> Flat {
+fn Job.finish(take self, options: Options) -> Flat {
   proved require @plan.choice == options.layers
   claim never panics
-  claim if succeeds { result.is_true_to(@inventory(), options) }
+  claim if succeeds { result.is_true_to((old self).inventory(), options) }
   claim if succeeds {
-    result.report.layers == @plan.layers and result.dxf.size <= options.max_bytes
+    result.report.layers == old @plan.layers and result.dxf.size <= options.max_bytes
   }
 
   proof plan_is_faithful(@plan)
   @plan.check_choice()
-  unit = if @unit is :unstated { options.unit } else { @unit }
-  report = Report { unit, sources: @sources, layers: @plan.layers, omissions: @plan.omissions() }
+  layers = @plan.layers
+  omissions = @plan.omissions()
 
-  Flat { dxf: write_plan(@plan, unit, options.max_bytes), report }
+  var pattern = Pattern.new(take @plan, if @unit is :unstated { options.unit } else { @unit })
+  if options.scale is some(scale) { pattern.scale_down(scale) }
+
+  report = Report { unit: pattern.unit, sources: @sources, layers, omissions }
+  Flat { dxf: write_pattern(pattern, options.max_bytes), report }
 }

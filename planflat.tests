@@ -173,4 +173,6 @@ test describe {
   Problem.at(7, "a number")    => "line 7: expected a number"
   :circular_blocks(["A", "B"]) => "these blocks contain themselves: A, B"
   :too_many_pieces(9)          => "the plan expands to more than 9 pieces (max_pieces)"
+  :bad_scale                   => "the scale has to be a finite number above zero"
+  :scale_without_unit          => "the scale needs a unit, and no drawing states one"
 }

@@ -1,4 +1,4 @@
-// Why a drawing is refused.
+// Why a drawing or a setting is refused.
 
 pub type Problem =
   // The file is a binary DXF or a DWG.
@@ -20,6 +20,10 @@ pub type Problem =
   | out_of_range
   // A layer was chosen that no drawing has.
   | unknown_layer(Text)
+  // The scale isn't a finite number above zero.
+  | bad_scale
+  // There's a scale, but no drawing states a unit and the caller gave none.
+  | scale_without_unit
 
 // A place where a file breaks the format. Lines are numbered from 1.
 pub data Damage { line: Int, expected: Text }
@@ -39,6 +43,8 @@ pub Problem is Shown {
       :too_many_bytes(limit) => "the flat drawing would be more than {limit} bytes (max_bytes)"
       :out_of_range => "a shape is moved or scaled past the largest number"
       :unknown_layer(name) => "no drawing has a layer named {name}"
+      :bad_scale => "the scale has to be a finite number above zero"
+      :scale_without_unit => "the scale needs a unit, and no drawing states one"
     }
   }
 }

@@ -1,6 +1,6 @@
 // Writes a plan as a DXF of release 12, which is the version that most cutting programs read.
 
-import /flat/plan { Plan }
+import /flat/pattern { Pattern }
 import /flat/style { ColorIndex }
 import /geometry/shape { Circle, Polyline, Shape }
 import /geometry/transform { Vector }
@@ -9,23 +9,23 @@ import ./format
 import ./names
 import ./units { Unit }
 
-pub fn write_plan(plan: Plan, unit: Unit, max_bytes: Size) -> Text {
-  spec whole = format.dxf_text(unit, plan.layers, plan.cuts())
+pub fn write_pattern(pattern: Pattern, max_bytes: Size) -> Text {
+  spec whole = format.dxf_text(pattern.unit, pattern.layers, pattern.cuts())
   claim if succeeds { result == whole and result.size <= max_bytes }
   claim fails == (whole.size > max_bytes)
 
   var writer = Writer { max_bytes }
-  layer_names = plan.layers.map(layer => names.encode(layer.name))
+  layer_names = pattern.layers.map(layer => names.encode(layer.name))
 
-  writer.header(unit)
+  writer.header(pattern.unit)
 
   writer.begin("SECTION", "TABLES")
   writer.line_type_table()
-  writer.layer_table(plan, layer_names)
+  writer.layer_table(pattern, layer_names)
   writer.text(0, "ENDSEC")
 
   writer.begin("SECTION", "ENTITIES")
-  writer.shapes(plan, layer_names)
+  writer.shapes(pattern, layer_names)
   writer.text(0, "ENDSEC")
   writer.text(0, "EOF")
   writer.output
@@ -99,16 +99,20 @@ fn Writer.line_type_table(edit self) {
   @text(0, "ENDTAB")
 }
 
-fn Writer.layer_table(edit self, plan: Plan, layer_names: [Text]) {
-  require layer_names.size == plan.layers.size
-  proved require every id, layer in plan.layers { layer_names[id] == names.encode(layer.name) }
-  claim @has_added(old self, format.layers_text(plan.layers), succeeds)
+fn Writer.layer_table(edit self, pattern: Pattern, layer_names: [Text]) {
+  require layer_names.size == pattern.layers.size
+  proved require every id, layer in pattern.layers { layer_names[id] == names.encode(layer.name) }
+  claim @has_added(old self, format.layers_text(pattern.layers), succeeds)
 
   @begin("TABLE", "LAYER")
-  @integer(70, plan.layers.count(layer => layer.is_chosen))
+  @integer(70, pattern.layers.count(layer => layer.is_chosen))
   spec start = self
-  for id, layer in plan.layers {
-    invariant @has_added(start, plan.layers[..id].flat_map(each => format.layer_text(each)), true)
+  for id, layer in pattern.layers {
+    invariant @has_added(
+      start,
+      pattern.layers[..id].flat_map(each => format.layer_text(each)),
+      true,
+    )
 
     if not layer.is_chosen { continue }
     @begin("LAYER", layer_names[id])
@@ -120,13 +124,17 @@ fn Writer.layer_table(edit self, plan: Plan, layer_names: [Text]) {
   @text(0, "ENDTAB")
 }
 
-fn Writer.shapes(edit self, plan: Plan, layer_names: [Text]) {
-  require layer_names.size == plan.layers.size
-  proved require every id, layer in plan.layers { layer_names[id] == names.encode(layer.name) }
-  claim @has_added(old self, plan.cuts().flat_map(mark => format.mark_text(mark)), succeeds)
+fn Writer.shapes(edit self, pattern: Pattern, layer_names: [Text]) {
+  require layer_names.size == pattern.layers.size
+  proved require every id, layer in pattern.layers { layer_names[id] == names.encode(layer.name) }
+  claim @has_added(old self, pattern.cuts().flat_map(mark => format.mark_text(mark)), succeeds)
 
-  for at, placed in plan.shapes {
-    invariant @has_added(old self, plan.cuts()[..at].flat_map(mark => format.mark_text(mark)), true)
+  for at, placed in pattern.shapes {
+    invariant @has_added(
+      old self,
+      pattern.cuts()[..at].flat_map(mark => format.mark_text(mark)),
+      true,
+    )
 
     @shape(placed.shape, layer_names[placed.look.layer], placed.look.color)
   }

@@ -90,10 +90,10 @@ spec fn is_among(chosen: Map<Text, Text>?, key: Str) -> Bool {
 pub spec fn shape_total(layers: [PlanLayer]) -> Int { layers.sum(layer => layer.shape_count) }
 
 // The shapes to write, each with its layer's name as the plan spells it.
-pub spec fn Plan.cuts(self) -> [Mark] {
-  @shapes.map(placed => Mark {
+pub spec fn cuts_on(layers: [PlanLayer], shapes: [Placed]) -> [Mark] {
+  shapes.map(placed => Mark {
     shape: placed.shape,
-    layer: @layers.get(placed.look.layer)?.name else "",
+    layer: layers.get(placed.look.layer)?.name else "",
     color: placed.look.color,
   })
 }
@@ -121,7 +121,10 @@ pub spec fn accounts_for(layers: [PlanLayer], marks: [Mark], choice: Choice) -> 
 
 // What a plan's claims come to, in terms that don't need its private fields.
 pub proof fn plan_is_faithful(plan: Plan) {
-  claim identical(plan.cuts(), respelled(wanted(plan.marks, plan.choice), plan.layers))
+  claim identical(
+    cuts_on(plan.layers, plan.shapes),
+    respelled(wanted(plan.marks, plan.choice), plan.layers),
+  )
   claim accounts_for(plan.layers, plan.marks, plan.choice)
 }
 
@@ -216,6 +219,8 @@ fn Plan.id_of(edit self, layer: Layer) -> LayerId {
   @ids_by_key[key] = id
   id
 }
+
+pub fn Plan.into_shapes(take self) -> List<Placed> { @shapes }
 
 // Call this after the last drawing. A misspelled name would leave a layer out with no warning.
 pub fn Plan.check_choice(self) {

@@ -1,6 +1,6 @@
 // The shapes that a plan is made of, and what a transform does to each.
 
-import vectors { Vec3 }
+import vectors { Vec3, vec3 }
 import ./transform { Transform, Vector }
 
 pub type Shape = line(Line) | arc(Arc) | circle(Circle) | polyline(Polyline)
@@ -41,6 +41,12 @@ pub fn Shape.flattened(self, transform: Transform) -> Shape? {
     :circle(circle) => :circle(try circle.flattened(transform))
     :polyline(polyline) => :polyline(try polyline.flattened(transform))
   }
+}
+
+// Scales a flat shape about the origin. Returns none if that takes it past the largest number.
+pub fn Shape.scaled(self, factor: F64) -> Shape? {
+  shape = try @flattened(Transform.scale(vec3(factor, factor, factor)))
+  if shape.is_finite() { shape } else { none }
 }
 
 fn land(transform: Transform, point: Vector) -> Vector {

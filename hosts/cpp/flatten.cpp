@@ -1,5 +1,6 @@
 // A small caller. It prints the flat drawing to standard output, and the report to standard error.
 #include <charconv>
+#include <cstdlib>
 #include <fstream>
 #include <iostream>
 
@@ -8,7 +9,7 @@
 namespace {
 
 const char usage[] =
-    "usage: flatten [--layer NAME]... [--max-pieces N] [--unit mm|cm|m|in|ft]\n"
+    "usage: flatten [--layer NAME]... [--max-pieces N] [--unit mm|cm|m|in|ft] [--scale N]\n"
     "               DRAWING.dxf... > PLAN.dxf\n";
 
 struct Command {
@@ -19,6 +20,14 @@ struct Command {
 bool parse_limit(std::string_view text, int64_t &limit) {
   auto [end, error] = std::from_chars(text.data(), text.data() + text.size(), limit);
   return error == std::errc() && end == text.data() + text.size() && limit >= 0;
+}
+
+// Throws the complaint unless all of the text is a number. The library checks its range.
+double parse_number(const std::string &text, const char *complaint) {
+  char *end;
+  double number = std::strtod(text.c_str(), &end);
+  if (text.empty() || *end != '\0') throw std::runtime_error(complaint);
+  return number;
 }
 
 planflat_Unit parse_unit(std::string_view text) {
@@ -42,6 +51,8 @@ std::optional<Command> parse_command(int count, char **arguments) {
       if (!parse_limit(arguments[++i], command.options.max_pieces)) return std::nullopt;
     } else if (argument == "--unit" && i + 1 < count) {
       command.options.unit = parse_unit(arguments[++i]);
+    } else if (argument == "--scale" && i + 1 < count) {
+      command.options.scale = parse_number(arguments[++i], "the scale has to be N, for 1:N");
     } else if (argument[0] == '-') {
       return std::nullopt;
     } else {
@@ -75,11 +86,12 @@ const char *explain(planflat_Reason reason) {
   throw std::logic_error("the library gave a reason that this program doesn't know");
 }
 
-void print_report(const planflat::Flat &flat, const std::vector<std::string> &paths) {
-  for (size_t i = 0; i < paths.size(); i++) {
+void print_report(const planflat::Flat &flat, const Command &command) {
+  const char *unit = command.options.scale ? "the drawings' combined unit" : "the plan's unit";
+  for (size_t i = 0; i < command.paths.size(); i++) {
     const planflat::Source &source = flat.sources[i];
-    auto note = [&]() -> std::ostream & { return std::cerr << paths[i] << ": "; };
-    if (source.scale != 1) note() << "scaled by " << source.scale << " to the plan's unit\n";
+    auto note = [&]() -> std::ostream & { return std::cerr << command.paths[i] << ": "; };
+    if (source.scale != 1) note() << "scaled by " << source.scale << " to " << unit << "\n";
     if (source.true_colors > 0) note() << source.true_colors << " RGB colors not kept\n";
     if (source.clips > 0) note() << source.clips << " clipping boundaries not applied\n";
   }
@@ -100,7 +112,7 @@ void run(const Command &command) {
   std::vector<std::string_view> drawings(files.begin(), files.end());
   planflat::Flat flat = planflat::flatten(drawings, command.options);
   if (!(std::cout << flat.dxf << std::flush)) throw std::runtime_error("can't write the plan");
-  print_report(flat, command.paths);
+  print_report(flat, command);
 }
 
 }  // namespace

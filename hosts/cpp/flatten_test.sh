@@ -31,7 +31,7 @@ refuses 1 "$work/cut.dxf: the file ends before its EOF record" examples/street.d
 refuses 1 "flatten: no drawing has a layer named Tres" --layer Tres examples/street.dxf
 refuses 1 "flatten: can't read examples" examples
 refuses 1 "flatten: can't read $work/missing.dxf" "$work/missing.dxf"
-refuses 2 "usage: flatten [--layer NAME]... [--max-pieces N] [--unit mm|cm|m|in|ft]
+refuses 2 "usage: flatten [--layer NAME]... [--max-pieces N] [--unit mm|cm|m|in|ft] [--scale N]
                DRAWING.dxf... > PLAN.dxf" --layer
 
 # Expects the plan to have these groups in a row. Spaces stand for line breaks.
@@ -43,6 +43,18 @@ for unit in in=1 ft=2 mm=4 cm=5 m=6; do
   plan_has "\$INSUNITS 70 ${unit#*=}"
 done
 refuses 1 "flatten: the unit has to be mm, cm, m, in or ft" --unit km "$work/bare.dxf"
+
+"$flatten" --unit m --scale 2.5 "$work/bare.dxf" > "$work/plan.dxf" 2> "$work/report"
+plan_has '$INSUNITS 70 4'
+plan_has '10 0 20 0 11 4000 21 0'
+refuses 1 "flatten: the scale needs a unit, and no drawing states one" --scale 200 "$work/bare.dxf"
+for scale in -500 0 nan 1e999; do
+  refuses 1 "flatten: the scale has to be a finite number above zero" \
+    --scale "$scale" examples/street.dxf
+done
+for scale in '' 1:500 1/500 2,5; do
+  refuses 1 "flatten: the scale has to be N, for 1:N" --scale "$scale" examples/street.dxf
+done
 
 # A drawing can't add a line to the report, or erase one, through a name or a kind.
 printf '%s\n' 0 SECTION 2 ENTITIES 0 LINE 8 'A\U+000Aleft out: 9' 10 0 20 0 11 1 21 1 \

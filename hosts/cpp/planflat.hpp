@@ -21,6 +21,7 @@ struct Options {
   int64_t max_pieces = planflat_default_max_pieces;
   int64_t max_bytes = planflat_default_max_bytes;
   planflat_Unit unit = planflat_Unit_unstated;
+  std::optional<double> scale;
 };
 
 struct Source {
@@ -112,9 +113,9 @@ inline Refusal copy(Heap &memory, const planflat_Refusal &given) {
 
 }  // namespace detail
 
-// Flattens the contents of some DXF files into one. Throws Refusal for drawings that it won't take,
-// std::bad_alloc if memory runs out, and std::logic_error for a negative limit or a layer's name
-// that isn't UTF-8.
+// Flattens the contents of some DXF files into one. Throws Refusal for drawings or settings that it
+// won't take, std::bad_alloc if memory runs out, and std::logic_error for a negative limit or a
+// layer's name that isn't UTF-8.
 inline Flat flatten(const std::vector<std::string_view> &drawings, const Options &options = {}) {
   std::vector<planflat_Bytes> files;
   for (std::string_view drawing : drawings) {
@@ -126,6 +127,7 @@ inline Flat flatten(const std::vector<std::string_view> &drawings, const Options
   settings.max_pieces = detail::to_size(options.max_pieces);
   settings.max_bytes = detail::to_size(options.max_bytes);
   settings.unit = options.unit;
+  if (options.scale) settings.scale = {true, *options.scale};
 
   std::vector<planflat_Text> names;
   if (options.layers) {
