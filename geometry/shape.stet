@@ -80,9 +80,12 @@ fn Polyline.flattened(self, transform: Transform) -> Polyline? {
 }
 
 // No edge leaves the last vertex of an open polyline, so its bulge means nothing.
+pub fn Polyline.edge_count(self) -> Size {
+  if @is_closed { @vertices.size } else { max(@vertices.size - 1, 0) }
+}
+
 fn Polyline.is_curved(self) -> Bool {
-  edge_count = if @is_closed { @vertices.size } else { max(@vertices.size - 1, 0) }
-  @vertices[..edge_count].any(vertex => vertex.bulge != 0.0)
+  @vertices[..@edge_count()].any(vertex => vertex.bulge != 0.0)
 }
 
 pub fn Shape.is_finite(self) -> Bool {

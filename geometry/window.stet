@@ -1,0 +1,208 @@
+// Trims shapes to a rectangle, and moves what's left so that the rectangle's corner is at 0,0.
+
+import vectors { Vec3, vec2, vec3 }
+import ./edge as edges { Edge, Side, Station, distance }
+import ./shape { Arc, Circle, Line, Polyline, Shape, Vertex }
+import ./transform { Transform, Vector }
+
+// A rectangle that's turned counterclockwise by `degrees` about its lower left corner, x and y.
+pub data Window { x: F64, y: F64, width: F64, height: F64, degrees: F64 = 0.0 }
+
+// What a window leaves of a shape. A trimmed one has a part for each unbroken stretch.
+pub type Remains = whole(Shape) | trimmed(List<Shape>) | outside
+
+// Takes a flat shape. Returns none if that would need a number past the largest.
+pub fn Window.trim(self, shape: Shape) -> Remains? {
+  claim never panics
+  claim if result is some(:trimmed(parts)) { parts.size > 0 }
+
+  // Moving first keeps the digits that turning at survey coordinates would lose.
+  shifted = try shape.flattened(Transform.move(vec3(-@x, -@y, 0.0)))
+  moved = try shifted.flattened(Transform.turn(-@degrees))
+  if not moved.is_finite() { return none }
+
+  count = edge_count(moved)
+  var stretches = List<Stretch>()
+  for at in 0..count {
+    edge = edge_of(moved, at)
+    if not edge.is_finite() { return none }
+    stretches.append(@stretches_of(edge, at))
+  }
+
+  if stretches.count(stretch => stretch.is_whole()) == count { return :whole(moved) }
+
+  var runs = joined(stretches, count, is_closed(moved))
+  runs.retain(run => not @is_point(run.sum(stretch => stretch.length)))
+  parts = runs.filter_map(run => part_of(moved, run))
+  if not parts.all(part => part.is_finite()) { return none }
+  if parts.is_empty() { :outside } else { :trimmed(parts) }
+}
+
+// ---- A shape's edges
+
+fn is_closed(shape: Shape) -> Bool {
+  shape is :circle(_) or (shape is :polyline(polyline) and polyline.is_closed)
+}
+
+fn edge_count(shape: Shape) -> Size {
+  if shape is :polyline(polyline) { polyline.edge_count() } else { 1 }
+}
+
+fn edge_of(shape: Shape, at: Size) -> Edge {
+  require at < edge_count(shape)
+
+  match shape {
+    :line(line) => Edge.between(line.start.xy(), line.end.xy(), 0.0)
+    :arc(arc) => Edge.around(arc.circle, arc.start, (arc.end - arc.start).floor_mod(360.0))
+    :circle(circle) => Edge.around(circle, 0.0, 360.0)
+    :polyline(polyline) => {
+      start = polyline.vertices[at]
+      end = polyline.vertices[(at + 1) % polyline.vertices.size]
+      Edge.between(start.point.xy(), end.point.xy(), start.bulge)
+    }
+  }
+}
+
+// ---- What's inside of one edge
+
+// Some or all of the edge at position `edge` in a shape. `length` is measured along chords.
+data Stretch {
+  edge: Size,
+  start: Station,
+  end: Station,
+  length: F64,
+  is_from_start: Bool,
+  is_to_end: Bool,
+}
+
+fn Stretch.is_whole(self) -> Bool { @is_from_start and @is_to_end }
+
+// What's this near the window's edge is on it, and a stretch that's this short is a point. The two
+// together come to a millionth of the longer side.
+fn Window.tolerance(self) -> F64 { max(@width, @height) * 0.5e-6 }
+
+fn Window.is_point(self, length: F64) -> Bool { length <= @tolerance() }
+
+fn Window.sides(self) -> [Side; 4] {
+  [
+    Side { inward: vec2(1.0, 0.0), level: 0.0 },
+    Side { inward: vec2(-1.0, 0.0), level: -@width },
+    Side { inward: vec2(0.0, 1.0), level: 0.0 },
+    Side { inward: vec2(0.0, -1.0), level: -@height },
+  ]
+}
+
+fn Window.is_beyond(self, side: Side, station: Station) -> Bool {
+  side.depth(station.point) < -@tolerance()
+}
+
+// Rounding can push a curve that only touches a side just past it. What's inside is then far longer
+// than it's deep, so its length doesn't give it away.
+fn Window.is_only_grazed_by(self, edge: Edge) -> Bool {
+  edge.curvature != 0.0
+    and @sides().any(
+      side => edge.stations.any(station => @is_beyond(side, station))
+        and edge.stations.all(station => side.depth(station.point) <= @tolerance())
+    )
+}
+
+fn Window.stretches_of(self, edge: Edge, at: Size) -> List<Stretch> {
+  if @is_only_grazed_by(edge) { return [] }
+
+  var stretches = List<Stretch>()
+  for next in 1..edge.stations.size {
+    (start, end) = @clip(edge.stations[next - 1], edge.stations[next], edge.curvature) else continue
+    length = distance(start.point, end.point)
+    is_to_end = end == edge.stations[edge.stations.size - 1]
+    if edit stretches.last() is some(last) and last.end == start {
+      last = Stretch { ..last, end, length: last.length + length, is_to_end }
+    } else {
+      is_from_start = start == edge.stations[0]
+      stretches.push(Stretch { edge: at, start, end, length, is_from_start, is_to_end })
+    }
+  }
+
+  // A whole edge is kept however short it is, since a polyline may have nothing but short ones.
+  stretches.retain(stretch => stretch.is_whole() or not @is_point(stretch.length))
+  stretches
+}
+
+// Returns the ends of what's inside, between two stations that are next to each other.
+fn Window.clip(self, first: Station, second: Station, curvature: F64) -> (Station, Station)? {
+  var start = first, end = second
+  for side in @sides() {
+    if @is_beyond(side, start) {
+      if side.depth(end.point) <= 0.0 { return none }
+      start = side.crossing(start, end, curvature)
+    } else if @is_beyond(side, end) {
+      if side.depth(start.point) <= 0.0 { return none }
+      end = side.crossing(start, end, curvature)
+    }
+  }
+
+  (start, end)
+}
+
+// ---- Joining stretches into parts
+
+// The shape has `count` edges, and this takes the first to follow the last.
+fn Stretch.leads_to(self, next: Stretch, count: Size) -> Bool {
+  following = if @edge + 1 == count { 0 } else { @edge + 1 }
+  @is_to_end and next.is_from_start and next.edge == following
+}
+
+// Gathers the stretches into runs that have no break.
+fn joined(stretches: [Stretch], count: Size, is_closed: Bool) -> List<List<Stretch>> {
+  var runs = List<List<Stretch>>()
+  for stretch in stretches {
+    if edit runs.last() is some(run)
+        and run.last() is some(last)
+        and last.leads_to(stretch, count) {
+      run.push(stretch)
+    } else {
+      runs.push([stretch])
+    }
+  }
+
+  if is_closed
+      and runs.size > 1
+      and stretches.first() is some(first)
+      and stretches.last() is some(last)
+      and last.leads_to(first, count) {
+    opening = runs.remove(0)
+    runs[runs.size - 1].append(opening)
+  }
+
+  runs
+}
+
+fn part_of(shape: Shape, run: [Stretch]) -> Shape? {
+  start = (try run.first()).start
+  end = (try run.last()).end
+  match shape {
+    :line(_) => :line(Line { start: position(start), end: position(end) })
+    :arc(arc) => arc_between(arc.circle, arc.start + start.turned, arc.start + end.turned)
+    :circle(circle) => arc_between(circle, start.turned, end.turned)
+    :polyline(polyline) => {
+      var vertices = run.map(stretch => Vertex {
+        point: position(stretch.start),
+        bulge: if stretch.is_whole() {
+          polyline.vertices[stretch.edge].bulge
+        } else {
+          ((stretch.end.turned - stretch.start.turned) / 4.0).to_radians().tan()
+        },
+      })
+
+      vertices.push(Vertex { point: position(end) })
+      :polyline(Polyline { vertices, is_closed: false })
+    }
+  }
+}
+
+fn position(station: Station) -> Vector { Vec3.of(station.point, 0.0) }
+
+// On a vast circle the two angles can round to one, which a cutter might take for all of it.
+fn arc_between(circle: Circle, start: F64, end: F64) -> Shape? {
+  arc = Arc { circle, start: start.floor_mod(360.0), end: end.floor_mod(360.0) }
+  if arc.start == arc.end { none } else { :arc(arc) }
+}
