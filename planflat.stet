@@ -16,10 +16,11 @@ import ./flat/expand { Budget, expand }
 import ./flat/inventory { Inventory, drawing_in, inventory_of }
 import ./flat/pattern { Pattern, scaled }
 import ./flat/plan {
-  Choice, Omission, Plan, PlanLayer, accounts_for, plan_is_faithful, respelled, shape_total,
-  times_reported, wanted,
+  Choice, Omission, Plan, PlanLayer, accounts_for, left_by, plan_is_faithful, respelled,
+  shape_total, times_reported, wanted,
 }
 import ./geometry/transform { Transform }
+import ./geometry/window { Window }
 import ./problem { Problem }
 
 export const default_max_pieces = 2_000_000
@@ -36,10 +37,19 @@ pub data Options {
   unit: Unit = :unstated,
   // With 500, the plan is written in millimeters at 1:500.
   scale: F64? = none,
+  // Only what's inside is written, with the window's corner at 0,0 and its width along the x axis.
+  // It's in the drawings' combined coordinates and unit, at full size.
+  window: Window? = none,
 }
 
 // Refuses the settings that would be wrong for any drawings.
 fn Options.check(self) {
+  if @window is some(window) {
+    is_placed = window.x.is_finite() and window.y.is_finite() and window.degrees.is_finite()
+    has_area = is_positive(window.width) and is_positive(window.height)
+    if not (is_placed and has_area) { fail Problem.bad_window }
+  }
+
   if @scale is some(scale) and not is_positive(scale) { fail Problem.bad_scale }
 }
 
@@ -87,11 +97,16 @@ export fn flatten(drawings: [[u8]], options: Options) -> Flat fails Refusal {
 
   options.check() catch problem { fail Refusal { drawing: none, problem } }
 
-  var job = Job { plan: Plan.new(options.layers), budget: Budget.new(options.max_pieces) }
+  var job = Job {
+    plan: Plan.new(options.layers, options.window),
+    budget: Budget.new(options.max_pieces),
+  }
+
   for at, file in drawings {
     invariant identical(job.inventory(), inventory_of(drawings[..at]))
     invariant every each in drawings[..at] { drawing_in(each) is not none }
     invariant job.plan.choice == options.layers and job.budget.limit == options.max_pieces
+    invariant identical(job.plan.window, options.window)
 
     job.add(file) catch problem { fail Refusal { drawing: at, problem } }
   }
@@ -102,8 +117,10 @@ export fn flatten(drawings: [[u8]], options: Options) -> Flat fails Refusal {
 spec fn Flat.is_true_to(self, shown: Inventory, options: Options) -> Bool {
   full_size_unit = if shown.unit is :unstated { options.unit } else { shown.unit }
 
-  // **Only the chosen layers.** The text has every shape that ends up on one, and nothing else.
-  full_size = respelled(wanted(shown.marks, options.layers), @report.layers)
+  // **Only the chosen layers.** The text has what the window leaves of every shape that ends up on
+  // one, and nothing else.
+  full_size =
+    respelled(left_by(options.window, wanted(shown.marks, options.layers)), @report.layers)
 
   // **The scale.** All of them are scaled by one factor.
   unit = if options.scale is none { full_size_unit } else { Unit.millimeters }
@@ -117,7 +134,7 @@ spec fn Flat.is_true_to(self, shown: Inventory, options: Options) -> Bool {
     and @report.unit == unit
     and (options.scale is none or full_size_unit is not :unstated)
     // **Nothing goes missing.** The report counts each shape on its layer, or else by its kind.
-    and accounts_for(@report.layers, shown.marks, options.layers)
+    and accounts_for(@report.layers, shown.marks, options.layers, options.window)
     and every omitted: Omitted {
       times_reported(@report.omissions, omitted) == shown.left_out.count_of(omitted)
     }
@@ -144,6 +161,7 @@ fn Job.add(edit self, file: [u8]) {
   }
 
   claim @plan.choice == old @plan.choice and @budget.limit == old @budget.limit
+  claim identical(@plan.window, old @plan.window)
 
   drawing = Drawing.parse(file)
   if @unit is :unstated { @unit = drawing.unit }
@@ -154,7 +172,7 @@ fn Job.add(edit self, file: [u8]) {
 }
 
 fn Job.finish(take self, options: Options) -> Flat {
-  proved require @plan.choice == options.layers
+  proved require @plan.choice == options.layers and identical(@plan.window, options.window)
   claim never panics
   claim if succeeds { result.is_true_to((old self).inventory(), options) }
   claim if succeeds {

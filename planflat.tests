@@ -175,4 +175,5 @@ test describe {
   :too_many_pieces(9)          => "the plan expands to more than 9 pieces (max_pieces)"
   :bad_scale                   => "the scale has to be a finite number above zero"
   :scale_without_unit          => "the scale needs a unit, and no drawing states one"
+  :bad_window                  => "the window needs finite numbers, and a width and height above zero"
 }

@@ -24,6 +24,8 @@ pub type Problem =
   | bad_scale
   // There's a scale, but no drawing states a unit and the caller gave none.
   | scale_without_unit
+  // One of the window's numbers isn't finite, or its width or height isn't above zero.
+  | bad_window
 
 // A place where a file breaks the format. Lines are numbered from 1.
 pub data Damage { line: Int, expected: Text }
@@ -45,6 +47,7 @@ pub Problem is Shown {
       :unknown_layer(name) => "no drawing has a layer named {name}"
       :bad_scale => "the scale has to be a finite number above zero"
       :scale_without_unit => "the scale needs a unit, and no drawing states one"
+      :bad_window => "the window needs finite numbers, and a width and height above zero"
     }
   }
 }

@@ -1,8 +1,9 @@
-// Gathers the chosen layers of any number of drawings into one plan.
+// Gathers the chosen layers of any number of drawings into one plan, and trims them to a window.
 
 import /dxf/entities { Omitted, Reason }
 import /dxf/names
 import /geometry/shape { Shape }
+import /geometry/window { Remains, Window }
 import /problem { Problem }
 import ./expand { Expansion, Placed }
 import ./shown { omitted_among }
@@ -31,15 +32,25 @@ pub spec fn marks_on(layers: [Layer], shapes: [Placed]) -> [Mark] {
 }
 
 // `shape_count` is how many supported shapes ended up on the layer, whether or not it was chosen.
-pub data PlanLayer { name: Text, color: ColorIndex, is_chosen: Bool, shape_count: Size = 0 }
+// Each of those is whole, trimmed or outside. Without a window, they're all whole.
+pub data PlanLayer {
+  name: Text,
+  color: ColorIndex,
+  is_chosen: Bool,
+  shape_count: Size = 0,
+  whole: Size = 0,
+  trimmed: Size = 0,
+  outside: Size = 0,
+}
 
 // How many shapes of one kind were left out for one reason, on all layers.
 pub data Omission { kind: Text, reason: Reason, count: Size }
 
-// Each shape's layer is a position in `layers`.
+// `shapes` has what the window leaves, and each one's layer is a position in `layers`.
 pub type Plan {
   pub readonly layers: List<PlanLayer> = [],
   pub readonly shapes: List<Placed> = [],
+  pub readonly window: Window?,
   omitted: Map<Omitted, Size> = Map(),
   ids_by_key: Map<Text, LayerId> = Map(),
   // The name that was chosen for each key, or none if every layer was.
@@ -53,19 +64,20 @@ pub type Plan {
   claim every id, layer in @layers { @ids_by_key.get(names.key(layer.name)) == id }
   claim every mark in @marks { @ids_by_key.has(names.key(mark.layer)) }
   claim every key: Text { is_among(@chosen, key) == is_wanted(@choice, key) }
-  claim every layer in @layers { layer.shape_count == count_on(@marks, names.key(layer.name)) }
+  claim every layer in @layers { layer.counts(@marks, @window) }
   claim every omitted: Omitted {
     (@omitted.get(omitted) else 0) == @left_out.count_of(omitted)
   }
   // **Only the chosen layers.**
   claim every layer in @layers { layer.is_chosen == is_among(@chosen, names.key(layer.name)) }
-  claim are_marks(@shapes, @ids_by_key, wanted(@marks, @choice))
+  claim are_marks(@shapes, @ids_by_key, left_by(@window, wanted(@marks, @choice)))
   claim every placed in @shapes {
     placed.look.layer < @layers.size and @layers[placed.look.layer].is_chosen
   }
   // **Nothing goes missing.** The plan holds as many shapes as its chosen layers say that they
-  // have.
-  claim @shapes.size == @layers.sum(layer => if layer.is_chosen { layer.shape_count } else { 0 })
+  // have, apart from those outside the window. It only holds more where a window has split some.
+  claim @shapes.size >= written_total(@layers)
+  claim if @window is none { @shapes.size == written_total(@layers) }
 
 pub spec fn wanted(marks: [Mark], choice: Choice) -> [Mark] {
   marks.filter(mark => is_wanted(choice, names.key(mark.layer)))
@@ -73,6 +85,43 @@ pub spec fn wanted(marks: [Mark], choice: Choice) -> [Mark] {
 
 pub spec fn count_on(marks: [Mark], key: Text) -> Int {
   marks.count(mark => names.key(mark.layer) == key)
+}
+
+spec fn remains_in(window: Window?, shape: Shape) -> Remains? {
+  if window is some(given) { given.trim(shape) } else { :whole(shape) }
+}
+
+// Each mark's parts take its place, and have its layer and color.
+pub spec fn left_by(window: Window?, marks: [Mark]) -> [Mark] {
+  marks.flat_map(mark => parts_left_by(window, mark))
+}
+
+spec fn parts_left_by(window: Window?, mark: Mark) -> [Mark] {
+  match remains_in(window, mark.shape) {
+    some(:whole(shape)) => [Mark { ..mark, shape }]
+    some(:trimmed(parts)) => parts.map(shape => Mark { ..mark, shape })
+    some(:outside) | none => []
+  }
+}
+
+// Says that a layer counts each of its marks once, and once more by what the window leaves of it.
+spec fn PlanLayer.counts(self, marks: [Mark], window: Window?) -> Bool {
+  key = names.key(@name)
+  @shape_count == count_on(marks, key)
+    and @whole == marks.count(
+      mark => names.key(mark.layer) == key and remains_in(window, mark.shape) is some(:whole(_))
+    )
+    and @trimmed == marks.count(
+      mark => names.key(mark.layer) == key and remains_in(window, mark.shape) is some(:trimmed(_))
+    )
+    and @whole + @trimmed + @outside == @shape_count
+    and @outside == marks.count(
+      mark => names.key(mark.layer) == key and remains_in(window, mark.shape) is some(:outside)
+    )
+}
+
+spec fn written_total(layers: [PlanLayer]) -> Int {
+  layers.sum(layer => if layer.is_chosen { layer.whole + layer.trimmed } else { 0 })
 }
 
 spec fn are_marks(shapes: [Placed], ids_by_key: Map<Text, LayerId>, marks: [Mark]) -> Bool {
@@ -108,12 +157,17 @@ pub spec fn respelled(marks: [Mark], layers: [PlanLayer]) -> [Mark] {
 }
 
 // Says that these layers count each mark once, under its layer's name, and say which were chosen.
-pub spec fn accounts_for(layers: [PlanLayer], marks: [Mark], choice: Choice) -> Bool {
+pub spec fn accounts_for(
+  layers: [PlanLayer],
+  marks: [Mark],
+  choice: Choice,
+  window: Window?,
+) -> Bool {
   (every mark in marks {
     any layer in layers { names.key(layer.name) == names.key(mark.layer) }
   })
     and every at, layer in layers {
-      layer.shape_count == count_on(marks, names.key(layer.name))
+      layer.counts(marks, window)
         and layer.is_chosen == is_wanted(choice, names.key(layer.name))
         and every earlier in 0..at { names.key(layers[earlier].name) != names.key(layer.name) }
     }
@@ -123,18 +177,20 @@ pub spec fn accounts_for(layers: [PlanLayer], marks: [Mark], choice: Choice) -> 
 pub proof fn plan_is_faithful(plan: Plan) {
   claim identical(
     cuts_on(plan.layers, plan.shapes),
-    respelled(wanted(plan.marks, plan.choice), plan.layers),
+    respelled(left_by(plan.window, wanted(plan.marks, plan.choice)), plan.layers),
   )
-  claim accounts_for(plan.layers, plan.marks, plan.choice)
+  claim accounts_for(plan.layers, plan.marks, plan.choice, plan.window)
 }
 
-pub fn Plan.new(choice: Choice) -> Plan {
+pub fn Plan.new(choice: Choice, window: Window? = none) -> Plan {
   claim never panics
   claim result.choice == choice and result.marks.is_empty() and result.left_out.is_empty()
+  claim identical(result.window, window)
 
   match choice {
-    :all => Plan { chosen: none, choice: proof_only(choice) }
+    :all => Plan { window, chosen: none, choice: proof_only(choice) }
     :only(chosen) => Plan {
+      window,
       chosen: Map.of(chosen, name => (names.key(name), name)),
       choice: proof_only(choice),
     }
@@ -150,9 +206,11 @@ pub fn Plan.add(edit self, layers: [Layer], take expansion: Expansion) {
 
   // **Nothing goes missing.** Each shape is counted on a layer, or as left out.
   spec added = marks_on(layers, old expansion.shapes)
-  claim identical(@marks, old @marks + added) and @choice == old @choice
+  claim if succeeds { identical(@marks, old @marks + added) }
+  claim @marks.size <= old @marks.size + added.size
+  claim @choice == old @choice and identical(@window, old @window)
   claim @left_out == old @left_out + omitted_among(old expansion.outcomes)
-  claim shape_total(@layers) == shape_total(old @layers) + old expansion.shapes.size
+  claim shape_total(@layers) == shape_total(old @layers) + @marks.size - old @marks.size
   claim @omitted.values().sum()
     == (old @omitted).values().sum() + (old expansion.omitted).values().sum()
 
@@ -170,15 +228,23 @@ pub fn Plan.add(edit self, layers: [Layer], take expansion: Expansion) {
     invariant shape_total(@layers) == shape_total(old @layers) + at
     invariant identical(@marks, old @marks + added[..at])
 
-    @add_shape(placed, ids[placed.look.layer], proof_only(added[at]))
+    look = Look { layer: ids[placed.look.layer], color: placed.look.color }
+    remains: Remains = if @window is some(window) {
+      window.trim(placed.shape) else fail Problem.out_of_range
+    } else {
+      :whole(placed.shape)
+    }
+
+    @add_shape(remains, look, proof_only(added[at]))
   }
 }
 
-// `mark` is the same shape, with the name that its own drawing gives the layer.
-fn Plan.add_shape(edit self, take placed: Placed, layer: LayerId, mark: ProofOnly<Mark>) {
-  require layer < @layers.size
-  proved require identical(mark.shape, placed.shape) and mark.color == placed.look.color
-  proved require @ids_by_key.get(names.key(mark.layer)) == layer
+// `mark` is the shape before it was trimmed, with the name that its own drawing gives the layer.
+fn Plan.add_shape(edit self, take remains: Remains, look: Look, mark: ProofOnly<Mark>) {
+  require look.layer < @layers.size
+  proved require identical(remains_in(@window, mark.shape), some(remains))
+    and mark.color == look.color
+  proved require @ids_by_key.get(names.key(mark.layer)) == look.layer
   proved require @marks.size < Size.largest()
   claim never panics
   claim identical(self, Plan { ..old self, layers: @layers, shapes: @shapes, marks: @marks })
@@ -186,9 +252,18 @@ fn Plan.add_shape(edit self, take placed: Placed, layer: LayerId, mark: ProofOnl
   claim shape_total(@layers) == shape_total(old @layers) + 1
 
   @marks = proof_only(@marks + [mark])
-  @layers[layer].shape_count += 1
-  if @layers[layer].is_chosen {
-    @shapes.push(Placed { look: Look { layer, color: placed.look.color }, shape: placed.shape })
+  edit layer = @layers[look.layer]
+  layer.shape_count += 1
+  match take remains {
+    :whole(shape) => {
+      layer.whole += 1
+      if layer.is_chosen { @shapes.push(Placed { shape, look }) }
+    }
+    :trimmed(parts) => {
+      layer.trimmed += 1
+      if layer.is_chosen { @shapes.append(parts.map(shape => Placed { shape, look })) }
+    }
+    :outside => layer.outside += 1
   }
 }
 

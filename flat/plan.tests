@@ -44,7 +44,8 @@ test "layers that aren't chosen are still counted" {
 test "drawings share layers by name, and their shapes keep their own colors" {
   plan = plan_of(:only(["Trees"]), [park(), street()])
   expect plan.looks() == ["Trees/3", "Trees/2"]
-  expect plan.layers[1] == PlanLayer { name: "Trees", color: 3, is_chosen: true, shape_count: 2 }
+  expect plan.layers[1]
+    == PlanLayer { name: "Trees", color: 3, is_chosen: true, shape_count: 2, whole: 2 }
 }
 
 test "what's left out is added up, and sorted by kind" {

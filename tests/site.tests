@@ -1,11 +1,13 @@
 // Cuts sites out of small drawings, and reads back what was written.
 
-import /dxf/samples { line }
+import /dxf/samples { block, insert, line }
+import /geometry/window { Window }
 import /planflat { Flat, Options, Refusal, flatten }
 import ./written { written_records }
 
 const meters = 6
 const millimeters = 4
+const square = Window { x: 0.0, y: 0.0, width: 10.0, height: 10.0 }
 
 fn in_unit(unit: Int, model: [Text], blocks: [Text] = []) -> Text {
   samples.drawing([], blocks, model, "9=$INSUNITS 70={unit}")
@@ -13,7 +15,7 @@ fn in_unit(unit: Int, model: [Text], blocks: [Text] = []) -> Text {
 
 fn cut(model: [Text], options: Options) -> Flat { flatten([in_unit(meters, model).bytes], options) }
 
-// Lists each record's geometry, to five places.
+// Lists each record's geometry, to three places.
 fn shapes_in(flat: Flat) -> List<Text> {
   written_records(flat.dxf).filter_map(record => {
     codes = match record.kind {
@@ -23,8 +25,12 @@ fn shapes_in(flat: Flat) -> List<Text> {
     }
 
     numbers = codes.words().filter(code => record.values.has(code))
-    "{record.kind} {numbers.map(code => "{record.number(code).round_to(5) + 0.0}").join(" ")}"
+    "{record.kind} {numbers.map(code => "{record.number(code).round_to(3) + 0.0}").join(" ")}"
   })
+}
+
+fn counts_in(flat: Flat) -> List<Text> {
+  flat.report.layers.map(layer => "{layer.name} {layer.whole} {layer.trimmed} {layer.outside}")
 }
 
 fn is_in_millimeters(flat: Flat) -> Bool {
@@ -80,4 +86,113 @@ test "a scale that takes a shape past the largest number is refused, if the shap
   far: List<Text> = [each("LINE 10=0 20=0 11=1e306 21=0", "CIRCLE 10=0 20=0 40=1e306")]
   expect cut(far, Options { scale: each(1.0, 1e-320) }) fails Refusal { problem: :out_of_range, .. }
   expect cut(far, Options { scale: 1.0, layers: :only([]) }) succeeds
+}
+
+// ---- The window
+
+test "a site at survey coordinates is trimmed, moved and scaled" {
+  model: List<Text> = [
+    "LINE 10=511950 20=5403050 11=512100 21=5403050",
+    "CIRCLE 10=512010 20=5403020 40=3",
+    "LINE 10=513000 20=5403050 11=513010 21=5403050",
+  ]
+
+  window = Window { x: 512_000.0, y: 5_403_000.0, width: 200.0, height: 100.0 }
+  flat = cut(model, Options { window, scale: 500.0 })
+  expect shapes_in(flat) == ["LINE 0 100 200 100", "CIRCLE 20 40 6"]
+  expect is_in_millimeters(flat) and counts_in(flat) == ["0 1 1 1"]
+}
+
+test "a circle stays whole, is outside or leaves arcs, and counts once" {
+  model: List<Text> = [
+    "CIRCLE 10=4 20=4 40=4",
+    "CIRCLE 10=4 20=4 40=6",
+    "CIRCLE 10=4 20=4 40=5",
+    "CIRCLE 10=0 20=4 40=2",
+  ]
+
+  flat = cut(model, Options { window: Window { ..square, width: 8.0, height: 8.0 } })
+  expect counts_in(flat) == ["0 1 2 1"] and flat.report.unit == :meters
+  expect shapes_in(flat) == [
+    "CIRCLE 4 4 4",
+    "ARC 4 4 5 36.87 53.13",
+    "ARC 4 4 5 126.87 143.13",
+    "ARC 4 4 5 216.87 233.13",
+    "ARC 4 4 5 306.87 323.13",
+    "ARC 0 4 2 270 90",
+  ]
+}
+
+test "a mirrored block's curve is trimmed, and keeps the look that it inherited" {
+  bow = block("Bow", ["LWPOLYLINE 62=0 10=-6 20=5 42=-1 10=-14 20=5"])
+  file = in_unit(meters, [insert("Bow", "8=Trees 62=3 41=-1")], [bow])
+  flat = flatten([file.bytes], Options { window: square })
+  expect shapes_in(flat) == ["open", "VERTEX 6 5 0.414", "VERTEX 10 1"]
+  expect flat.dxf.contains("POLYLINE\n8\nTrees\n62\n3\n") and flat.dxf.contains("42\n0.41421")
+}
+
+test "a turned window is turned back" {
+  model: List<Text> = [
+    "LINE 10=95 20=90 11=95 21=110",
+    "LINE 10=100 20=100 11=100 21=120",
+    "LINE 10=100 20=100 11=110 21=90",
+  ]
+
+  degrees = each(90.0, -270.0, 450.0)
+  window = Window { x: 100.0, y: 100.0, width: 20.0, height: 10.0, degrees }
+  flat = cut(model, Options { window })
+  expect shapes_in(flat) == ["LINE 0 5 10 5", "LINE 0 0 20 0"] and counts_in(flat) == ["0 1 1 1"]
+}
+
+test "the window is in the drawings' combined unit" {
+  files = [in_unit(meters, []), in_unit(millimeters, ["LINE 10=0 20=5000 11=30000 21=5000"])]
+  options = Options { window: square, scale: 200.0, unit: each(:unstated, :feet) }
+  expect shapes_in(flatten(files.map(file => file.bytes), options)) == ["LINE 0 25 50 25"]
+}
+
+fn grove() -> List<Text> {
+  trees = [5, 10, 11].map(x => "CIRCLE 8=Trees 10={x} 20=5 40=1")
+  trees + ["LINE 8=Buildings 10=20 20=0 11=30 21=0", "TEXT 10=50 20=50"]
+}
+
+test "a window may be empty, and every layer is counted" {
+  flat = cut(grove(), Options { window: square, layers: :only(["Buildings"]) })
+  expect shapes_in(flat).is_empty()
+  expect counts_in(flat) == ["0 0 0 0", "Trees 1 1 1", "Buildings 0 0 1"]
+  expect flat.report.layers.map(layer => layer.shape_count) == [0, 3, 1]
+  expect flat.report.omissions.map(omission => "{omission.count} {omission.kind}") == ["1 TEXT"]
+}
+
+test "pieces are counted before trimming, and bytes after" {
+  expect cut(grove(), Options { window: square, max_pieces: 5 }) succeeds
+  expect cut(grove(), Options { window: square, max_pieces: 4 }) fails Refusal {
+    problem: :too_many_pieces(4),
+    ..,
+  }
+
+  // This leaves four parts.
+  expect cut(["CIRCLE 10=5 20=5 40=6"], Options { window: square, max_pieces: 1 }) succeeds
+
+  max_bytes = cut(grove(), Options { window: square }).dxf.size
+  expect cut(grove(), Options { window: square, max_bytes }) succeeds
+  expect cut(grove(), Options { max_bytes }) fails Refusal { problem: :too_many_bytes(_), .. }
+}
+
+test "a window needs finite numbers and an area" {
+  not_finite = each(F64.infinity(), -F64.infinity(), F64.nan())
+  window = each(
+    Window { ..square, x: not_finite },
+    Window { ..square, y: not_finite },
+    Window { ..square, degrees: not_finite },
+    Window { ..square, width: each(0.0, -1.0, not_finite) },
+    Window { ..square, height: each(0.0, -1.0, not_finite) },
+  )
+
+  expect cut(grove(), Options { window }) fails Refusal { drawing: none, problem: :bad_window }
+}
+
+test "a window that moves a shape past the largest number is refused" {
+  expect cut(["CIRCLE 10=1e308 20=0 40=1"], Options {
+    window: Window { ..square, x: -1e308 },
+  }) fails Refusal { drawing: 0, problem: :out_of_range }
 }

@@ -3,6 +3,7 @@
 #include <cstdlib>
 #include <fstream>
 #include <iostream>
+#include <sstream>
 
 #include "planflat.hpp"
 
@@ -10,7 +11,7 @@ namespace {
 
 const char usage[] =
     "usage: flatten [--layer NAME]... [--max-pieces N] [--unit mm|cm|m|in|ft] [--scale N]\n"
-    "               DRAWING.dxf... > PLAN.dxf\n";
+    "               [--window X,Y,WIDTH,HEIGHT[,ANGLE]] DRAWING.dxf... > PLAN.dxf\n";
 
 struct Command {
   std::vector<std::string> paths;
@@ -28,6 +29,18 @@ double parse_number(const std::string &text, const char *complaint) {
   double number = std::strtod(text.c_str(), &end);
   if (text.empty() || *end != '\0') throw std::runtime_error(complaint);
   return number;
+}
+
+planflat::Window parse_window(const std::string &text) {
+  const char *complaint = "the window has to be X,Y,WIDTH,HEIGHT or X,Y,WIDTH,HEIGHT,ANGLE";
+  std::vector<double> numbers;
+  std::istringstream fields(text + ",");
+  for (std::string field; std::getline(fields, field, ',');) {
+    numbers.push_back(parse_number(field, complaint));
+  }
+  if (numbers.size() == 4) numbers.push_back(0);
+  if (numbers.size() != 5) throw std::runtime_error(complaint);
+  return {numbers[0], numbers[1], numbers[2], numbers[3], numbers[4]};
 }
 
 planflat_Unit parse_unit(std::string_view text) {
@@ -53,6 +66,8 @@ std::optional<Command> parse_command(int count, char **arguments) {
       command.options.unit = parse_unit(arguments[++i]);
     } else if (argument == "--scale" && i + 1 < count) {
       command.options.scale = parse_number(arguments[++i], "the scale has to be N, for 1:N");
+    } else if (argument == "--window" && i + 1 < count) {
+      command.options.window = parse_window(arguments[++i]);
     } else if (argument[0] == '-') {
       return std::nullopt;
     } else {
@@ -96,8 +111,13 @@ void print_report(const planflat::Flat &flat, const Command &command) {
     if (source.clips > 0) note() << source.clips << " clipping boundaries not applied\n";
   }
   for (const planflat::Layer &layer : flat.layers) {
-    std::cerr << (layer.is_chosen ? "written: " : "not chosen: ") << layer.shape_count
-              << " on layer " << planflat::printable(layer.name) << "\n";
+    std::cerr << (layer.is_chosen ? "written: " : "not chosen: ") << layer.whole + layer.trimmed
+              << " on layer " << planflat::printable(layer.name);
+    if (command.options.window) {
+      std::cerr << " (" << layer.whole << " whole, " << layer.trimmed << " trimmed, "
+                << layer.outside << " outside)";
+    }
+    std::cerr << "\n";
   }
   for (const planflat::Omission &omission : flat.omissions) {
     std::cerr << "left out: " << omission.count << " " << planflat::printable(omission.kind)

@@ -32,7 +32,7 @@ refuses 1 "flatten: no drawing has a layer named Tres" --layer Tres examples/str
 refuses 1 "flatten: can't read examples" examples
 refuses 1 "flatten: can't read $work/missing.dxf" "$work/missing.dxf"
 refuses 2 "usage: flatten [--layer NAME]... [--max-pieces N] [--unit mm|cm|m|in|ft] [--scale N]
-               DRAWING.dxf... > PLAN.dxf" --layer
+               [--window X,Y,WIDTH,HEIGHT[,ANGLE]] DRAWING.dxf... > PLAN.dxf" --layer
 
 # Expects the plan to have these groups in a row. Spaces stand for line breaks.
 plan_has() { tr '\n' ' ' < "$work/plan.dxf" | grep -qF " $1 "; }
@@ -54,6 +54,43 @@ for scale in -500 0 nan 1e999; do
 done
 for scale in '' 1:500 1/500 2,5; do
   refuses 1 "flatten: the scale has to be N, for 1:N" --scale "$scale" examples/street.dxf
+done
+
+in_meters() {
+  printf '%s\n' 0 SECTION 2 HEADER 9 '$INSUNITS' 70 6 0 ENDSEC 0 SECTION 2 ENTITIES "$@" \
+    0 ENDSEC 0 EOF > "$work/site.dxf"
+}
+
+cut_site() { "$flatten" "$@" "$work/site.dxf" > "$work/plan.dxf" 2> "$work/report"; }
+
+in_meters 0 LINE 10 511950 20 5403050 11 512100 21 5403050 0 CIRCLE 10 512010 20 5403020 40 3 \
+  0 LINE 10 513000 20 5403050 11 513010 21 5403050
+cut_site --window 512000,5403000,200,100 --scale 500
+plan_has 'ENTITIES 0 LINE 8 0 62 7 10 0 20 100 11 200 21 100 0 CIRCLE 8 0 62 7 10 20 20 40 40 6'
+echo 'written: 2 on layer 0 (1 whole, 1 trimmed, 1 outside)' | diff - "$work/report"
+
+in_meters 0 LINE 10 -105 20 90 11 -105 21 110 0 LINE 10 0 20 0 11 1 21 1 0 CIRCLE 10 0 20 0 40 1
+cut_site --window -100,100,20,10,90
+plan_has '10 0 20 5 11 10 21 5'
+echo 'written: 1 on layer 0 (0 whole, 1 trimmed, 2 outside)' | diff - "$work/report"
+
+in_meters 0 LINE 8 Buildings 10 20 20 0 11 30 21 0 0 CIRCLE 8 Trees 10 5 20 5 40 1 \
+  0 CIRCLE 8 Trees 10 10 20 5 40 1 0 CIRCLE 8 Trees 10 11 20 5 40 1 0 TEXT 10 50 20 50
+cut_site --window 0,0,10,10 --layer Buildings
+plan_has 'ENTITIES 0 ENDSEC'
+diff - "$work/report" <<END
+not chosen: 0 on layer 0 (0 whole, 0 trimmed, 0 outside)
+written: 0 on layer Buildings (0 whole, 0 trimmed, 1 outside)
+not chosen: 2 on layer Trees (1 whole, 1 trimmed, 1 outside)
+left out: 1 TEXT (unsupported)
+END
+for window in 0,0,0,10 0,0,10,10,inf nan,0,10,10; do
+  refuses 1 "flatten: the window needs finite numbers, and a width and height above zero" \
+    --window "$window" "$work/site.dxf"
+done
+for window in '' 0,0,10 0,0,10,10, 0,,10,10 0,0,10,10,0,0 0,0,10m,10m; do
+  refuses 1 "flatten: the window has to be X,Y,WIDTH,HEIGHT or X,Y,WIDTH,HEIGHT,ANGLE" \
+    --window "$window" "$work/site.dxf"
 done
 
 # A drawing can't add a line to the report, or erase one, through a name or a kind.

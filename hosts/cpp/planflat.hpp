@@ -15,6 +15,11 @@
 namespace planflat {
 
 // planflat.h says what each field of these means.
+struct Window {
+  double x, y, width, height;
+  double degrees = 0;
+};
+
 struct Options {
   // In UTF-8. Leave this unset to write them all. To write none, call emplace(), as {} unsets it.
   std::optional<std::vector<std::string>> layers;
@@ -22,6 +27,7 @@ struct Options {
   int64_t max_bytes = planflat_default_max_bytes;
   planflat_Unit unit = planflat_Unit_unstated;
   std::optional<double> scale;
+  std::optional<Window> window;
 };
 
 struct Source {
@@ -36,6 +42,7 @@ struct Layer {
   int64_t color;
   bool is_chosen;
   int64_t shape_count;
+  int64_t whole, trimmed, outside;
 };
 
 struct Omission {
@@ -94,7 +101,8 @@ inline Flat copy(const planflat_Flat &given) {
   }
   for (size_t i = 0; i < report.layers.size; i++) {
     const planflat_PlanLayer &layer = report.layers.data[i];
-    flat.layers.push_back({copy(layer.name), layer.color, layer.is_chosen, layer.shape_count});
+    flat.layers.push_back({copy(layer.name), layer.color, layer.is_chosen, layer.shape_count,
+                           layer.whole, layer.trimmed, layer.outside});
   }
   for (size_t i = 0; i < report.omissions.size; i++) {
     const planflat_Omission &omission = report.omissions.data[i];
@@ -128,6 +136,10 @@ inline Flat flatten(const std::vector<std::string_view> &drawings, const Options
   settings.max_bytes = detail::to_size(options.max_bytes);
   settings.unit = options.unit;
   if (options.scale) settings.scale = {true, *options.scale};
+  if (options.window) {
+    const Window &window = *options.window;
+    settings.window = {true, {window.x, window.y, window.width, window.height, window.degrees}};
+  }
 
   std::vector<planflat_Text> names;
   if (options.layers) {
