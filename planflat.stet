@@ -14,9 +14,9 @@ import ./dxf/units { Unit }
 import ./dxf/write { write_pattern }
 import ./flat/expand { Budget, expand }
 import ./flat/inventory { Inventory, drawing_in, inventory_of }
-import ./flat/pattern { Pattern, scaled }
+import ./flat/pattern { Pattern, is_new_layer, scaled }
 import ./flat/plan {
-  Choice, Omission, Plan, PlanLayer, accounts_for, left_by, plan_is_faithful, respelled,
+  Choice, Mark, Omission, Plan, PlanLayer, accounts_for, left_by, plan_is_faithful, respelled,
   shape_total, times_reported, wanted,
 }
 import ./geometry/transform { Transform }
@@ -40,6 +40,8 @@ pub data Options {
   // Only what's inside is written, with the window's corner at 0,0 and its width along the x axis.
   // It's in the drawings' combined coordinates and unit, at full size.
   window: Window? = none,
+  // The name of a new layer, on which the window's outline is written last. No count includes it.
+  frame: Text? = none,
 }
 
 // Refuses the settings that would be wrong for any drawings.
@@ -51,6 +53,7 @@ fn Options.check(self) {
   }
 
   if @scale is some(scale) and not is_positive(scale) { fail Problem.bad_scale }
+  if @frame is not none and @window is none { fail Problem.frame_without_window }
 }
 
 fn is_positive(number: F64) -> Bool { number.is_finite() and number > 0.0 }
@@ -90,6 +93,7 @@ export fn flatten(drawings: [[u8]], options: Options) -> Flat fails Refusal {
   }
 
   claim if succeeds { result.is_true_to(inventory_of(drawings), options) }
+  claim if options.frame is not none and options.window is none { fails }
 
   // **The limits.**
   claim if succeeds { shape_total(result.report.layers) <= options.max_pieces }
@@ -115,29 +119,40 @@ export fn flatten(drawings: [[u8]], options: Options) -> Flat fails Refusal {
 }
 
 spec fn Flat.is_true_to(self, shown: Inventory, options: Options) -> Bool {
-  full_size_unit = if shown.unit is :unstated { options.unit } else { shown.unit }
-
   // **Only the chosen layers.** The text has what the window leaves of every shape that ends up on
-  // one, and nothing else.
-  full_size =
-    respelled(left_by(options.window, wanted(shown.marks, options.layers)), @report.layers)
+  // one. **The frame** comes after those, on a layer of its own, and there's nothing else.
+  chosen = respelled(left_by(options.window, wanted(shown.marks, options.layers)), @report.layers)
+  frames = options.frames()
+  layers =
+    @report.layers + frames.map(frame => PlanLayer { name: frame.layer, color: 7, is_chosen: true })
 
   // **The scale.** All of them are scaled by one factor.
+  full_size_unit = if shown.unit is :unstated { options.unit } else { shown.unit }
   unit = if options.scale is none { full_size_unit } else { Unit.millimeters }
   cuts = if options.scale is some(scale) {
-    scaled(full_size, full_size_unit.scale_to(:millimeters) / scale)
+    scaled(chosen + frames, full_size_unit.scale_to(:millimeters) / scale)
   } else {
-    full_size
+    chosen + frames
   }
 
-  @dxf == dxf_text(unit, @report.layers, cuts)
+  @dxf == dxf_text(unit, layers, cuts)
     and @report.unit == unit
     and (options.scale is none or full_size_unit is not :unstated)
+    and (every frame in frames { is_new_layer(frame.layer, @report.layers) })
     // **Nothing goes missing.** The report counts each shape on its layer, or else by its kind.
     and accounts_for(@report.layers, shown.marks, options.layers, options.window)
     and every omitted: Omitted {
       times_reported(@report.omissions, omitted) == shown.left_out.count_of(omitted)
     }
+}
+
+// The frame, if there is one.
+spec fn Options.frames(self) -> [Mark] {
+  if @frame is some(layer) and @window is some(window) {
+    [Mark { shape: window.outline(), layer, color: 7 }]
+  } else {
+    []
+  }
 }
 
 // Says what's wrong, in a phrase for the person who chose the drawings.
@@ -185,6 +200,10 @@ fn Job.finish(take self, options: Options) -> Flat {
   omissions = @plan.omissions()
 
   var pattern = Pattern.new(take @plan, if @unit is :unstated { options.unit } else { @unit })
+  if options.frame is some(name) and options.window is some(window) {
+    pattern.add_frame(name, window.outline())
+  }
+
   if options.scale is some(scale) { pattern.scale_down(scale) }
 
   report = Report { unit: pattern.unit, sources: @sources, layers, omissions }

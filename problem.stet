@@ -26,6 +26,9 @@ pub type Problem =
   | scale_without_unit
   // One of the window's numbers isn't finite, or its width or height isn't above zero.
   | bad_window
+  | frame_without_window
+  // The frame's layer is blank, is 0 or is one that a drawing has.
+  | bad_frame_layer(Text)
 
 // A place where a file breaks the format. Lines are numbered from 1.
 pub data Damage { line: Int, expected: Text }
@@ -48,6 +51,9 @@ pub Problem is Shown {
       :bad_scale => "the scale has to be a finite number above zero"
       :scale_without_unit => "the scale needs a unit, and no drawing states one"
       :bad_window => "the window needs finite numbers, and a width and height above zero"
+      :frame_without_window => "the frame needs a window"
+      :bad_frame_layer(name) =>
+        "the frame needs a new layer, and \"{name}\" is blank, 0 or in a drawing"
     }
   }
 }

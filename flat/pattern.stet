@@ -1,9 +1,12 @@
-// What gets written, which is a plan's chosen shapes at the scale of the model.
+// What gets written, which is a plan's chosen shapes and any frame, at the scale of the model.
 
+import /dxf/names
 import /dxf/units { Unit }
+import /geometry/shape { Shape }
 import /problem { Problem }
 import ./expand { Placed }
 import ./plan { Mark, Plan, PlanLayer, cuts_on }
+import ./style { Look, default_color, default_layer_name }
 
 // Each shape's layer is a position in `layers`.
 pub type Pattern {
@@ -20,6 +23,34 @@ pub fn Pattern.new(take plan: Plan, unit: Unit) -> Pattern {
   claim identical(result.shapes, old plan.shapes)
 
   Pattern { unit, layers: plan.layers, shapes: plan.into_shapes() }
+}
+
+// Says that a name isn't blank, and that no shape of the drawings can be on its layer.
+pub spec fn is_new_layer(name: Str, layers: [PlanLayer]) -> Bool {
+  not names.key(name).is_empty()
+    and names.key(name) != "0"
+    and every layer in layers { names.key(layer.name) != names.key(name) }
+}
+
+// Adds the outline last, on a layer of its own.
+pub fn Pattern.add_frame(edit self, name: Str, outline: Shape) {
+  claim succeeds == is_new_layer(name, old @layers)
+  claim @unit == old @unit
+  claim if succeeds {
+    @layers == old @layers + [PlanLayer { name, color: 7, is_chosen: true }]
+  }
+
+  claim if succeeds {
+    identical(@cuts(), (old self).cuts() + [Mark { shape: outline, layer: name, color: 7 }])
+  }
+
+  key = names.key(name)
+  is_taken = key == default_layer_name or @layers.any(layer => names.key(layer.name) == key)
+  if key.is_empty() or is_taken { fail Problem.bad_frame_layer(name) }
+
+  look = Look { layer: @layers.size, color: default_color }
+  @layers.push(PlanLayer { name, color: default_color, is_chosen: true })
+  @shapes.push(Placed { shape: outline, look })
 }
 
 pub spec fn scaled(marks: [Mark], factor: F64) -> [Mark] {

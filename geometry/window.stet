@@ -38,6 +38,18 @@ pub fn Window.trim(self, shape: Shape) -> Remains? {
   if parts.is_empty() { :outside } else { :trimmed(parts) }
 }
 
+// The window's own edge, once it has been moved to 0,0.
+pub fn Window.outline(self) -> Shape {
+  vertices: List<Vertex> = [
+    Vertex { point: vec3(0.0, 0.0, 0.0) },
+    Vertex { point: vec3(@width, 0.0, 0.0) },
+    Vertex { point: vec3(@width, @height, 0.0) },
+    Vertex { point: vec3(0.0, @height, 0.0) },
+  ]
+
+  :polyline(Polyline { vertices, is_closed: true })
+}
+
 // ---- A shape's edges
 
 fn is_closed(shape: Shape) -> Bool {

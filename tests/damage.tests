@@ -114,7 +114,11 @@ test "the damage reaches every stage, and often leaves a drawing that's accepted
         :too_many_pieces(_) => "pieces"
         :out_of_range => "range"
         :too_many_bytes(_) | :unknown_layer(_) => continue
-        :bad_scale | :scale_without_unit | :bad_window => panic("no setting was given")
+        :bad_scale
+          | :scale_without_unit
+          | :bad_window
+          | :frame_without_window
+          | :bad_frame_layer(_) => panic("no setting was given")
       })
 
       continue

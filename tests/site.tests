@@ -196,3 +196,73 @@ test "a window that moves a shape past the largest number is refused" {
     window: Window { ..square, x: -1e308 },
   }) fails Refusal { drawing: 0, problem: :out_of_range }
 }
+
+// ---- The frame
+
+test "the frame is written last, on a layer that the plan defines" {
+  flat = cut(["LWPOLYLINE 70=1 10=8 20=2 10=14 20=2 10=14 20=6 10=8 20=6"], Options {
+    window: square,
+    frame: "Edge",
+  })
+
+  expect shapes_in(flat).join(", ").replace("VERTEX ", "")
+    == "open, 10 6, 8 6, 8 2, 10 2, closed, 0 0, 10 0, 10 10, 0 10"
+  expect flat.dxf.contains("POLYLINE\n8\nEdge\n62\n7\n66\n1\n10\n0\n20\n0\n70\n1\n")
+  expect flat.dxf.contains("TABLE\n2\nLAYER\n70\n2\n")
+    and flat.dxf.contains("LAYER\n2\nEdge\n70\n0\n62\n7\n")
+}
+
+test "the frame is at the model's scale, whichever layers are chosen" {
+  window = Window { x: 7.0, y: 9.0, width: 20.0, height: 10.0, degrees: 30.0 }
+  flat = cut(grove(), Options { window, frame: "Edge", scale: 200.0, layers: :only([]) })
+  expect shapes_in(flat) == ["closed", "VERTEX 0 0", "VERTEX 100 0", "VERTEX 100 50", "VERTEX 0 50"]
+}
+
+test "no count includes the frame, but the limit on bytes does" {
+  plain = cut(grove(), Options { window: square })
+  options = Options { window: square, frame: "Edge", max_pieces: 5 }
+  framed = cut(grove(), options)
+  expect framed.report == plain.report
+  expect cut(grove(), Options { ..options, max_bytes: framed.dxf.size }) succeeds
+  expect cut(grove(), Options { ..options, max_bytes: framed.dxf.size - 1 }) fails Refusal {
+    problem: :too_many_bytes(_),
+    ..,
+  }
+}
+
+test "a frame needs a window" {
+  expect cut(grove(), Options { frame: "Edge" }) fails Refusal {
+    drawing: none,
+    problem: :frame_without_window,
+  }
+}
+
+test "a frame needs a new layer, even if the old one is empty or isn't chosen" {
+  files = [in_unit(meters, grove()), samples.drawing(["LAYER 2=Unused"], [], [])]
+  frame: Text = each("", " \t", "0", " 0 ", "TREES", " trees", "Unused")
+  options = Options { window: square, frame, layers: each(:all, :only(["Buildings"])) }
+  expect flatten(files.map(file => file.bytes), options) fails Refusal {
+    drawing: none,
+    problem: :bad_frame_layer(_),
+  }
+}
+
+test "layer 0 can't be the frame's, even with no drawings" {
+  expect flatten([], Options { window: square, frame: "0" }) fails Refusal {
+    problem: :bad_frame_layer("0"),
+    ..,
+  }
+}
+
+test "the frame's layer is escaped like any other" {
+  flat = cut([], Options { window: square, frame: "Ä\n0" })
+  expect flat.dxf.contains("POLYLINE\n8\n\\U+00C4\\U+000A0\n62\n")
+}
+
+test "a frame that's scaled past the largest number is refused" {
+  expect cut([], Options {
+    window: Window { ..square, width: 1e307 },
+    frame: "Edge",
+    scale: 1.0,
+  }) fails Refusal { problem: :out_of_range, .. }
+}

@@ -11,7 +11,7 @@ namespace {
 
 const char usage[] =
     "usage: flatten [--layer NAME]... [--max-pieces N] [--unit mm|cm|m|in|ft] [--scale N]\n"
-    "               [--window X,Y,WIDTH,HEIGHT[,ANGLE]] DRAWING.dxf... > PLAN.dxf\n";
+    "               [--window X,Y,WIDTH,HEIGHT[,ANGLE]] [--frame LAYER] DRAWING.dxf... > PLAN.dxf\n";
 
 struct Command {
   std::vector<std::string> paths;
@@ -68,6 +68,8 @@ std::optional<Command> parse_command(int count, char **arguments) {
       command.options.scale = parse_number(arguments[++i], "the scale has to be N, for 1:N");
     } else if (argument == "--window" && i + 1 < count) {
       command.options.window = parse_window(arguments[++i]);
+    } else if (argument == "--frame" && i + 1 < count) {
+      command.options.frame = arguments[++i];
     } else if (argument[0] == '-') {
       return std::nullopt;
     } else {

@@ -32,7 +32,7 @@ refuses 1 "flatten: no drawing has a layer named Tres" --layer Tres examples/str
 refuses 1 "flatten: can't read examples" examples
 refuses 1 "flatten: can't read $work/missing.dxf" "$work/missing.dxf"
 refuses 2 "usage: flatten [--layer NAME]... [--max-pieces N] [--unit mm|cm|m|in|ft] [--scale N]
-               [--window X,Y,WIDTH,HEIGHT[,ANGLE]] DRAWING.dxf... > PLAN.dxf" --layer
+               [--window X,Y,WIDTH,HEIGHT[,ANGLE]] [--frame LAYER] DRAWING.dxf... > PLAN.dxf" --layer
 
 # Expects the plan to have these groups in a row. Spaces stand for line breaks.
 plan_has() { tr '\n' ' ' < "$work/plan.dxf" | grep -qF " $1 "; }
@@ -91,6 +91,15 @@ done
 for window in '' 0,0,10 0,0,10,10, 0,,10,10 0,0,10,10,0,0 0,0,10m,10m; do
   refuses 1 "flatten: the window has to be X,Y,WIDTH,HEIGHT or X,Y,WIDTH,HEIGHT,ANGLE" \
     --window "$window" "$work/site.dxf"
+done
+
+cut_site --window 0,0,10,10 --layer Buildings --frame Edge
+plan_has 'ENTITIES 0 POLYLINE 8 Edge 62 7'
+test "$(grep -c Edge "$work/report")" = 0
+refuses 1 "flatten: the frame needs a window" --frame Edge "$work/site.dxf"
+for layer in TREES 0 ''; do
+  refuses 1 "flatten: the frame needs a new layer, and \"$layer\" is blank, 0 or in a drawing" \
+    --window 0,0,10,10 --frame "$layer" "$work/site.dxf"
 done
 
 # A drawing can't add a line to the report, or erase one, through a name or a kind.

@@ -28,6 +28,7 @@ struct Options {
   planflat_Unit unit = planflat_Unit_unstated;
   std::optional<double> scale;
   std::optional<Window> window;
+  std::optional<std::string> frame;  // In UTF-8.
 };
 
 struct Source {
@@ -140,6 +141,7 @@ inline Flat flatten(const std::vector<std::string_view> &drawings, const Options
     const Window &window = *options.window;
     settings.window = {true, {window.x, window.y, window.width, window.height, window.degrees}};
   }
+  if (options.frame) settings.frame = {true, {options.frame->data(), options.frame->size(), 0}};
 
   std::vector<planflat_Text> names;
   if (options.layers) {
