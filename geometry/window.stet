@@ -24,6 +24,8 @@ pub fn Window.trim(self, shape: Shape) -> Remains? {
   count = edge_count(moved)
   var stretches = List<Stretch>()
   for at in 0..count {
+    invariant every stretch in stretches { stretch.edge < count }
+
     edge = edge_of(moved, at)
     if not edge.is_finite() { return none }
     stretches.append(@stretches_of(edge, at))
@@ -119,6 +121,8 @@ fn Window.is_only_grazed_by(self, edge: Edge) -> Bool {
 }
 
 fn Window.stretches_of(self, edge: Edge, at: Size) -> List<Stretch> {
+  claim every stretch in result { stretch.edge == at }
+
   if @is_only_grazed_by(edge) { return [] }
 
   var stretches = List<Stretch>()
@@ -165,6 +169,11 @@ fn Stretch.leads_to(self, next: Stretch, count: Size) -> Bool {
 
 // Gathers the stretches into runs that have no break.
 fn joined(stretches: [Stretch], count: Size, is_closed: Bool) -> List<List<Stretch>> {
+  proved require every stretch in stretches { stretch.edge < count }
+  claim every run in result {
+    every stretch in run { stretch.edge < count }
+  }
+
   var runs = List<List<Stretch>>()
   for stretch in stretches {
     if edit runs.last() is some(run)
@@ -189,6 +198,8 @@ fn joined(stretches: [Stretch], count: Size, is_closed: Bool) -> List<List<Stret
 }
 
 fn part_of(shape: Shape, run: [Stretch]) -> Shape? {
+  proved require every stretch in run { stretch.edge < edge_count(shape) }
+
   start = (try run.first()).start
   end = (try run.last()).end
   match shape {
