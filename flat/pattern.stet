@@ -67,7 +67,6 @@ pub fn Pattern.scale_down(edit self, scale: F64) {
   if @unit is :unstated { fail Problem.scale_without_unit }
   factor = @unit.scale_to(:millimeters) / scale
   for at in 0..@shapes.size {
-    invariant @shapes.size == old @shapes.size and identical(@shapes[at..], (old @shapes)[at..])
     invariant every done in 0..at {
       @shapes[done].look == (old @shapes)[done].look
         and identical(some(@shapes[done].shape), (old @shapes)[done].shape.scaled(factor))

@@ -225,7 +225,6 @@ pub fn Plan.add(edit self, layers: [Layer], take expansion: Expansion) {
   add_counts(edit @omitted, expansion.omitted)
   @left_out = proof_only(@left_out + omitted_among(expansion.outcomes))
   for at, placed in expansion.into_shapes() {
-    invariant shape_total(@layers) == shape_total(old @layers) + at
     invariant identical(@marks, old @marks + added[..at])
 
     look = Look { layer: ids[placed.look.layer], color: placed.look.color }

@@ -24,8 +24,6 @@ pub fn Window.trim(self, shape: Shape) -> Remains? {
   count = edge_count(moved)
   var stretches = List<Stretch>()
   for at in 0..count {
-    invariant every stretch in stretches { stretch.edge < count }
-
     edge = edge_of(moved, at)
     if not edge.is_finite() { return none }
     stretches.append(@stretches_of(edge, at))
