@@ -2,6 +2,7 @@
 // writes has to be safe to cut.
 
 import random { Rng }
+import /geometry/window { Window }
 import /planflat { Flat, Options, Refusal, flatten }
 import ./sketches { dxf_for, pick, random_sketch }
 import ./written { written_records }
@@ -99,6 +100,24 @@ test "a damaged drawing is refused, or makes a plan that's whole" (seed: u32) {
     }
 
     check_plan(flat)
+  }
+}
+
+test "a site in a damaged drawing is refused, or has no line end or vertex outside it" (seed: u32) {
+  var rng = random.new(seed)
+  for _ in 0..20 {
+    size = pick(edit rng, [20.0, 20.0, 1e-300, 1e17, 1e308])
+    degrees = pick(edit rng, [0.0, 33.0, 1e200])
+    window = Window { x: -size / 2.0, y: -size / 2.0, width: size, height: size, degrees }
+    flat = flatten([damaged_file(edit rng)], Options { ..limits, window }) catch _ { continue }
+    expect flatten([flat.dxf.bytes], Options {}).dxf == flat.dxf
+
+    for record in written_records(flat.dxf) {
+      if record.kind is not ("LINE" | "VERTEX") { continue }
+      for code in ["10", "20", "11", "21"] {
+        if record.values.has(code) { expect -1e-6 <= record.number(code) / size <= 1.0 + 1e-6 }
+      }
+    }
   }
 }
 

@@ -128,3 +128,10 @@ forest 0 TEXT
 refuses 1 "$work/forest.dxf: the plan expands to more than 2000000 pieces (max_pieces)" \
   "$work/forest.dxf"
 "$flatten" --max-pieces 2000001 "$work/forest.dxf" > /dev/null 2> "$work/report"
+
+# Each of a million circles leaves four arcs, and those aren't pieces.
+printf '%s\n' 0 SECTION 2 BLOCKS 0 BLOCK 2 Ring 0 CIRCLE 10 4 20 4 40 5 0 ENDBLK 0 ENDSEC \
+  0 SECTION 2 ENTITIES 0 INSERT 2 Ring 10 0 20 0 70 1000 71 1000 0 ENDSEC 0 EOF > "$work/rings.dxf"
+test "$("$flatten" --window 0,0,8,8 --unit m --scale 500 --frame Edge "$work/rings.dxf" \
+  2> "$work/report" | grep -cx ARC)" = 4000000
+echo 'written: 1000000 on layer 0 (0 whole, 1000000 trimmed, 0 outside)' | diff - "$work/report"

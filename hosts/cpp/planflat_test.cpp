@@ -73,6 +73,23 @@ void converts_units() {
   EXPECT(flat.sources[1].unit == planflat_Unit_feet && flat.sources[1].scale == 12);
 }
 
+void cuts_a_site() {
+  planflat::Options options;
+  options.window = planflat::Window{0, 0, 4, 1.5};
+  options.scale = 500;
+  options.unit = planflat_Unit_meters;
+  options.frame = "Edge";
+  planflat::Flat flat = planflat::flatten({park}, options);
+  EXPECT(flat.unit == planflat_Unit_millimeters && flat.layers.size() == 2);
+  EXPECT(flat.layers[0].shape_count == 1 && flat.layers[0].trimmed == 1);
+  EXPECT(flat.layers[0].whole == 0 && flat.layers[0].outside == 0);
+  EXPECT(flat.dxf.find(lines("LINE 8 0 62 7 10 0 20 0 11 2 21 3 ")) != std::string::npos);
+  EXPECT(flat.dxf.find(lines("VERTEX 8 Edge 62 7 10 8 20 3 ")) != std::string::npos);
+
+  options.frame = "bäume";
+  EXPECT(thrown<planflat::Refusal>({park}, options).problem == planflat_Problem_bad_frame_layer);
+}
+
 void reports_what_the_plan_drops() {
   std::string clips = lines("0 SECTION 2 OBJECTS 0 SPATIAL_FILTER 0 SPATIAL_FILTER 0 ENDSEC ");
   std::string model = line + "420 255 " + line + "60 1 ";
@@ -184,6 +201,7 @@ void refuses_a_long_circle() {
 int main() {
   writes_the_chosen_layers();
   converts_units();
+  cuts_a_site();
   reports_what_the_plan_drops();
   has_the_default_limits_in_the_readme();
   takes_the_largest_limits();
