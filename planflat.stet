@@ -14,7 +14,7 @@ import ./dxf/units { Unit }
 import ./dxf/write { write_pattern }
 import ./flat/expand { Budget, expand }
 import ./flat/inventory { Inventory, drawing_in, inventory_of }
-import ./flat/pattern { Pattern, is_new_layer, scaled }
+import ./flat/pattern { Pattern, can_scale, is_new_layer, scaled }
 import ./flat/plan {
   Choice, Mark, Omission, Plan, PlanLayer, accounts_for, left_by, plan_is_faithful, respelled,
   shape_total, times_reported, wanted,
@@ -129,15 +129,14 @@ spec fn Flat.is_true_to(self, shown: Inventory, options: Options) -> Bool {
   // **The scale.** All of them are scaled by one factor.
   full_size_unit = if shown.unit is :unstated { options.unit } else { shown.unit }
   unit = if options.scale is none { full_size_unit } else { Unit.millimeters }
-  cuts = if options.scale is some(scale) {
-    scaled(chosen + frames, full_size_unit.scale_to(:millimeters) / scale)
-  } else {
-    chosen + frames
-  }
+  factor = options.scale.map(scale => full_size_unit.scale_to(:millimeters) / scale)
+  cuts = if factor is some(given) { scaled(chosen + frames, given) } else { chosen + frames }
 
   @dxf == dxf_text(unit, layers, cuts)
     and @report.unit == unit
-    and (options.scale is none or full_size_unit is not :unstated)
+    and (if factor is some(given) {
+      full_size_unit is not :unstated and can_scale(chosen + frames, given)
+    })
     and (every frame in frames { is_new_layer(frame.layer, @report.layers) })
     // **Nothing goes missing.** The report counts each shape on its layer, or else by its kind.
     and accounts_for(@report.layers, shown.marks, options.layers, options.window)

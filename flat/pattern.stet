@@ -53,15 +53,24 @@ pub fn Pattern.add_frame(edit self, name: Str, outline: Shape) {
   @shapes.push(Placed { shape: outline, look })
 }
 
+pub spec fn can_scale(marks: [Mark], factor: F64) -> Bool {
+  every mark in marks { mark.shape.scaled(factor) is not none }
+}
+
+// This passes over a shape that can't be scaled, so a claim also has to say that there's none.
 pub spec fn scaled(marks: [Mark], factor: F64) -> [Mark] {
   marks.map(mark => Mark { ..mark, shape: mark.shape.scaled(factor) else mark.shape })
 }
 
 // Puts the pattern in millimeters, at 1:`scale`.
 pub fn Pattern.scale_down(edit self, scale: F64) {
-  spec wanted = scaled((old self).cuts(), (old @unit).scale_to(:millimeters) / scale)
+  spec before = (old self).cuts()
+  spec ratio = (old @unit).scale_to(:millimeters) / scale
   claim if succeeds { old @unit is not :unstated and @unit is :millimeters }
-  claim if succeeds { identical(@cuts(), wanted) }
+  claim if succeeds {
+    can_scale(before, ratio) and identical(@cuts(), scaled(before, ratio))
+  }
+
   claim @layers == old @layers
 
   if @unit is :unstated { fail Problem.scale_without_unit }
