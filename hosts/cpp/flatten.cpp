@@ -11,7 +11,8 @@ namespace {
 
 const char usage[] =
     "usage: flatten [--layer NAME]... [--max-pieces N] [--unit mm|cm|m|in|ft] [--scale N]\n"
-    "               [--window X,Y,WIDTH,HEIGHT[,ANGLE]] [--frame LAYER] DRAWING.dxf... > PLAN.dxf\n";
+    "               [--window X,Y,WIDTH,HEIGHT[,ANGLE]] [--frame LAYER]\n"
+    "               DRAWING.dxf... > PLAN.dxf\n";
 
 struct Command {
   std::vector<std::string> paths;

@@ -32,7 +32,8 @@ refuses 1 "flatten: no drawing has a layer named Tres" --layer Tres examples/str
 refuses 1 "flatten: can't read examples" examples
 refuses 1 "flatten: can't read $work/missing.dxf" "$work/missing.dxf"
 refuses 2 "usage: flatten [--layer NAME]... [--max-pieces N] [--unit mm|cm|m|in|ft] [--scale N]
-               [--window X,Y,WIDTH,HEIGHT[,ANGLE]] [--frame LAYER] DRAWING.dxf... > PLAN.dxf" --layer
+               [--window X,Y,WIDTH,HEIGHT[,ANGLE]] [--frame LAYER]
+               DRAWING.dxf... > PLAN.dxf" --layer
 
 # Expects the plan to have these groups in a row. Spaces stand for line breaks.
 plan_has() { tr '\n' ' ' < "$work/plan.dxf" | grep -qF " $1 "; }
