@@ -68,6 +68,8 @@ None.
   order that they begin along the shape, which for a circle is counterclockwise from the window's x
   axis.
 - A shape with no length, such as an arc with equal angles, is whole if its point is inside.
+- Numbers have about 16 digits, so a shape that's over a billion times the window's size may be
+  trimmed less exactly than a millionth. A part of an arc whose two angles round to one is dropped.
 - A shape counts once, however many parts it leaves. A window with nothing in it isn't an error.
 
 ### The scale and the frame

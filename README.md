@@ -2,8 +2,8 @@
 
 Reads the lines, arcs, circles, polylines and nested blocks of text DXF drawings, and writes the
 chosen layers as one flat DXF (release 12), with inherited layers and colors resolved. Every other
-shape is counted by kind in a report. It's a library for a C++17 program, which keeps the files: it
-takes their bytes and returns text.
+shape is counted by kind in a report. It can also cut one site out of the plan, at a model's scale.
+It's a library for a C++17 program, which keeps the files: it takes their bytes and returns text.
 
 ## Build it and try it
 
@@ -21,6 +21,32 @@ That small caller takes any number of drawings, and prints the report on standar
     not chosen: 1 on layer Roads
     left out: 6 HATCH (unsupported)
     left out: 1 TEXT (unsupported)
+
+## Cut a site
+
+This cuts 12 by 16 meters out of the street, from the corner 18,-4, for a model at 1:200:
+
+    out/flatten --window 18,-4,12,16 --scale 200 --frame Edge \
+      --layer Buildings --layer Trees examples/street.dxf > out/site.dxf
+
+The plan runs from 0,0 to 60,80 in millimeters. One house and one tree are trimmed at its edge, and
+the frame, which is written last, frees them and the base. The report says:
+
+    not chosen: 0 on layer 0 (0 whole, 0 trimmed, 0 outside)
+    written: 2 on layer Buildings (1 whole, 1 trimmed, 2 outside)
+    written: 2 on layer Trees (1 whole, 1 trimmed, 4 outside)
+    not chosen: 1 on layer Roads (0 whole, 1 trimmed, 0 outside)
+    left out: 6 HATCH (unsupported)
+    left out: 1 TEXT (unsupported)
+
+| Setting | In C++ | What it does |
+|-|-|-|
+| `--window X,Y,WIDTH,HEIGHT[,ANGLE]` | `options.window = planflat::Window{18, -4, 12, 16};` | Writes only what's inside, moved and turned to run from 0,0 to WIDTH,HEIGHT. It's given at full size, in the drawings' combined unit, and is turned ANGLE degrees counterclockwise about X,Y, its lower left corner |
+| `--scale N` | `options.scale = 200;` | Writes the plan in millimeters at 1:N |
+| `--unit mm\|cm\|m\|in\|ft` | `options.unit = planflat_Unit_meters;` | Gives the drawings' unit, if none of them states one |
+| `--frame LAYER` | `options.frame = "Edge";` | Writes the window's outline on this new layer, whichever layers are chosen |
+
+Each is optional, though a frame needs a window, and a scale needs a unit that's stated or given.
 
 ## Call it
 
@@ -48,17 +74,19 @@ std::optional<std::string> plan_to_cut(std::string_view site, std::string_view s
 }
 ```
 
-The report's `layers` lists every layer, chosen or not. Its `sources` says which drawings were
-scaled to another unit, and which had RGB colors or clipped blocks, neither of which the plan keeps.
+The report's `layers` lists every layer, chosen or not, with a `shape_count` that's split into
+`whole`, `trimmed` and `outside`. Its `sources` says which drawings were scaled to another's unit,
+and which had RGB colors or clipped blocks, neither of which the plan keeps.
 Names and kinds are as the drawings give them, and `printable` replaces their control characters.
 NOTES.md has the detailed rules.
 
 | Option | Default | What it limits |
 |-|-|-|
-| `max_pieces` | 2,000,000 | Shapes, polyline vertices and copies of blocks, in all drawings and on all layers |
-| `max_bytes` | 1,000,000,000 | The flat drawing's size |
+| `max_pieces` | 2,000,000 | Shapes, polyline vertices and copies of blocks, in all drawings and on all layers, before trimming |
+| `max_bytes` | 1,000,000,000 | The flat drawing's size, frame included |
 
 Two million lines, in a file of 330 MB, took the small caller about 6 seconds and 1.1 GB.
+Trimming two million curves, each in several places, took up to 7 seconds and 2.5 GB.
 Neither limit covers reading: a contrived file of 40 MB took 4.8 GB. So if drawings come from
 strangers, limit their size. Lower `max_bytes` too, since a tiny file can expand to reach it.
 
@@ -74,13 +102,20 @@ is only tested.
 - **Colors.** A shape has its own color, its placement's or that of the layer it ends up on, as it
   asks. A placement gets its color in the same way.
 - **Only the chosen layers.** The text has one entity for each time that a drawing shows a shape on
-  a chosen layer, with that layer and color, and has no others. Shapes that the report counts as
-  left out aren't among them. Names are written in printable ASCII, so none can pass for a shape.
+  a chosen layer, with that layer and color. With a window, it has the parts that trimming returns
+  for the shape in its place. It has no others but the frame. Shapes that the report counts as left
+  out aren't among them. Names are written in printable ASCII, so none can pass for a shape.
+- **The frame.** It's written last, in color 7, on a layer that the plan defines. That layer isn't
+  blank, 0 or one of the report's. No count includes the frame, and there's none without a window.
 - **Nothing goes missing.** No drawing is passed over. The report counts each shape exactly once
   for each time that it's shown: on the layer that it ends up on, chosen or not, or else under its
   kind and the reason that it was left out.
-- **Units.** The plan has the unit of the first drawing that states one, and each drawing is scaled
-  by one factor in every direction.
+- **Whole, trimmed and outside.** Each layer counts its shapes by what trimming returns for them,
+  and the three add up to its count without a window. A trimmed shape has at least one part.
+- **Units.** Each drawing is scaled to the unit of the first one that states one, by one factor in
+  every direction. Without a scale the plan has that unit, or the caller's if none states one.
+- **Scale.** At 1:N there's a unit to scale from, and the plan and the report say millimeters. Every
+  shape, and the frame, is scaled by that unit's length in millimeters over N.
 - **Limits.** The report's layers count at most `max_pieces` shapes, and the text has at most
   `max_bytes` bytes.
 - **Circular blocks.** In a drawing that's accepted, no block contains itself through visible
@@ -90,7 +125,7 @@ And for any call:
 
 - It ends, and no index in the library's own code is out of range.
 - The writer refuses a plan only if its text really is over the limit that it's given.
-- Reading, linking a block, expanding, combining and writing never panic.
+- Reading, linking a block, expanding, combining, trimming, scaling and writing never panic.
 
 The claims compare the code with flat/shown.stet, flat/inventory.stet and dxf/format.stet, which say
 what a drawing shows and what text that makes.
@@ -100,10 +135,13 @@ what a drawing shows and what text that makes.
 - The claims call the library's own code for the geometry, the factors between units, matching names
   in any case, escaping names and printing numbers. So they don't show that those are right. That
   includes where a shape lands, and whether a curve counts as distorted.
+- Trimming and the frame's corners are geometry too. So it's only tested that all that's inside the
+  window is cut, in its right place, and that nothing outside it is.
 - Sorting is proved to keep every block, and linking to keep every entity of a block as it was read.
   That `Drawing.parse` passes each of them the right things is only tested.
 - They show that the text is as dxf/format.stet says, and not that this is good DXF.
-- They don't show that a good drawing is accepted, or which refusal a bad one gets.
+- They don't show that a good drawing is accepted, or which refusal a bad one gets. Refusing a
+  window or a scale for its numbers is only tested.
 - Sorting the blocks isn't proved not to panic. It would on more than 2^30 blocks or placements, or
   if Stet's graph library named a block that it wasn't given. C++ gets a panic as
   `std::logic_error`.
@@ -121,8 +159,11 @@ layer table, what counts as a piece, and the C++ code.
 - tests/model.tests compares the whole library with a plain model, on up to three random drawings at
   once. They have units, nested blocks and grids, uneven scales, tilted planes, every kind of
   polyline and every reason for leaving a shape out.
+- tests/trimming.tests compares cut sites with a plain model, on those drawings with random windows
+  and scales. It also tries shapes that touch the edge or run along it, turned and at survey
+  coordinates. tests/site.tests has worked examples of each setting.
 - tests/damage.tests damages drawings at random. Each has to be refused without a panic, or make a
-  plan that reads back unchanged.
+  plan that reads back unchanged, with or without a window.
 - tests/losses.tests damages sections, records, vertices and applications' lists in ways that leave
   a well-formed file. Each has to be refused, or make the same plan as the whole drawing.
 - test/hosts.sh runs the C++ tests, which include very deep, wide and long drawings.
