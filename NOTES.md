@@ -18,6 +18,8 @@ None.
 8. Each layer's whole, trimmed and outside shapes add up to its count without a window.
 9. At 1:N, every length on the model is the real length divided by N, whatever units the drawings
    use.
+10. Short lines and the true curve that they stand for are nowhere further apart than the tolerance.
+11. Only a tolerance turns a curve into short lines, and only one that would be left out without it.
 
 ## Other rules
 ### Shapes
@@ -28,14 +30,30 @@ None.
   ways: it has `$INSUNITS`, and it keeps layer names that are long or have spaces.
 - The plan is seen from above, so heights are dropped. So are line types and widths.
 - Blocks may also be scaled, and placed in a grid. A block's own shapes come before those it places.
-- An arc, a circle or a curved polyline that ends up out of round by more than a millionth is left
-  out whole, and counted as distorted. It's never written as short lines. Straight shapes can be
+- An arc, a circle or a curved polyline that ends up out of round by more than a millionth is
+  distorted. Without a tolerance it's left out whole, and counted as that. Straight shapes can be
   stretched freely.
 - An arc that goes all the way round is written as a circle. One with equal angles stays as it is.
 - Meshes, polylines with fewer than two vertices, invisible entities, entities on any print sheet
   and placements of other files are left out and counted. A placement that's left out counts as one.
 - A placement's attribute counts once, even in a grid. Its definition counts for each copy.
 - A clipped block is written whole. The report counts a drawing's clipping boundaries.
+
+### Short lines
+- With a tolerance, each distorted shape becomes one polyline of straight edges, with the shape's
+  layer, color and place in the order. It's trimmed and counted like any other polyline.
+- Its vertices lie on the true curve, seen from above. They include an arc's two ends and all of a
+  polyline's own vertices, and a straight edge stays one edge.
+- It runs the way the shape ran, so a mirrored arc runs clockwise. A circle or a closed polyline
+  gives a closed one, and anything else an open one.
+- A circle starts on its own x axis. An arc that goes all the way round is closed like a circle, but
+  starts where the arc does.
+- Each curve gets at most twice the edges that it would need if it were round, at its longest
+  radius. A circle gets at least three, however large the tolerance is.
+- A curve that's seen edge on, or scaled by 0, is distorted too. So an upright circle becomes a
+  closed polyline that runs out and back along one line.
+- Numbers have about 16 digits, so a tolerance that's under a trillionth of a curve's size or
+  coordinates may be lost in their rounding.
 
 ### Layers and colors
 - Names of layers and blocks match in any case, and spaces at their ends don't count. ß doesn't
@@ -83,6 +101,8 @@ None.
 ### Limits
 - The caller says how much expansion is excessive, and there's a default. Pieces are counted before
   trimming, and the frame isn't one. The limit on bytes applies to what's written, frame included.
+- A shape that becomes short lines is one piece for each vertex that it gets, even if its layer
+  isn't chosen or it's outside the window. So too fine a tolerance is refused as too many pieces.
 - Limiting a file's size is left to the caller. A file is read whole before its pieces are counted.
 
 ### Refusals
@@ -105,8 +125,8 @@ None.
   print sheet.
 - Choosing a layer that no drawing has is refused, since it's probably misspelled.
 - A setting's refusal says which setting is wrong. These are refused: a number that isn't finite; a
-  width, height or scale that isn't above zero; a scale when no unit is stated or given; a frame
-  without a window; and a frame whose layer is blank, is 0, or is one that a drawing has.
+  width, height, scale or tolerance that isn't above zero; a scale when no unit is stated or given;
+  a frame without a window; and a frame whose layer is blank, is 0, or is one that a drawing has.
 - For choosing and for the frame, a drawing has a layer if it defines it, or puts a supported shape
   or a placement on it.
 - A call is refused if the window or the scale takes a shape past the largest number.
