@@ -1,7 +1,7 @@
 // Straight and curved edges, and where they cross the side of a window. A curve is followed from a
 // point on it, since a nearly straight one has its center too far away to measure from.
 
-import ./shape { Circle }
+import ./shape { Circle, Shape }
 import ./transform { Point, Transform }
 
 // A place on an edge. `heading` is the unit vector along the edge there, and `turned` is how many
@@ -12,6 +12,22 @@ pub data Station { point: Point, heading: Point, turned: F64 = 0.0 }
 // from one to the next, neither x nor y turns back. The curvature is 1 over the radius, and is
 // negative for a clockwise curve.
 pub data Edge { stations: List<Station>, curvature: F64 }
+
+// Returns one of a shape's edges, without its height.
+pub fn Edge.of(shape: Shape, at: Size) -> Edge {
+  require at < shape.edge_count()
+
+  match shape {
+    :line(line) => Edge.between(line.start.xy(), line.end.xy(), 0.0)
+    :arc(arc) => Edge.around(arc.circle, arc.start, (arc.end - arc.start).floor_mod(360.0))
+    :circle(circle) => Edge.around(circle, 0.0, 360.0)
+    :polyline(polyline) => {
+      start = polyline.vertices[at]
+      end = polyline.vertices[(at + 1) % polyline.vertices.size]
+      Edge.between(start.point.xy(), end.point.xy(), start.bulge)
+    }
+  }
+}
 
 // The bulge is as in a polyline.
 pub fn Edge.between(start: Point, end: Point, bulge: F64) -> Edge {

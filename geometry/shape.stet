@@ -79,8 +79,16 @@ fn Polyline.flattened(self, transform: Transform) -> Polyline? {
   Polyline { vertices, is_closed: @is_closed }
 }
 
+pub fn Shape.is_closed(self) -> Bool {
+  self is :circle(_) or (self is :polyline(polyline) and polyline.is_closed)
+}
+
+pub fn Shape.edge_count(self) -> Size {
+  if self is :polyline(polyline) { polyline.edge_count() } else { 1 }
+}
+
 // No edge leaves the last vertex of an open polyline, so its bulge means nothing.
-pub fn Polyline.edge_count(self) -> Size {
+fn Polyline.edge_count(self) -> Size {
   if @is_closed { @vertices.size } else { max(@vertices.size - 1, 0) }
 }
 

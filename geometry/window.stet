@@ -21,17 +21,17 @@ pub fn Window.trim(self, shape: Shape) -> Remains? {
   moved = try shifted.flattened(Transform.turn(-@degrees))
   if not moved.is_finite() { return none }
 
-  count = edge_count(moved)
+  count = moved.edge_count()
   var stretches = List<Stretch>()
   for at in 0..count {
-    edge = edge_of(moved, at)
+    edge = Edge.of(moved, at)
     if not edge.is_finite() { return none }
     stretches.append(@stretches_of(edge, at))
   }
 
   if stretches.count(stretch => stretch.is_whole()) == count { return :whole(moved) }
 
-  var runs = joined(stretches, count, is_closed(moved))
+  var runs = joined(stretches, count, moved.is_closed())
   runs.retain(run => not @is_point(run.sum(stretch => stretch.length)))
   parts = runs.filter_map(run => part_of(moved, run))
   if not parts.all(part => part.is_finite()) { return none }
@@ -48,31 +48,6 @@ pub fn Window.outline(self) -> Shape {
   ]
 
   :polyline(Polyline { vertices, is_closed: true })
-}
-
-// ---- A shape's edges
-
-fn is_closed(shape: Shape) -> Bool {
-  shape is :circle(_) or (shape is :polyline(polyline) and polyline.is_closed)
-}
-
-fn edge_count(shape: Shape) -> Size {
-  if shape is :polyline(polyline) { polyline.edge_count() } else { 1 }
-}
-
-fn edge_of(shape: Shape, at: Size) -> Edge {
-  require at < edge_count(shape)
-
-  match shape {
-    :line(line) => Edge.between(line.start.xy(), line.end.xy(), 0.0)
-    :arc(arc) => Edge.around(arc.circle, arc.start, (arc.end - arc.start).floor_mod(360.0))
-    :circle(circle) => Edge.around(circle, 0.0, 360.0)
-    :polyline(polyline) => {
-      start = polyline.vertices[at]
-      end = polyline.vertices[(at + 1) % polyline.vertices.size]
-      Edge.between(start.point.xy(), end.point.xy(), start.bulge)
-    }
-  }
 }
 
 // ---- What's inside of one edge
@@ -196,7 +171,7 @@ fn joined(stretches: [Stretch], count: Size, is_closed: Bool) -> List<List<Stret
 }
 
 fn part_of(shape: Shape, run: [Stretch]) -> Shape? {
-  proved require every stretch in run { stretch.edge < edge_count(shape) }
+  proved require every stretch in run { stretch.edge < shape.edge_count() }
 
   start = (try run.first()).start
   end = (try run.last()).end
