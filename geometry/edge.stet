@@ -11,7 +11,7 @@ pub data Station { point: Point, heading: Point, turned: F64 = 0.0 }
 // The stations are the edge's ends, and each place between them where it runs along an axis. So
 // from one to the next, neither x nor y turns back. The curvature is 1 over the radius, and is
 // negative for a clockwise curve.
-pub data Edge { stations: List<Station>, curvature: F64 }
+pub data Edge { stations: List<Station>, curvature: F64 } where stations.size >= 2
 
 // Returns one of a shape's edges, without its height.
 pub fn Edge.of(shape: Shape, at: Size) -> Edge {
@@ -62,13 +62,26 @@ fn curve(start: Point, end: Point, bearing: F64, sweep: F64, curvature: F64) -> 
     turned = (to_first_axis + 90.0 * F64(quarter)) * sense
     if turned.abs() >= sweep.abs() { break }
 
-    chord = 2.0 * (turned / 2.0).to_radians().sin() / curvature
-    point = start + direction(bearing + turned / 2.0).scale(chord)
+    point = start + chord_to(turned, bearing, curvature)
     stations.push(Station { point, heading: direction(bearing + turned), turned })
   }
 
   stations.push(Station { point: end, heading: direction(bearing + sweep), turned: sweep })
   Edge { stations, curvature }
+}
+
+// The step from a curve's start to where it has turned this many degrees.
+fn chord_to(turned: F64, bearing: F64, curvature: F64) -> Point {
+  direction(bearing + turned / 2.0).scale(2.0 * (turned / 2.0).to_radians().sin() / curvature)
+}
+
+pub fn Edge.start(self) -> Station { @stations[0] }
+pub fn Edge.end(self) -> Station { @stations[@stations.size - 1] }
+
+// Returns where a curved edge has turned this many degrees.
+pub fn Edge.point_after(self, turned: F64) -> Point {
+  Station { point, heading, .. } = @start()
+  point + chord_to(turned, heading.y.atan2(heading.x).to_degrees(), @curvature)
 }
 
 fn direction(degrees: F64) -> Point { Transform.turn(degrees).x_axis.xy() }

@@ -49,7 +49,8 @@ pub fn Shape.scaled(self, factor: F64) -> Shape? {
   if shape.is_finite() { shape } else { none }
 }
 
-fn land(transform: Transform, point: Vector) -> Vector {
+// Returns the point as it's seen from above after a transform.
+pub fn land(transform: Transform, point: Vector) -> Vector {
   Vec3.of(transform.position(point).xy(), 0.0)
 }
 

@@ -82,3 +82,11 @@ pub fn Transform.similarity(self) -> Similarity? {
   if not error.x.hypot(error.y) < scale * roundness_tolerance { return none }
   Similarity { scale, degrees: x_axis.y.atan2(x_axis.x).to_degrees(), is_mirrored }
 }
+
+// Returns the longest radius of a level unit circle, seen from above. No length in that plane grows
+// by more than this.
+pub fn Transform.longest_radius(self) -> F64 {
+  turning = (@x_axis.x + @y_axis.y).hypot(@x_axis.y - @y_axis.x)
+  mirroring = (@x_axis.x - @y_axis.y).hypot(@x_axis.y + @y_axis.x)
+  (turning + mirroring) / 2.0
+}

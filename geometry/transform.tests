@@ -52,6 +52,12 @@ test "stretching, tilting and collapsing don't" {
   expect Transform.plane(vec3(0.6, 0.0, 0.8)).similarity() is none
 }
 
+test "the longest radius is found whichever way it points" {
+  stretch = Transform.scale(vec3(each(3.0, -3.0), each(0.0, 2.0, -3.0), 9.0))
+  transform = Transform.turn(each(0.0, 25.0)).after(stretch).after(Transform.turn(each(0.0, 45.0)))
+  expect transform.longest_radius().is_near(3.0, 1e-12)
+}
+
 test "a rounded scale factor doesn't count as a stretch" {
   expect Transform.scale(vec3(0.3333333, 1.0 / 3.0, 1.0)).similarity() is not none
 }

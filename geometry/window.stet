@@ -102,11 +102,11 @@ fn Window.stretches_of(self, edge: Edge, at: Size) -> List<Stretch> {
   for next in 1..edge.stations.size {
     (start, end) = @clip(edge.stations[next - 1], edge.stations[next], edge.curvature) else continue
     length = distance(start.point, end.point)
-    is_to_end = end == edge.stations[edge.stations.size - 1]
+    is_to_end = end == edge.end()
     if edit stretches.last() is some(last) and last.end == start {
       last = Stretch { ..last, end, length: last.length + length, is_to_end }
     } else {
-      is_from_start = start == edge.stations[0]
+      is_from_start = start == edge.start()
       stretches.push(Stretch { edge: at, start, end, length, is_from_start, is_to_end })
     }
   }
