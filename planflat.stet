@@ -181,7 +181,7 @@ fn Job.add(edit self, file: [u8]) {
   if @unit is :unstated { @unit = drawing.unit }
   scale = drawing.unit.scale_to(@unit)
   to_plan = Transform.scale(vec3(scale, scale, scale))
-  @plan.add(drawing.layers, expand(drawing, to_plan, edit @budget))
+  @plan.add(drawing.layers, expand(drawing, none, to_plan, edit @budget))
   @sources.push(Source { unit: drawing.unit, scale, ignored: drawing.ignored })
 }
 

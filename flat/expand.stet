@@ -3,6 +3,7 @@
 import /dxf/drawing { Drawing, Placement }
 import /dxf/entities { Figure, Omitted }
 import /geometry/shape { Shape }
+import /geometry/tracing { Tracing }
 import /geometry/transform { Transform, up }
 import /problem { Problem }
 import ./shown {
@@ -11,8 +12,9 @@ import ./shown {
 }
 import ./style { Layer, Look, top_level }
 
-// Counts the work of expanding, in pieces. A polyline is one piece for each vertex. Any other shape
-// is one, even if it's left out, and so is each copy of a block, even an empty one.
+// Counts the work of expanding, in pieces. A polyline is one piece for each vertex, and so is a
+// shape that becomes one. Any other shape is one, even if it's left out, and so is each copy of a
+// block, even an empty one.
 pub type Budget { pub readonly limit: Size, pub readonly spent: Size = 0 }
   claim @spent <= @limit
 
@@ -54,19 +56,27 @@ spec fn Instance.is_in(self, drawing: Drawing) -> Bool {
 }
 
 // What the copies on a stack show, from the top down.
-spec fn shown_by_all(drawing: Drawing, pending: [Instance]) -> [Outcome] {
+spec fn shown_by_all(drawing: Drawing, tolerance: F64?, pending: [Instance]) -> [Outcome] {
   top = pending.last() else return []
-  shown_by(drawing, top) + shown_by_all(drawing, pending[..pending.size - 1])
+  shown_by(drawing, tolerance, top) + shown_by_all(drawing, tolerance, pending[..pending.size - 1])
 }
 
-// Returns every shape that the model shows, on any layer, after `transform`.
-pub fn expand(drawing: Drawing, transform: Transform, edit budget: Budget) -> Expansion {
+// Returns every shape that the model shows, on any layer, after `transform`. With a tolerance,
+// which is a length after that too, a shape whose curves don't stay round becomes short lines.
+pub fn expand(
+  drawing: Drawing,
+  tolerance: F64?,
+  transform: Transform,
+  edit budget: Budget,
+) -> Expansion {
   claim never panics
   claim if succeeds { result.is_on(drawing.layers) }
 
   // **Layers and colors.** Each shape has the look that the placements around it hand down.
   // **Nothing goes missing.** Each shape that the model shows is placed, or counted by its kind.
-  claim if succeeds { identical(result.outcomes, shown_in(drawing, transform)) }
+  claim if succeeds {
+    identical(result.outcomes, shown_in(drawing, tolerance, transform))
+  }
 
   // **The limit.** Each of those shapes is paid for.
   claim if succeeds { result.outcomes.size <= budget.spent - old budget.spent }
@@ -81,23 +91,29 @@ pub fn expand(drawing: Drawing, transform: Transform, edit budget: Budget) -> Ex
   while pending.pop() is some(instance) {
     invariant expansion.is_on(drawing.layers) and every each in pending { each.is_in(drawing) }
     invariant identical(
-      expansion.outcomes + shown_by_all(drawing, pending),
-      shown_in(drawing, transform),
+      expansion.outcomes + shown_by_all(drawing, tolerance, pending),
+      shown_in(drawing, tolerance, transform),
     )
     invariant expansion.outcomes.size <= budget.spent - old budget.spent
     decreases budget.limit - budget.spent + pending.size
 
-    expansion.add_own_shapes(drawing, instance, edit budget)
-    push_placements(edit pending, drawing, instance, edit budget)
+    expansion.add_own_shapes(drawing, tolerance, instance, edit budget)
+    push_placements(edit pending, drawing, proof_only(tolerance), instance, edit budget)
   }
 
   expansion
 }
 
-fn Expansion.add_own_shapes(edit self, drawing: Drawing, instance: Instance, edit budget: Budget) {
+fn Expansion.add_own_shapes(
+  edit self,
+  drawing: Drawing,
+  tolerance: F64?,
+  instance: Instance,
+  edit budget: Budget,
+) {
   proved require instance.is_in(drawing) and @is_on(drawing.layers)
   proved require @outcomes.size <= budget.spent
-  spec own = own_outcomes(drawing, instance)
+  spec own = own_outcomes(drawing, tolerance, instance)
   claim if succeeds {
     @is_on(drawing.layers) and identical(@outcomes, old @outcomes + own)
   }
@@ -111,7 +127,8 @@ fn Expansion.add_own_shapes(edit self, drawing: Drawing, instance: Instance, edi
     invariant budget.spent >= old budget.spent + at
 
     budget.spend(pieces_in(figure.shape))
-    @add(figure, instance.transform, figure.style.resolve(instance.look, drawing.layers))
+    look = figure.style.resolve(instance.look, drawing.layers)
+    @add(figure, instance.transform, look, tolerance, edit budget)
   }
 
   budget.spend(block.omitted.size)
@@ -130,15 +147,19 @@ fn pieces_in(shape: Shape) -> Size {
 fn push_placements(
   edit pending: List<Instance>,
   drawing: Drawing,
+  tolerance: ProofOnly<F64?>,
   outer: Instance,
   edit budget: Budget,
 ) {
   proved require outer.is_in(drawing) and every each in pending { each.is_in(drawing) }
 
-  spec nested = shown_inside(drawing, outer, drawing.blocks[outer.block].placements)
+  spec nested = shown_inside(drawing, tolerance, outer, drawing.blocks[outer.block].placements)
   claim every each in pending { each.is_in(drawing) }
   claim if succeeds {
-    identical(shown_by_all(drawing, pending), nested + shown_by_all(drawing, old pending))
+    identical(
+      shown_by_all(drawing, tolerance, pending),
+      nested + shown_by_all(drawing, tolerance, old pending),
+    )
   }
 
   claim budget.spent - old budget.spent == pending.size - old pending.size >= 0
@@ -148,18 +169,20 @@ fn push_placements(
   for at, placement in reverse placements {
     // The placements that are done come off the stack first.
     invariant identical(
-      shown_by_all(drawing, pending),
-      shown_inside(drawing, outer, placements[at..]) + shown_by_all(drawing, old pending),
+      shown_by_all(drawing, tolerance, pending),
+      shown_inside(drawing, tolerance, outer, placements[at..])
+        + shown_by_all(drawing, tolerance, old pending),
     )
 
     budget.spend(placement.grid.rows * placement.grid.columns)
-    push_copies(edit pending, drawing, placement, outer)
+    push_copies(edit pending, drawing, tolerance, placement, outer)
   }
 }
 
 fn push_copies(
   edit pending: List<Instance>,
   drawing: Drawing,
+  tolerance: ProofOnly<F64?>,
   placement: Placement,
   outer: Instance,
 ) {
@@ -168,8 +191,9 @@ fn push_copies(
   spec copies = placement.grid.rows * placement.grid.columns
   claim pending.size == old pending.size + copies and every each in pending { each.is_in(drawing) }
   claim identical(
-    shown_by_all(drawing, pending),
-    shown_from(drawing, outer, placement, 0) + shown_by_all(drawing, old pending),
+    shown_by_all(drawing, tolerance, pending),
+    shown_from(drawing, tolerance, outer, placement, 0)
+      + shown_by_all(drawing, tolerance, old pending),
   )
 
   look = placement.style.resolve(outer.look, drawing.layers)
@@ -177,8 +201,9 @@ fn push_copies(
   columns = placement.grid.columns
   for index in reverse 0..placement.grid.rows * columns {
     invariant identical(
-      shown_by_all(drawing, pending),
-      shown_from(drawing, outer, placement, index) + shown_by_all(drawing, old pending),
+      shown_by_all(drawing, tolerance, pending),
+      shown_from(drawing, tolerance, outer, placement, index)
+        + shown_by_all(drawing, tolerance, old pending),
     )
 
     cell = placement.grid.cell(index % columns, index / columns)
@@ -187,11 +212,24 @@ fn push_copies(
   }
 }
 
-fn Expansion.add(edit self, figure: Figure, transform: Transform, look: Look) {
+// The figure's own pieces have been paid for.
+fn Expansion.add(
+  edit self,
+  figure: Figure,
+  transform: Transform,
+  look: Look,
+  tolerance: F64?,
+  edit budget: Budget,
+) {
   proved require @outcomes.size < Size.largest()
   claim if succeeds {
-    identical(@outcomes, old @outcomes + [outcome_of(figure, transform, look)])
+    identical(@outcomes, old @outcomes + [outcome_of(figure, transform, look, tolerance)])
   }
+
+  claim budget.limit == old budget.limit and budget.spent >= old budget.spent
+
+  // With a tolerance, no shape is left out for its curves.
+  claim if succeeds and tolerance is not none { @shapes.size == old @shapes.size + 1 }
 
   from_plane = if figure.normal == up {
     transform
@@ -199,12 +237,24 @@ fn Expansion.add(edit self, figure: Figure, transform: Transform, look: Look) {
     transform.after(Transform.plane(figure.normal))
   }
 
-  shape = figure.shape.flattened(from_plane)
-    else return @count(Omitted { kind: figure.kind, reason: :distorted })
+  shape = if figure.shape.flattened(from_plane) is some(exact) {
+    exact
+  } else {
+    given = tolerance else return @count(Omitted { kind: figure.kind, reason: :distorted })
+    short_lines(figure, from_plane, given, edit budget)
+  }
 
   if not shape.is_finite() { fail Problem.out_of_range }
   @outcomes = proof_only(@outcomes + [Outcome.placed(Placed { shape, look })])
   @shapes.push(Placed { shape, look })
+}
+
+// Pays for the vertices that the figure gains before it makes them.
+fn short_lines(figure: Figure, transform: Transform, tolerance: F64, edit budget: Budget) -> Shape {
+  tracing =
+    Tracing.of(figure.shape, transform, tolerance) else fail Problem.too_many_pieces(budget.limit)
+  budget.spend(tracing.vertex_count - pieces_in(figure.shape))
+  :polyline(tracing.polyline())
 }
 
 fn Expansion.count(edit self, omitted: Omitted) {

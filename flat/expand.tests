@@ -2,9 +2,14 @@ import /dxf/samples { block, drawing, insert, line }
 
 const layers: List<Text> = ["LAYER 2=Trees 62=3", "LAYER 2=Park 62=4", "LAYER 2=Trunks 62=34"]
 
-fn expanded(blocks: [Text], model: [Text], limit: Size = 1000) -> Expansion {
+fn expanded(
+  blocks: [Text],
+  model: [Text],
+  limit: Size = 1000,
+  tolerance: F64? = none,
+) -> Expansion {
   var budget = Budget.new(limit)
-  expand(Drawing.parse(drawing(layers, blocks, model)), Transform {}, edit budget)
+  expand(Drawing.parse(drawing(layers, blocks, model)), tolerance, Transform {}, edit budget)
 }
 
 // Lists each shape's layer and color. Trees is layer 1, Park is 2 and Trunks is 3.
@@ -105,4 +110,47 @@ test "blocks that double at each level are refused, even if they hold no shapes"
 test "a shape that's scaled past the largest number is refused" {
   blocks: List<Text> = [block("A", [line()]), block("B", [insert("A", "41=1e200")])]
   expect expanded(blocks, [insert("B", "41=1e200")]) fails :out_of_range
+}
+
+// ---- With a tolerance
+
+const oak: List<Text> = [block("Oak", [line(), "CIRCLE 62=0 10=0 20=0 40=2", line("8=Trunks")])]
+
+fn Expansion.vertex_count(self, at: Size) -> Size {
+  :polyline(polyline) = @shapes[at].shape else panic("not a polyline")
+  polyline.vertices.size
+}
+
+test "a stretched curve becomes a polyline, with its look and its place in the order" {
+  expansion = expanded(oak, [insert("Oak", "8=Trees 62=1 41=2")], tolerance: 0.01)
+  expect expansion.looks() == ["1/3", "1/1", "3/34"] and expansion.omitted.is_empty()
+  expect expansion.shapes[1].shape is :polyline(_)
+}
+
+test "a curve that's still round isn't traced, however fine the tolerance is" {
+  model: List<Text> = [insert("Oak", each("41=-2 42=2", "41=1.0000001", "43=5"))]
+  expect expanded(oak, model, tolerance: 1e-300).shapes == expanded(oak, model).shapes
+}
+
+test "the limit counts each vertex of a traced shape once" {
+  curve: Text = each(
+    "CIRCLE 10=0 20=0 40=2",
+    "ARC 10=0 20=0 40=2 50=0 51=90",
+    "LWPOLYLINE 10=0 20=0 10=4 20=0 42=1 10=4 20=3",
+  )
+  model: List<Text> = ["{curve} 220=0.6 230=0.8"]
+  tolerance = each(0.01, 100.0)
+  count = expanded([], model, tolerance: tolerance).vertex_count(0)
+  expect expanded([], model, count, tolerance) succeeds
+  expect expanded([], model, count - 1, tolerance) fails :too_many_pieces(_)
+}
+
+test "too fine a tolerance is refused before any vertex is made" {
+  tolerance = each(1e-9, 1e-25, 1e-300, 5e-324)
+  expect expanded(oak, [insert("Oak", "41=2")], tolerance: tolerance) fails :too_many_pieces(1000)
+}
+
+test "a traced shape that's past the largest number is refused" {
+  far: List<Text> = [block("Far", ["CIRCLE 10=1e308 20=0 40=1"])]
+  expect expanded(far, [insert("Far", "41=2")], tolerance: 0.01) fails :out_of_range
 }

@@ -30,7 +30,7 @@ pub spec fn inventory_of(files: [[u8]]) -> Inventory {
 pub spec fn Inventory.and_then(self, drawing: Drawing) -> Inventory {
   unit = if @unit is :unstated { drawing.unit } else { @unit }
   scale = drawing.unit.scale_to(unit)
-  shown = shown_in(drawing, Transform.scale(vec3(scale, scale, scale)))
+  shown = shown_in(drawing, none, Transform.scale(vec3(scale, scale, scale)))
   Inventory {
     unit,
     marks: @marks + marks_on(drawing.layers, placed_among(shown)),

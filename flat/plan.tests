@@ -7,7 +7,7 @@ fn plan_of(choice: Choice, files: [Text]) -> Plan {
   var plan = Plan.new(choice), budget = Budget.new(1000)
   for file in files {
     parsed = Drawing.parse(file)
-    plan.add(parsed.layers, expand(parsed, Transform {}, edit budget))
+    plan.add(parsed.layers, expand(parsed, none, Transform {}, edit budget))
   }
 
   plan.check_choice()

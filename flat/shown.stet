@@ -3,6 +3,7 @@
 
 import /dxf/drawing { Drawing, Placement }
 import /dxf/entities { Figure, Omitted }
+import /geometry/tracing { Tracing }
 import /geometry/transform { Transform, up }
 import ./expand { Instance, Placed }
 import ./style { Layer, Look, Style }
@@ -10,43 +11,53 @@ import ./style { Layer, Look, Style }
 // What becomes of a shape, at one of the places where the drawing shows it.
 pub type Outcome = placed(Placed) | omitted(Omitted)
 
-// Every shape that the model shows, in order, after `transform`.
-pub spec fn shown_in(drawing: Drawing, transform: Transform) -> [Outcome] {
+// Every shape that the model shows, in order, after `transform`. The tolerance is a length after
+// that too.
+pub spec fn shown_in(drawing: Drawing, tolerance: F64?, transform: Transform) -> [Outcome] {
   look = Look { layer: 0, color: 7 }
-  shown_by(drawing, Instance { block: drawing.blocks.size - 1, transform, look })
+  shown_by(drawing, tolerance, Instance { block: drawing.blocks.size - 1, transform, look })
 }
 
 // One copy of a block shows its own shapes, and then those of each copy that it places.
-pub spec fn shown_by(drawing: Drawing, instance: Instance) -> [Outcome] {
+pub spec fn shown_by(drawing: Drawing, tolerance: F64?, instance: Instance) -> [Outcome] {
   decreases (instance.block, 2, 0)
 
   block = drawing.blocks.get(instance.block) else return []
-  own_outcomes(drawing, instance) + shown_inside(drawing, instance, block.placements)
+  own_outcomes(drawing, tolerance, instance)
+    + shown_inside(drawing, tolerance, instance, block.placements)
 }
 
-pub spec fn own_outcomes(drawing: Drawing, instance: Instance) -> [Outcome] {
+pub spec fn own_outcomes(drawing: Drawing, tolerance: F64?, instance: Instance) -> [Outcome] {
   block = drawing.blocks.get(instance.block) else return []
   block.figures.map(
     figure => outcome_of(
       figure,
       instance.transform,
       handed_down(figure.style, instance.look, drawing.layers),
+      tolerance,
     )
   ) + block.omitted.map(omitted => Outcome.omitted(omitted))
 }
 
 // What some of the placements in `outer` show.
-pub spec fn shown_inside(drawing: Drawing, outer: Instance, placements: [Placement]) -> [Outcome] {
+pub spec fn shown_inside(
+  drawing: Drawing,
+  tolerance: F64?,
+  outer: Instance,
+  placements: [Placement],
+) -> [Outcome] {
   decreases (outer.block, 1, placements.size)
 
   first = placements.first() else return []
-  shown_from(drawing, outer, first, 0) + shown_inside(drawing, outer, placements[1..])
+  shown_from(drawing, tolerance, outer, first, 0)
+    + shown_inside(drawing, tolerance, outer, placements[1..])
 }
 
 // What a placement's grid shows from one cell on, row by row. A Drawing's blocks only place earlier
 // ones, and testing that here shows that the recursion ends.
 pub spec fn shown_from(
   drawing: Drawing,
+  tolerance: F64?,
   outer: Instance,
   placement: Placement,
   cell: Int,
@@ -57,8 +68,8 @@ pub spec fn shown_from(
   if not 0 <= cell < grid.rows * grid.columns { return [] }
   if not placement.block < outer.block < drawing.blocks.size { return [] }
 
-  shown_by(drawing, copy_in(drawing, outer, placement, cell))
-    + shown_from(drawing, outer, placement, cell + 1)
+  shown_by(drawing, tolerance, copy_in(drawing, outer, placement, cell))
+    + shown_from(drawing, tolerance, outer, placement, cell + 1)
 }
 
 // The copy that a placement puts in one cell of its grid.
@@ -74,12 +85,16 @@ spec fn copy_in(drawing: Drawing, outer: Instance, placement: Placement, cell: I
   Instance { block: placement.block, transform, look }
 }
 
-pub spec fn outcome_of(figure: Figure, outer: Transform, look: Look) -> Outcome {
+pub spec fn outcome_of(figure: Figure, outer: Transform, look: Look, tolerance: F64?) -> Outcome {
   transform = if figure.normal == up { outer } else { outer.after(Transform.plane(figure.normal)) }
-  shape = figure.shape.flattened(transform)
-    else return :omitted(Omitted { kind: figure.kind, reason: :distorted })
+  if figure.shape.flattened(transform) is some(shape) { return :placed(Placed { shape, look }) }
 
-  :placed(Placed { shape, look })
+  // The code refuses a shape that can't be traced, as Expansion.add claims.
+  if tolerance is some(given) and Tracing.of(figure.shape, transform, given) is some(tracing) {
+    :placed(Placed { shape: :polyline(tracing.polyline()), look })
+  } else {
+    :omitted(Omitted { kind: figure.kind, reason: :distorted })
+  }
 }
 
 // The look of a shape or a placement, given that of the placement around it.
@@ -110,38 +125,44 @@ spec fn is_off_default(outcomes: [Outcome]) -> Bool {
 
 // However deep a shape is in a block that's placed on a named layer, it never ends up on layer 0,
 // which is seldom chosen. So a tree that's placed on Trees doesn't lose a part that way.
-pub proof fn nothing_stays_on_default(drawing: Drawing, instance: Instance) {
+pub proof fn nothing_stays_on_default(drawing: Drawing, tolerance: F64?, instance: Instance) {
   require instance.look.layer != 0
   decreases (instance.block, 2, 0)
 
-  claim is_off_default(shown_by(drawing, instance))
+  claim is_off_default(shown_by(drawing, tolerance, instance))
 
   if drawing.blocks.get(instance.block) is some(block) {
-    nor_inside(drawing, instance, block.placements)
+    nor_inside(drawing, tolerance, instance, block.placements)
   }
 }
 
-proof fn nor_inside(drawing: Drawing, outer: Instance, placements: [Placement]) {
+proof fn nor_inside(drawing: Drawing, tolerance: F64?, outer: Instance, placements: [Placement]) {
   require outer.look.layer != 0
   decreases (outer.block, 1, placements.size)
 
-  claim is_off_default(shown_inside(drawing, outer, placements))
+  claim is_off_default(shown_inside(drawing, tolerance, outer, placements))
 
   if placements.first() is some(first) {
-    nor_from(drawing, outer, first, 0)
-    nor_inside(drawing, outer, placements[1..])
+    nor_from(drawing, tolerance, outer, first, 0)
+    nor_inside(drawing, tolerance, outer, placements[1..])
   }
 }
 
-proof fn nor_from(drawing: Drawing, outer: Instance, placement: Placement, cell: Int) {
+proof fn nor_from(
+  drawing: Drawing,
+  tolerance: F64?,
+  outer: Instance,
+  placement: Placement,
+  cell: Int,
+) {
   require outer.look.layer != 0
   decreases (outer.block, 0, placement.grid.rows * placement.grid.columns - cell)
 
-  claim is_off_default(shown_from(drawing, outer, placement, cell))
+  claim is_off_default(shown_from(drawing, tolerance, outer, placement, cell))
 
   if 0 <= cell < placement.grid.rows * placement.grid.columns
       and placement.block < outer.block < drawing.blocks.size {
-    nothing_stays_on_default(drawing, copy_in(drawing, outer, placement, cell))
-    nor_from(drawing, outer, placement, cell + 1)
+    nothing_stays_on_default(drawing, tolerance, copy_in(drawing, outer, placement, cell))
+    nor_from(drawing, tolerance, outer, placement, cell + 1)
   }
 }
