@@ -29,7 +29,8 @@ export const default_max_bytes = 1_000_000_000
 pub data Options {
   layers: Choice = :all,
   // The most that all the drawings together may expand to, on all layers. Each shape is a piece,
-  // and so is each copy of a block. A polyline is one for each vertex.
+  // and so is each copy of a block. A polyline is one for each vertex, and so is a shape that
+  // the tolerance turns into one.
   max_pieces: Size = default_max_pieces,
   // The largest that the flat drawing may be.
   max_bytes: Size = default_max_bytes,
@@ -42,6 +43,9 @@ pub data Options {
   window: Window? = none,
   // The name of a new layer, on which the window's outline is written last. No count includes it.
   frame: Text? = none,
+  // A shape whose curves are stretched or tilted is written as short lines that stay this near to
+  // them, and isn't left out. It's a length in the flat drawing, so with a scale it's millimeters.
+  tolerance: F64? = none,
 }
 
 // Refuses the settings that would be wrong for any drawings.
@@ -54,9 +58,31 @@ fn Options.check(self) {
 
   if @scale is some(scale) and not is_positive(scale) { fail Problem.bad_scale }
   if @frame is not none and @window is none { fail Problem.frame_without_window }
+  if @tolerance is some(tolerance) and not is_positive(tolerance) { fail Problem.bad_tolerance }
 }
 
 fn is_positive(number: F64) -> Bool { number.is_finite() and number > 0.0 }
+
+// Returns the tolerance as a length in the drawings' combined unit, before the scale is applied.
+fn Options.full_size_tolerance(self, drawings: [[u8]]) -> F64? {
+  tolerance = try @tolerance
+  scale = @scale else return tolerance
+  stated = first_stated_unit(drawings)
+  unit = if stated is :unstated { @unit } else { stated }
+  if unit is :unstated { fail Refusal { drawing: none, problem: :scale_without_unit } }
+  tolerance / (unit.scale_to(:millimeters) / scale)
+}
+
+// This reads ahead, since a drawing with no unit is expanded before the one that gives it a unit.
+// Each is dropped and read again later, so that only one is in memory at a time.
+fn first_stated_unit(drawings: [[u8]]) -> Unit {
+  for at, file in drawings {
+    drawing = Drawing.parse(file) catch problem { fail Refusal { drawing: at, problem } }
+    if drawing.unit is not :unstated { return drawing.unit }
+  }
+
+  :unstated
+}
 
 // What was done to one of the drawings.
 pub data Source {
@@ -92,7 +118,13 @@ export fn flatten(drawings: [[u8]], options: Options) -> Flat fails Refusal {
     every file in drawings { drawing_in(file) is not none }
   }
 
-  claim if succeeds { result.is_true_to(inventory_of(drawings), options) }
+  claim if succeeds {
+    result.is_true_to(
+      inventory_of(drawings, options.tolerance_in(inventory_of(drawings, none).unit)),
+      options,
+    )
+  }
+
   claim if options.frame is not none and options.window is none { fails }
 
   // **The limits.**
@@ -101,18 +133,19 @@ export fn flatten(drawings: [[u8]], options: Options) -> Flat fails Refusal {
 
   options.check() catch problem { fail Refusal { drawing: none, problem } }
 
+  tolerance = options.full_size_tolerance(drawings)
   var job = Job {
     plan: Plan.new(options.layers, options.window),
     budget: Budget.new(options.max_pieces),
   }
 
   for at, file in drawings {
-    invariant identical(job.inventory(), inventory_of(drawings[..at]))
+    invariant identical(job.inventory(), inventory_of(drawings[..at], tolerance))
     invariant every each in drawings[..at] { drawing_in(each) is not none }
     invariant job.plan.choice == options.layers and job.budget.limit == options.max_pieces
     invariant identical(job.plan.window, options.window)
 
-    job.add(file) catch problem { fail Refusal { drawing: at, problem } }
+    job.add(file, tolerance) catch problem { fail Refusal { drawing: at, problem } }
   }
 
   job.finish(options) catch problem { fail Refusal { drawing: none, problem } }
@@ -145,6 +178,14 @@ spec fn Flat.is_true_to(self, shown: Inventory, options: Options) -> Bool {
     }
 }
 
+// **The tolerance.** It's a length in the flat drawing, so this undoes the scale's factor. `stated`
+// is the unit that the drawings give.
+spec fn Options.tolerance_in(self, stated: Unit) -> F64? {
+  full_size_unit = if stated is :unstated { @unit } else { stated }
+  scale = @scale else return @tolerance
+  @tolerance.map(length => length / (full_size_unit.scale_to(:millimeters) / scale))
+}
+
 // The frame, if there is one.
 spec fn Options.frames(self) -> [Mark] {
   if @frame is some(layer) and @window is some(window) {
@@ -168,10 +209,10 @@ spec fn Job.inventory(self) -> Inventory {
   Inventory { unit: @unit, marks: @plan.marks, left_out: @plan.left_out }
 }
 
-fn Job.add(edit self, file: [u8]) {
+fn Job.add(edit self, file: [u8], tolerance: F64?) {
   claim if succeeds {
     drawing_in(file) is some(added)
-      and identical(@inventory(), (old self).inventory().and_then(added))
+      and identical(@inventory(), (old self).inventory().and_then(added, tolerance))
   }
 
   claim @plan.choice == old @plan.choice and @budget.limit == old @budget.limit
@@ -181,7 +222,7 @@ fn Job.add(edit self, file: [u8]) {
   if @unit is :unstated { @unit = drawing.unit }
   scale = drawing.unit.scale_to(@unit)
   to_plan = Transform.scale(vec3(scale, scale, scale))
-  @plan.add(drawing.layers, expand(drawing, none, to_plan, edit @budget))
+  @plan.add(drawing.layers, expand(drawing, tolerance, to_plan, edit @budget))
   @sources.push(Source { unit: drawing.unit, scale, ignored: drawing.ignored })
 }
 

@@ -176,6 +176,7 @@ test describe {
   :bad_scale                   => "the scale has to be a finite number above zero"
   :scale_without_unit          => "the scale needs a unit, and no drawing states one"
   :bad_window                  => "the window needs finite numbers, and a width and height above zero"
+  :bad_tolerance               => "the tolerance has to be a finite number above zero"
   :frame_without_window        => "the frame needs a window"
   :bad_frame_layer("A")        => `the frame needs a new layer, and "A" is blank, 0 or in a drawing`
 }

@@ -29,6 +29,8 @@ pub type Problem =
   | frame_without_window
   // The frame's layer is blank, is 0 or is one that a drawing has.
   | bad_frame_layer(Text)
+  // The tolerance isn't a finite number above zero.
+  | bad_tolerance
 
 // A place where a file breaks the format. Lines are numbered from 1.
 pub data Damage { line: Int, expected: Text }
@@ -54,6 +56,7 @@ pub Problem is Shown {
       :frame_without_window => "the frame needs a window"
       :bad_frame_layer(name) =>
         "the frame needs a new layer, and \"{name}\" is blank, 0 or in a drawing"
+      :bad_tolerance => "the tolerance has to be a finite number above zero"
     }
   }
 }

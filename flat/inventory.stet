@@ -16,21 +16,22 @@ pub fn drawing_in(file: [u8]) -> Drawing? {
   Drawing.parse(file) catch _ { none }
 }
 
-// This passes over a file that can't be read, so a claim also has to say that there's none.
-pub spec fn inventory_of(files: [[u8]]) -> Inventory {
+// This passes over a file that can't be read, so a claim also has to say that there's none. The
+// tolerance is in the drawings' combined unit.
+pub spec fn inventory_of(files: [[u8]], tolerance: F64?) -> Inventory {
   last = files.last() else return Inventory { unit: :unstated, marks: [], left_out: [] }
-  before = inventory_of(files[..files.size - 1])
+  before = inventory_of(files[..files.size - 1], tolerance)
   if last.size <= Size.max_items() and drawing_in(last) is some(drawing) {
-    before.and_then(drawing)
+    before.and_then(drawing, tolerance)
   } else {
     before
   }
 }
 
-pub spec fn Inventory.and_then(self, drawing: Drawing) -> Inventory {
+pub spec fn Inventory.and_then(self, drawing: Drawing, tolerance: F64?) -> Inventory {
   unit = if @unit is :unstated { drawing.unit } else { @unit }
   scale = drawing.unit.scale_to(unit)
-  shown = shown_in(drawing, none, Transform.scale(vec3(scale, scale, scale)))
+  shown = shown_in(drawing, tolerance, Transform.scale(vec3(scale, scale, scale)))
   Inventory {
     unit,
     marks: @marks + marks_on(drawing.layers, placed_among(shown)),

@@ -137,7 +137,8 @@ test "the damage reaches every stage, and often leaves a drawing that's accepted
           | :scale_without_unit
           | :bad_window
           | :frame_without_window
-          | :bad_frame_layer(_) => panic("no setting was given")
+          | :bad_frame_layer(_)
+          | :bad_tolerance => panic("no setting was given")
       })
 
       continue
