@@ -25,8 +25,8 @@ pub spec fn Entity.is_on(self, layer_count: Int) -> Bool {
 }
 
 // A shape, in the coordinates of the plane that has this unit normal. `kind` is the format's name
-// for it.
-pub data Figure { kind: Text, shape: Shape, normal: Vector, style: Style }
+// for it. `seam` is the angle at which a circle starts, which is 0 unless it was drawn as an arc.
+pub data Figure { kind: Text, shape: Shape, normal: Vector, style: Style, seam: F64 = 0.0 }
 
 // The format counts a grid's rows and columns in 16 bits.
 pub type GridSize = Int where 1 <= it <= 32767
@@ -119,6 +119,11 @@ pub fn read_entity(
     shape,
     normal: if is_spatial { up } else { normal(record) },
     style: table.read_style(record, code_page),
+    seam: if record.kind == "ARC" and shape is :circle(_) {
+      record.required(50).number().floor_mod(360.0)
+    } else {
+      0.0
+    },
   })
 }
 

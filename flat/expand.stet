@@ -251,8 +251,8 @@ fn Expansion.add(
 
 // Pays for the vertices that the figure gains before it makes them.
 fn short_lines(figure: Figure, transform: Transform, tolerance: F64, edit budget: Budget) -> Shape {
-  tracing =
-    Tracing.of(figure.shape, transform, tolerance) else fail Problem.too_many_pieces(budget.limit)
+  tracing = Tracing.of(figure.shape, transform, tolerance, figure.seam)
+    else fail Problem.too_many_pieces(budget.limit)
   budget.spend(tracing.vertex_count - pieces_in(figure.shape))
   :polyline(tracing.polyline())
 }

@@ -90,7 +90,8 @@ pub spec fn outcome_of(figure: Figure, outer: Transform, look: Look, tolerance: 
   if figure.shape.flattened(transform) is some(shape) { return :placed(Placed { shape, look }) }
 
   // The code refuses a shape that can't be traced, as Expansion.add claims.
-  if tolerance is some(given) and Tracing.of(figure.shape, transform, given) is some(tracing) {
+  if tolerance is some(given)
+      and Tracing.of(figure.shape, transform, given, figure.seam) is some(tracing) {
     :placed(Placed { shape: :polyline(tracing.polyline()), look })
   } else {
     :omitted(Omitted { kind: figure.kind, reason: :distorted })

@@ -13,14 +13,14 @@ pub data Station { point: Point, heading: Point, turned: F64 = 0.0 }
 // negative for a clockwise curve.
 pub data Edge { stations: List<Station>, curvature: F64 } where stations.size >= 2
 
-// Returns one of a shape's edges, without its height.
-pub fn Edge.of(shape: Shape, at: Size) -> Edge {
+// Returns one of a shape's edges, without its height. A circle starts at the angle `seam`.
+pub fn Edge.of(shape: Shape, at: Size, seam: F64 = 0.0) -> Edge {
   require at < shape.edge_count()
 
   match shape {
     :line(line) => Edge.between(line.start.xy(), line.end.xy(), 0.0)
     :arc(arc) => Edge.around(arc.circle, arc.start, (arc.end - arc.start).floor_mod(360.0))
-    :circle(circle) => Edge.around(circle, 0.0, 360.0)
+    :circle(circle) => Edge.around(circle, seam, 360.0)
     :polyline(polyline) => {
       start = polyline.vertices[at]
       end = polyline.vertices[(at + 1) % polyline.vertices.size]

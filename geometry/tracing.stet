@@ -10,6 +10,7 @@ import ./transform { Point, Transform }
 // than memory holds. `line_counts` has the number of lines that each of its edges becomes.
 pub type Tracing {
   shape: Shape,
+  seam: F64,
   transform: Transform,
   line_counts: List<Size>,
   pub readonly vertex_count: Size,
@@ -22,19 +23,19 @@ const usable_part = 0.9
 // Fewer lines would enclose nothing, and be cut twice.
 const fewest_for_circle = 3
 
-// Takes a level shape, and a tolerance that's a length after the transform. Returns none if the
-// vertices are too many to count.
-pub fn Tracing.of(shape: Shape, transform: Transform, tolerance: F64) -> Tracing? {
+// Takes a level shape, and a tolerance that's a length after the transform. A circle starts at the
+// angle `seam`. Returns none if the vertices are too many to count.
+pub fn Tracing.of(shape: Shape, transform: Transform, tolerance: F64, seam: F64 = 0.0) -> Tracing? {
   gap = tolerance * usable_part / transform.longest_radius()
   fewest = if shape is :circle(_) { fewest_for_circle } else { 1 }
   var line_counts = List<Size>(), vertex_count: Size = if shape.is_closed() { 0 } else { 1 }
   for at in 0..shape.edge_count() {
-    count = max(try lines_needed(Edge.of(shape, at), gap), fewest)
+    count = max(try lines_needed(Edge.of(shape, at, seam), gap), fewest)
     vertex_count = try Size.of(vertex_count + count)
     line_counts.push(count)
   }
 
-  Tracing { shape, transform, line_counts, vertex_count }
+  Tracing { shape, seam, transform, line_counts, vertex_count }
 }
 
 // Returns the fewest equal chords that stay within `gap` of an edge, if that's few enough to count.
@@ -51,7 +52,7 @@ pub fn Tracing.polyline(self) -> Polyline {
   var vertices = List<Vertex>()
   vertices.reserve(@vertex_count)
   for at, count in @line_counts {
-    edge = Edge.of(@shape, at)
+    edge = Edge.of(@shape, at, @seam)
     vertices.push(@vertex(edge.start().point))
     for line in 1..count {
       vertices.push(@vertex(edge.point_after(edge.end().turned * F64(line) / F64(count))))

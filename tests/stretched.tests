@@ -86,6 +86,14 @@ test "a mirrored arc runs from its start to its end" {
   expect vertices.first() == (-3.0, 0.0) and vertices.last() == (0.0, 1.0)
 }
 
+test "an arc that goes all the way round is closed like a circle, and starts at its own ends" {
+  (start, end) = each((90, 450), (-270, 90), (90, -270))
+  flat = cut([placed("ARC 10=0 20=0 40=2 50={start} 51={end}", "41=2")])
+  vertices = vertices_in(flat)
+  expect shapes_in(flat) == ["closed"] and vertices[0] == (0.0, 2.0) and vertices[1].0 < 0.0
+  expect_ellipse(flat, (0.0, 0.0), (4.0, 2.0), 0.01)
+}
+
 test "a polyline keeps its own vertices and its straight edges" {
   house = "LWPOLYLINE 70=1 10=0 20=0 10=10 20=0 10=10 20=8 10=7 20=8 42=1 10=3 20=8 10=0 20=8"
   flat = cut([placed(house, "41=1.2")])
