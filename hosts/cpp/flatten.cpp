@@ -11,7 +11,7 @@ namespace {
 
 const char usage[] =
     "usage: flatten [--layer NAME]... [--max-pieces N] [--unit mm|cm|m|in|ft] [--scale N]\n"
-    "               [--window X,Y,WIDTH,HEIGHT[,ANGLE]] [--frame LAYER]\n"
+    "               [--window X,Y,WIDTH,HEIGHT[,ANGLE]] [--frame LAYER] [--tolerance LENGTH]\n"
     "               DRAWING.dxf... > PLAN.dxf\n";
 
 struct Command {
@@ -71,6 +71,8 @@ std::optional<Command> parse_command(int count, char **arguments) {
       command.options.window = parse_window(arguments[++i]);
     } else if (argument == "--frame" && i + 1 < count) {
       command.options.frame = arguments[++i];
+    } else if (argument == "--tolerance" && i + 1 < count) {
+      command.options.tolerance = parse_number(arguments[++i], "the tolerance has to be a number");
     } else if (argument[0] == '-') {
       return std::nullopt;
     } else {

@@ -32,7 +32,7 @@ refuses 1 "flatten: no drawing has a layer named Tres" --layer Tres examples/str
 refuses 1 "flatten: can't read examples" examples
 refuses 1 "flatten: can't read $work/missing.dxf" "$work/missing.dxf"
 refuses 2 "usage: flatten [--layer NAME]... [--max-pieces N] [--unit mm|cm|m|in|ft] [--scale N]
-               [--window X,Y,WIDTH,HEIGHT[,ANGLE]] [--frame LAYER]
+               [--window X,Y,WIDTH,HEIGHT[,ANGLE]] [--frame LAYER] [--tolerance LENGTH]
                DRAWING.dxf... > PLAN.dxf" --layer
 
 # Expects the plan to have these groups in a row. Spaces stand for line breaks.
@@ -102,6 +102,44 @@ for layer in TREES 0 ''; do
   refuses 1 "flatten: the frame needs a new layer, and \"$layer\" is blank, 0 or in a drawing" \
     --window 0,0,10,10 --frame "$layer" "$work/site.dxf"
 done
+
+printf '%s\n' 0 SECTION 2 BLOCKS 0 BLOCK 2 Tree 0 CIRCLE 62 0 10 0 20 0 40 2 0 ENDBLK 0 ENDSEC \
+  0 SECTION 2 ENTITIES 0 INSERT 2 Tree 8 Trees 62 3 10 10 20 20 41 2 0 ENDSEC 0 EOF \
+  > "$work/site.dxf"
+reports() { printf '%s\n' "$@" | diff - "$work/report"; }
+
+cut_site --tolerance 0.01
+plan_has 'ENTITIES 0 POLYLINE 8 Trees 62 3 66 1 10 0 20 0 70 1'
+reports 'written: 0 on layer 0' 'written: 1 on layer Trees'
+cut_site
+plan_has 'ENTITIES 0 ENDSEC'
+reports 'written: 0 on layer 0' 'written: 0 on layer Trees' \
+  'left out: 1 CIRCLE (its curves are stretched or tilted)'
+cut_site --tolerance 0.01 --window 10,15,10,10
+reports 'written: 0 on layer 0 (0 whole, 0 trimmed, 0 outside)' \
+  'written: 1 on layer Trees (0 whole, 1 trimmed, 0 outside)'
+cut_site --tolerance 0.01 --layer 0
+plan_has 'ENTITIES 0 ENDSEC'
+reports 'written: 0 on layer 0' 'not chosen: 1 on layer Trees'
+for tolerance in 0 -1 inf nan 1e999; do
+  refuses 1 "flatten: the tolerance has to be a finite number above zero" \
+    --tolerance "$tolerance" "$work/site.dxf"
+done
+for tolerance in '' 0,05 0.05mm; do
+  refuses 1 "flatten: the tolerance has to be a number" --tolerance "$tolerance" "$work/site.dxf"
+done
+
+# The finest tolerance that the default limit allows for this tree is about 5.5e-12.
+test "$("$flatten" --tolerance 6e-12 "$work/site.dxf" 2> "$work/report" | grep -cx VERTEX)" \
+  -gt 1800000
+for tolerance in 5e-12 1e-300; do
+  refuses 1 "$work/site.dxf: the plan expands to more than 2000000 pieces (max_pieces)" \
+    --tolerance "$tolerance" "$work/site.dxf"
+done
+
+in_meters 0 CIRCLE 10 0 20 0 40 5 210 0 220 0.6 230 0.8 0 CIRCLE 10 20 20 0 40 5 0 ELLIPSE
+cut_site --tolerance 0.01
+reports 'written: 2 on layer 0' 'left out: 1 ELLIPSE (unsupported)'
 
 # A drawing can't add a line to the report, or erase one, through a name or a kind.
 printf '%s\n' 0 SECTION 2 ENTITIES 0 LINE 8 'A\U+000Aleft out: 9' 10 0 20 0 11 1 21 1 \

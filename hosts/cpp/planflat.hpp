@@ -29,6 +29,7 @@ struct Options {
   std::optional<double> scale;
   std::optional<Window> window;
   std::optional<std::string> frame;  // In UTF-8.
+  std::optional<double> tolerance;
 };
 
 struct Source {
@@ -142,6 +143,7 @@ inline Flat flatten(const std::vector<std::string_view> &drawings, const Options
     settings.window = {true, {window.x, window.y, window.width, window.height, window.degrees}};
   }
   if (options.frame) settings.frame = {true, {options.frame->data(), options.frame->size(), 0}};
+  if (options.tolerance) settings.tolerance = {true, *options.tolerance};
 
   std::vector<planflat_Text> names;
   if (options.layers) {

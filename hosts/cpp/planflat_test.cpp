@@ -90,6 +90,20 @@ void cuts_a_site() {
   EXPECT(thrown<planflat::Refusal>({park}, options).problem == planflat_Problem_bad_frame_layer);
 }
 
+void cuts_stretched_curves() {
+  std::string tree = drawing(block("Tree", "0 CIRCLE 10 0 20 0 40 2 "), insert("Tree", "41 2 "));
+  EXPECT(planflat::flatten({tree}).omissions.at(0).reason == planflat_Reason_distorted);
+
+  planflat::Options options;
+  options.tolerance = 0.01;
+  planflat::Flat flat = planflat::flatten({tree}, options);
+  EXPECT(flat.omissions.empty() && flat.layers[0].shape_count == 1);
+  EXPECT(flat.dxf.find(lines("70 1 0 VERTEX 8 0 62 7 10 5 20 0 ")) != std::string::npos);
+
+  options.tolerance = 0;
+  EXPECT(thrown<planflat::Refusal>({tree}, options).problem == planflat_Problem_bad_tolerance);
+}
+
 void reports_what_the_plan_drops() {
   std::string clips = lines("0 SECTION 2 OBJECTS 0 SPATIAL_FILTER 0 SPATIAL_FILTER 0 ENDSEC ");
   std::string model = line + "420 255 " + line + "60 1 ";
@@ -202,6 +216,7 @@ int main() {
   writes_the_chosen_layers();
   converts_units();
   cuts_a_site();
+  cuts_stretched_curves();
   reports_what_the_plan_drops();
   has_the_default_limits_in_the_readme();
   takes_the_largest_limits();
