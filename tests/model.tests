@@ -2,30 +2,80 @@
 // points of each shape through one placement at a time, and reads the output with its own parser.
 // It shares no code with the library.
 
+import arrays
+import math { tau }
 import random { Rng }
 import /dxf/entities { Reason }
 import /flat/plan { Choice }
-import /planflat { Flat, Options, Refusal, flatten }
+import /planflat { Flat, Options, Refusal, default_max_pieces, flatten }
+import ./paths { distance_to_edge }
 import ./sketches {
   Corner, Item, Place, Sketch, Spot, Sweep, What, by_block, by_layer, defined_layers, dxf_for,
-  in_any_case, random_sketch, spacing,
+  in_any_case, pick, random_sketch, spacing,
 }
 import ./written { Written, written_records }
 
 // A circle's spots are its center and one on it. Any other shape's are the ends and the middle of
 // each edge. A shape with curves also has a `gauge`, which begins as the corner of a unit square in
 // its plane and the two corners next to that, and so shows how the plane has been stretched.
+// Its `bends` say where each of its edges truly runs.
 data Mark {
   kind: Text,
   layer: Text,
   color: Int,
   spots: List<Spot> = [],
   gauge: List<Spot> = [],
+  bends: List<Bend> = [],
+  is_closed: Bool = false,
   left_out_as: Text? = none,
 }
 
 fn Mark.moved(self, move: fn(Spot) -> Spot) -> Mark {
-  Mark { ..self, spots: @spots.map(spot => move(spot)), gauge: @gauge.map(spot => move(spot)) }
+  Mark {
+    ..self,
+    spots: @spots.map(spot => move(spot)),
+    gauge: @gauge.map(spot => move(spot)),
+    bends: @bends.map(bend => Bend { ..bend, spots: arrays.map(bend.spots, spot => move(spot)) }),
+  }
+}
+
+// The spots are an edge's center, its start, the spot that's a quarter turn on from that, and its
+// end. A straight edge has no sweep, and only its ends count.
+data Bend { spots: [Spot; 4], radians: F64 }
+
+fn Bend.about(center: Spot, start: Spot, degrees: F64) -> Bend {
+  arm = minus(start, center)
+  spots = [center, start, plus(center, turned(arm, 90.0)), plus(center, turned(arm, degrees))]
+  Bend { spots, radians: degrees.to_radians() }
+}
+
+fn Bend.between(start: Spot, end: Spot, bulge: F64) -> Bend {
+  if bulge == 0.0 {
+    return Bend { spots: [start, start, start, end], radians: 0.0 }
+  }
+
+  half = times(minus(end, start), 0.5)
+  to_center = times(turned(half, 90.0), (1.0 - bulge * bulge) / (2.0 * bulge))
+  Bend.about(plus(plus(start, half), to_center), start, (4.0 * bulge.atan()).to_degrees())
+}
+
+// `part` runs from 0 at the start to 1 at the end.
+fn Bend.at(self, part: F64) -> Spot {
+  [center, start, quarter, end] = @spots
+  if @radians == 0.0 { return plus(start, times(minus(end, start), part)) }
+  (cos, sin) = ((@radians * part).cos(), (@radians * part).sin())
+  plus(center, plus(times(minus(start, center), cos), times(minus(quarter, center), sin)))
+}
+
+// How many edges it would need if it were round, at its longest radius. A whole turn needs two.
+fn Bend.edges_needed(self, tolerance: F64) -> Int {
+  [center, start, quarter, _] = @spots
+  (u, v) = (minus(start, center), minus(quarter, center))
+  (uu, vv, uv) = (u.0 * u.0 + u.1 * u.1, v.0 * v.0 + v.1 * v.1, u.0 * v.0 + u.1 * v.1)
+  radius = ((uu + vv + (uu - vv).hypot(2.0 * uv)) / 2.0).sqrt()
+  widest = 2.0 * max(1.0 - tolerance / radius, -1.0).acos()
+  needed = (@radians.abs() / widest).ceil().to_int() else panic("too fine a tolerance")
+  max(needed, if @radians == tau { 2 } else { 1 })
 }
 
 // By what part of their size the mark's curves are out of round, when they're seen from above.
@@ -118,10 +168,40 @@ fn marks_of(sketch: Sketch, item: Item, mark: Mark) -> List<Mark> {
     :trail(trail) => {
       is_curved = edges(trail.corners, trail.is_closed).any(((start, _)) => start.bulge != 0.0)
       spots = trail_spots(trail.corners, trail.is_closed).map(((x, y, _)) => (x, y, item.at.2))
-      [Mark { ..mark, spots, gauge: if is_curved { gauge } else { [] } }]
+      bends = edges(trail.corners, trail.is_closed).map(
+        ((start, end)) => Bend.between(
+          (start.at.0, start.at.1, item.at.2),
+          (end.0, end.1, item.at.2),
+          start.bulge,
+        )
+      )
+
+      [
+        Mark {
+          ..mark,
+          spots,
+          gauge: if is_curved { gauge } else { [] },
+          bends,
+          is_closed: trail.is_closed,
+        },
+      ]
     }
-    :circle(radius) => [Mark { ..mark, spots: circle_spots(item.at, radius), gauge }]
-    :arc(arc) => [Mark { ..mark, spots: arc_spots(item.at, arc), gauge }]
+    :circle(radius) => {
+      spots = circle_spots(item.at, radius)
+      [
+        Mark {
+          ..mark,
+          spots,
+          gauge,
+          bends: [Bend.about(item.at, spots[1], 360.0)],
+          is_closed: true,
+        },
+      ]
+    }
+    :arc(arc) => {
+      spots = arc_spots(item.at, arc)
+      [Mark { ..mark, spots, gauge, bends: [Bend.about(item.at, spots[0], arc.degrees)] }]
+    }
     :place(place) => {
       inside = marks_in(sketch, place.block, mark.layer, mark.color)
       copies(inside, sketch.groups[place.block].base, place, item.at)
@@ -221,7 +301,8 @@ fn written_marks(records: [Written]) -> List<Mark> {
     }
 
     color = record.text("62").to_int() else panic("not a color")
-    marks.push(Mark { kind: record.kind, layer: record.text("8"), color, spots })
+    is_closed = record.values.get("70") == "1"
+    marks.push(Mark { kind: record.kind, layer: record.text("8"), color, spots, is_closed })
   }
 
   marks
@@ -249,6 +330,28 @@ fn is_along(a: [Spot], b: [Spot], tolerance: F64) -> Bool {
   every at in 0..a.size { distance(a[at], b[at]) < tolerance }
 }
 
+// Says whether some written edges follow these bends in turn. Each edge has three spots. This only
+// recognizes edges that split a bend evenly.
+fn follows(written: [Spot], bends: [Bend], tolerance: F64) -> Bool {
+  bend = bends.first() else return written.is_empty()
+  most = if bend.radians == 0.0 { 1 } else { 2 * bend.edges_needed(tolerance) }
+  any count in 1..=min(most, written.size / 3) {
+    (every at in 0..count {
+      is_chord_of(bend, at, count, written[3 * at..][..3], tolerance)
+    }) and follows(written[3 * count..], bends[1..], tolerance)
+  }
+}
+
+// A curve runs from one end of its chord to the other. So if all of it is near the chord, then all
+// of the chord is near it.
+fn is_chord_of(bend: Bend, at: Int, count: Int, edge: [Spot], tolerance: F64) -> Bool {
+  (start, end) = (bend.at(F64(at) / F64(count)), bend.at(F64(at + 1) / F64(count)))
+  is_along(edge, edge_spots(start, end, 0.0), 1e-9) and every step in 1..8 {
+    (x, y, _) = bend.at((F64(at) + F64(step) / 8.0) / F64(count))
+    distance_to_edge((x, y), (edge[0].0, edge[0].1), (edge[2].0, edge[2].1)) <= tolerance
+  }
+}
+
 data Order { sketches: List<Sketch>, chosen: List<Text>? }
 
 fn random_order(edit rng: Rng) -> Order {
@@ -273,10 +376,10 @@ fn Order.pieces(self) -> Int {
   @sketches.sum(sketch => pieces_in(sketch, sketch.groups.size - 1) + on_sheets(sketch).size)
 }
 
-fn Order.flattened(self, max_pieces: Size) -> Flat {
+fn Order.flattened(self, max_pieces: Size, options: Options = Options {}) -> Flat {
   files = @sketches.map(sketch => dxf_for(sketch))
   layers: Choice = if @chosen is some(names) { :only(names) } else { :all }
-  flatten(files.map(file => file.bytes), Options { layers, max_pieces })
+  flatten(files.map(file => file.bytes), Options { ..options, layers, max_pieces })
 }
 
 fn on_sheets(sketch: Sketch) -> List<Mark> {
@@ -312,6 +415,52 @@ test "the plan has the shapes that a plain model gives" (seed: u32) {
 
     expect written.size == count
   }
+}
+
+test "with a tolerance, short lines follow each curve that a plain model finds distorted" (
+  seed: u32,
+) {
+  var rng = random.new(seed)
+  order = random_order(edit rng)
+  scale: F64? = if rng.below(2) == 0 { none } else { pick(edit rng, [0.5, 500.0]) }
+  unit = if order.unit() == 0 { 2 } else { order.unit() }
+  factors = order.sketches.map(
+    sketch => scale_of(sketch, unit) * (scale.map(n => millimeters_in(unit) / n) else 1.0)
+  )
+
+  // This is from 0.01 to 100 in the drawing whose unit is the longest.
+  tolerance = (try factors.max_by(factor => factor)) * (10.0).pow(4.0 * rng.float() - 2.0)
+  flat = order.flattened(default_max_pieces, Options { tolerance, scale, unit: :feet })
+  written = written_marks(written_records(flat.dxf))
+  var count = 0
+  for at, sketch in order.sketches {
+    for mark in shown_by(sketch) {
+      if mark.left_out_as is not none or not order.wants(mark.layer) { continue }
+      found = try written.get(count)
+      spots = found.spots.map(spot => times(spot, 1.0 / factors[at]))
+      expect found.color == mark.color
+      expect found.layer == look_up(order.sketches[0].layers, mark.layer).0
+      if mark.omission() is none {
+        expect found.kind == mark.kind.trim_prefix("LW") and is_same_curve(spots, mark)
+      } else {
+        expect found.kind == "POLYLINE" and found.is_closed == mark.is_closed
+        expect follows(spots, mark.bends, tolerance / factors[at])
+      }
+
+      count += 1
+    }
+  }
+
+  expect written.size == count
+
+  shown = order.sketches.flat_map(sketch => shown_by(sketch))
+  shapes = shown.filter(mark => mark.left_out_as is none)
+  for layer in flat.report.layers {
+    expect layer.shape_count == shapes.count(mark => mark.layer.equals_no_case_ascii(layer.name))
+  }
+
+  expect flat.report.omissions == order.flattened(order.pieces()).report.omissions
+    .filter(each => each.reason is not :distorted)
 }
 
 test "the report has the counts that a plain model gives" (seed: u32) {
