@@ -103,6 +103,16 @@ test "a damaged drawing is refused, or makes a plan that's whole" (seed: u32) {
   }
 }
 
+test "with a tolerance, it's refused, or makes a whole plan with nothing distorted" (seed: u32) {
+  var rng = random.new(seed)
+  for _ in 0..20 {
+    tolerance = pick(edit rng, [0.1, 0.1, 5e-324, 1e-9, 1e17, 1e308])
+    flat = flatten([damaged_file(edit rng)], Options { ..limits, tolerance }) catch _ { continue }
+    check_plan(flat)
+    expect flat.report.omissions.all(omission => omission.reason is not :distorted)
+  }
+}
+
 test "a site in a damaged drawing is refused, or has no line end or vertex outside it" (seed: u32) {
   var rng = random.new(seed)
   for _ in 0..20 {

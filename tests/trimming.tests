@@ -257,11 +257,12 @@ fn summary(figure: Figure) -> Text {
   "{figure.kind} {figure.layer} {figure.color} {figure.is_closed} {figure.ways.size}"
 }
 
-// Returns what became of the shapes, or nothing if that was too close to call.
-fn try_random_site(edit rng: Rng) -> List<Text> {
+// Returns what became of the shapes, or nothing if that was too close to call. The tolerance is
+// at full size.
+fn try_random_site(edit rng: Rng, tolerance: F64? = none) -> List<Text> {
   texts = [dxf_for(random_sketch(edit rng)), dxf_for(random_sketch(edit rng))]
   files = texts.map(text => text.bytes)
-  whole = flatten(files, Options { unit: :feet })
+  whole = flatten(files, Options { unit: :feet, tolerance })
   window = Window {
     x: -20.0 * rng.float(),
     y: -20.0 * rng.float(),
@@ -276,7 +277,8 @@ fn try_random_site(edit rng: Rng) -> List<Text> {
   scale: F64? = if rng.below(3) == 0 { none } else { pick(edit rng, [0.5, 62.5, 500.0]) }
   factor = scale.map(n => (millimeters.get(Int(whole.report.unit)) else panic("no such unit")) / n)
   layers: Choice = if rng.below(2) == 0 { :all } else { :only(["Trees", "0"]) }
-  flat = flatten(files, Options { window, scale, layers, unit: :feet })
+  on_model = tolerance.map(length => length * (factor else 1.0))
+  flat = flatten(files, Options { window, scale, layers, unit: :feet, tolerance: on_model })
   expect_site(flat, site, window, factor else 1.0)
   expect flat.report.omissions == whole.report.omissions
   expect flat.report.layers.map(layer => layer.whole + layer.trimmed + layer.outside)
@@ -288,6 +290,11 @@ fn try_random_site(edit rng: Rng) -> List<Text> {
 test "a site in random drawings is what a plain model gives" (seed: u32) {
   var rng = random.new(seed)
   for _ in 0..3 { _ = try_random_site(edit rng) }
+}
+
+test "short lines are trimmed like any other polyline" (seed: u32) {
+  var rng = random.new(seed)
+  _ = try_random_site(edit rng, 0.05)
 }
 
 test "the random sites have every outcome, and few are too close to call" {
