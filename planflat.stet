@@ -13,7 +13,7 @@ import ./dxf/sections { Ignored }
 import ./dxf/units { Unit }
 import ./dxf/write { write_pattern }
 import ./flat/expand { Budget, expand }
-import ./flat/inventory { Inventory, drawing_in, inventory_of }
+import ./flat/inventory { Inventory, drawing_in, inventory_of, stated_unit }
 import ./flat/pattern { Pattern, can_scale, is_new_layer, scaled }
 import ./flat/plan {
   Choice, Mark, Omission, Plan, PlanLayer, accounts_for, left_by, plan_is_faithful, respelled,
@@ -65,6 +65,8 @@ fn is_positive(number: F64) -> Bool { number.is_finite() and number > 0.0 }
 
 // Returns the tolerance as a length in the drawings' combined unit, before the scale is applied.
 fn Options.full_size_tolerance(self, drawings: [[u8]]) -> F64? {
+  claim if succeeds { identical(result, @tolerance_in(stated_unit(drawings))) }
+
   tolerance = try @tolerance
   scale = @scale else return tolerance
   stated = first_stated_unit(drawings)
@@ -76,7 +78,11 @@ fn Options.full_size_tolerance(self, drawings: [[u8]]) -> F64? {
 // This reads ahead, since a drawing with no unit is expanded before the one that gives it a unit.
 // Each is dropped and read again later, so that only one is in memory at a time.
 fn first_stated_unit(drawings: [[u8]]) -> Unit {
+  claim if succeeds { result == stated_unit(drawings) }
+
   for at, file in drawings {
+    invariant stated_unit(drawings[..at]) is :unstated
+
     drawing = Drawing.parse(file) catch problem { fail Refusal { drawing: at, problem } }
     if drawing.unit is not :unstated { return drawing.unit }
   }
@@ -119,13 +125,11 @@ export fn flatten(drawings: [[u8]], options: Options) -> Flat fails Refusal {
   }
 
   claim if succeeds {
-    result.is_true_to(
-      inventory_of(drawings, options.tolerance_in(inventory_of(drawings, none).unit)),
-      options,
-    )
+    result.is_true_to(inventory_of(drawings, options.tolerance_in(stated_unit(drawings))), options)
   }
 
   claim if options.frame is not none and options.window is none { fails }
+  claim if options.tolerance is some(length) and not (length.is_finite() and length > 0.0) { fails }
 
   // **The limits.**
   claim if succeeds { shape_total(result.report.layers) <= options.max_pieces }

@@ -251,6 +251,12 @@ fn Expansion.add(
 
 // Pays for the vertices that the figure gains before it makes them.
 fn short_lines(figure: Figure, transform: Transform, tolerance: F64, edit budget: Budget) -> Shape {
+  // **The limit.** Each vertex is paid for.
+  claim if succeeds {
+    result is :polyline(polyline)
+      and polyline.vertices.size <= pieces_in(figure.shape) + budget.spent - old budget.spent
+  }
+
   tracing = Tracing.of(figure.shape, transform, tolerance, figure.seam)
     else fail Problem.too_many_pieces(budget.limit)
   budget.spend(tracing.vertex_count - pieces_in(figure.shape))

@@ -16,9 +16,22 @@ pub fn drawing_in(file: [u8]) -> Drawing? {
   Drawing.parse(file) catch _ { none }
 }
 
+// The unit of the first file that states one.
+pub spec fn stated_unit(files: [[u8]]) -> Unit {
+  last = files.last() else return :unstated
+  before = stated_unit(files[..files.size - 1])
+  if before is :unstated and last.size <= Size.max_items() and drawing_in(last) is some(drawing) {
+    drawing.unit
+  } else {
+    before
+  }
+}
+
 // This passes over a file that can't be read, so a claim also has to say that there's none. The
 // tolerance is in the drawings' combined unit.
 pub spec fn inventory_of(files: [[u8]], tolerance: F64?) -> Inventory {
+  claim result.unit == stated_unit(files)
+
   last = files.last() else return Inventory { unit: :unstated, marks: [], left_out: [] }
   before = inventory_of(files[..files.size - 1], tolerance)
   if last.size <= Size.max_items() and drawing_in(last) is some(drawing) {

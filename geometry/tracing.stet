@@ -9,13 +9,14 @@ import ./transform { Point, Transform }
 // Says how many vertices a shape needs before any is made, since a fine tolerance can ask for more
 // than memory holds. `line_counts` has the number of lines that each of its edges becomes.
 pub type Tracing {
-  shape: Shape,
+  pub readonly shape: Shape,
   seam: F64,
   transform: Transform,
   line_counts: List<Size>,
   pub readonly vertex_count: Size,
 }
-  claim @line_counts.size == @shape.edge_count()
+  claim @line_counts.size == @shape.edge_count() and every count in @line_counts { count > 0 }
+  claim @vertex_count == @line_counts.sum() + if @shape.is_closed() { 0 } else { 1 }
 
 // The lines use this much of the tolerance, which leaves the rest for rounding.
 const usable_part = 0.9
@@ -26,6 +27,9 @@ const fewest_for_circle = 3
 // Takes a level shape, and a tolerance that's a length after the transform. A circle starts at the
 // angle `seam`. Returns none if the vertices are too many to count.
 pub fn Tracing.of(shape: Shape, transform: Transform, tolerance: F64, seam: F64 = 0.0) -> Tracing? {
+  claim never panics
+  claim if result is some(tracing) { identical(tracing.shape, shape) }
+
   gap = tolerance * usable_part / transform.longest_radius()
   fewest = if shape is :circle(_) { fewest_for_circle } else { 1 }
   var line_counts = List<Size>(), vertex_count: Size = if shape.is_closed() { 0 } else { 1 }
@@ -49,12 +53,23 @@ fn lines_needed(edge: Edge, gap: F64) -> Size? {
 
 // Returns the short lines as they're seen from above, running the way that the shape does.
 pub fn Tracing.polyline(self) -> Polyline {
+  claim never panics
+  claim result.is_closed == @shape.is_closed()
+  claim every vertex in result.vertices { vertex.bulge == 0.0 }
+  claim result.vertices.size <= @vertex_count
+
   var vertices = List<Vertex>()
   vertices.reserve(@vertex_count)
   for at, count in @line_counts {
+    invariant vertices.size
+      == @line_counts[..at].sum()
+        + if at == @line_counts.size > 0 and not @shape.is_closed() { 1 } else { 0 }
+
     edge = Edge.of(@shape, at, @seam)
     vertices.push(@vertex(edge.start().point))
     for line in 1..count {
+      invariant vertices.size == @line_counts[..at].sum() + line
+
       vertices.push(@vertex(edge.point_after(edge.end().turned * F64(line) / F64(count))))
     }
 
