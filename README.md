@@ -48,6 +48,25 @@ the frame, which is written last, frees them and the base. The report says:
 
 Each is optional, though a frame needs a window, and a scale needs a unit that's stated or given.
 
+## Cut stretched curves
+
+The plan has no ellipses. So when a block is stretched or tilted, its arcs, circles and curved
+polylines are left out, and the report says so:
+
+    left out: 80 CIRCLE (its curves are stretched or tilted)
+
+Give a tolerance, and each of them is cut as one polyline of short lines instead:
+
+    out/flatten --scale 200 --tolerance 0.05 park.dxf > out/plan.dxf
+
+| Setting | In C++ | What it does |
+|-|-|-|
+| `--tolerance LENGTH` | `options.tolerance = 0.05;` | Keeps the short lines within this length of the true curve. It's a length in the plan as it's written: millimeters on the model with a scale, and otherwise the drawings' combined unit |
+
+It has to be a finite number above zero. The report counts each of those polylines as one shape on
+its layer. Curves that are still round stay true curves, and ellipses and splines stay unsupported.
+Each new vertex counts toward `max_pieces`, and a quarter of the tolerance takes twice as many.
+
 ## Call it
 
 Include [hosts/cpp/planflat.hpp](hosts/cpp/planflat.hpp), and link as above.
@@ -82,11 +101,13 @@ NOTES.md has the detailed rules.
 
 | Option | Default | What it limits |
 |-|-|-|
-| `max_pieces` | 2,000,000 | Shapes, polyline vertices and copies of blocks, in all drawings and on all layers, before trimming |
+| `max_pieces` | 2,000,000 | Shapes, polyline vertices (those of short lines too) and copies of blocks, in all drawings and on all layers, before trimming |
 | `max_bytes` | 1,000,000,000 | The flat drawing's size, frame included |
 
 Two million lines, in a file of 330 MB, took the small caller about 6 seconds and 1.1 GB.
 Trimming two million curves, each in several places, took up to 7 seconds and 2.5 GB.
+Two million vertices of short lines took under a second and 230 MB. With both a scale and a
+tolerance, the drawings up to the first that states a unit are read twice, which takes longer.
 Neither limit covers reading: a contrived file of 40 MB took 4.8 GB. So if drawings come from
 strangers, limit their size. Lower `max_bytes` too, since a tiny file can expand to reach it.
 
@@ -116,6 +137,11 @@ is only tested.
   every direction. Without a scale the plan has that unit, or the caller's if none states one.
 - **Scale.** At 1:N there's a unit to scale from, and the plan and the report say millimeters. Every
   shape, and the frame, is scaled by that unit's length in millimeters over N.
+- **Short lines.** Without a tolerance, a distorted shape is counted as left out. With one, the
+  polyline that tracing returns takes its place in all of the above, and no other shape changes.
+  That polyline has no bulges, and is closed only if the shape is. At 1:N, tracing is given the
+  tolerance divided by the scale's factor, whichever drawing states the unit. The tolerance is a
+  finite number above zero.
 - **Limits.** The report's layers count at most `max_pieces` shapes, and the text has at most
   `max_bytes` bytes.
 - **Circular blocks.** In a drawing that's accepted, no block contains itself through visible
@@ -125,7 +151,7 @@ And for any call:
 
 - It ends, and no index in the library's own code is out of range.
 - The writer refuses a plan only if its text really is over the limit that it's given.
-- Reading, linking a block, expanding, combining, trimming, scaling and writing never panic.
+- Reading, linking a block, expanding, tracing, combining, trimming, scaling and writing never panic.
 
 The claims compare the code with flat/shown.stet, flat/inventory.stet and dxf/format.stet, which say
 what a drawing shows and what text that makes.
@@ -137,6 +163,8 @@ what a drawing shows and what text that makes.
   includes where a shape lands, and whether a curve counts as distorted.
 - Trimming and the frame's corners are geometry too. So it's only tested that all that's inside the
   window is cut, in its right place, and that nothing outside it is.
+- So is tracing. It's only tested that short lines stay within the tolerance, have their vertices on
+  the curve and in order, and have no more edges than are allowed.
 - Sorting is proved to keep every block, and linking to keep every entity of a block as it was read.
   That `Drawing.parse` passes each of them the right things is only tested.
 - They show that the text is as dxf/format.stet says, and not that this is good DXF.
@@ -158,12 +186,13 @@ layer table, what counts as a piece, and the C++ code.
 
 - tests/model.tests compares the whole library with a plain model, on up to three random drawings at
   once. They have units, nested blocks and grids, uneven scales, tilted planes, every kind of
-  polyline and every reason for leaving a shape out.
+  polyline and every reason for leaving a shape out. With random tolerances and scales, it measures
+  each short line against the true curve. tests/stretched.tests has worked examples of those.
 - tests/trimming.tests compares cut sites with a plain model, on those drawings with random windows
-  and scales. It also tries shapes that touch the edge or run along it, turned and at survey
-  coordinates. tests/site.tests has worked examples of each setting.
+  and scales, with and without a tolerance. It also tries shapes that touch the edge or run along
+  it, turned and at survey coordinates. tests/site.tests has worked examples of a site's settings.
 - tests/damage.tests damages drawings at random. Each has to be refused without a panic, or make a
-  plan that reads back unchanged, with or without a window.
+  plan that reads back unchanged, with or without a window or a tolerance.
 - tests/losses.tests damages sections, records, vertices and applications' lists in ways that leave
   a well-formed file. Each has to be refused, or make the same plan as the whole drawing.
 - test/hosts.sh runs the C++ tests, which include very deep, wide and long drawings.
