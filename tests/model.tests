@@ -2,7 +2,6 @@
 // points of each shape through one placement at a time, and reads the output with its own parser.
 // It shares no code with the library.
 
-import arrays
 import math { tau }
 import random { Rng }
 import /dxf/entities { Reason }
@@ -35,23 +34,29 @@ fn Mark.moved(self, move: fn(Spot) -> Spot) -> Mark {
     ..self,
     spots: @spots.map(spot => move(spot)),
     gauge: @gauge.map(spot => move(spot)),
-    bends: @bends.map(bend => Bend { ..bend, spots: arrays.map(bend.spots, spot => move(spot)) }),
+    bends: @bends.map(bend => Bend {
+      ..bend,
+      center: move(bend.center),
+      start: move(bend.start),
+      quarter: move(bend.quarter),
+      end: move(bend.end),
+    }),
   }
 }
 
-// The spots are an edge's center, its start, the spot that's a quarter turn on from that, and its
-// end. A straight edge has no sweep, and only its ends count.
-data Bend { spots: [Spot; 4], radians: F64 }
+// One edge. `quarter` is a quarter turn on from its start. A straight edge has no sweep, and only
+// its ends count.
+data Bend { center: Spot, start: Spot, quarter: Spot, end: Spot, radians: F64 }
 
 fn Bend.about(center: Spot, start: Spot, degrees: F64) -> Bend {
   arm = minus(start, center)
-  spots = [center, start, plus(center, turned(arm, 90.0)), plus(center, turned(arm, degrees))]
-  Bend { spots, radians: degrees.to_radians() }
+  (quarter, end) = (plus(center, turned(arm, 90.0)), plus(center, turned(arm, degrees)))
+  Bend { center, start, quarter, end, radians: degrees.to_radians() }
 }
 
 fn Bend.between(start: Spot, end: Spot, bulge: F64) -> Bend {
   if bulge == 0.0 {
-    return Bend { spots: [start, start, start, end], radians: 0.0 }
+    return Bend { center: start, start, quarter: start, end, radians: 0.0 }
   }
 
   half = times(minus(end, start), 0.5)
@@ -61,16 +66,14 @@ fn Bend.between(start: Spot, end: Spot, bulge: F64) -> Bend {
 
 // `part` runs from 0 at the start to 1 at the end.
 fn Bend.at(self, part: F64) -> Spot {
-  [center, start, quarter, end] = @spots
-  if @radians == 0.0 { return plus(start, times(minus(end, start), part)) }
+  if @radians == 0.0 { return plus(@start, times(minus(@end, @start), part)) }
   (cos, sin) = ((@radians * part).cos(), (@radians * part).sin())
-  plus(center, plus(times(minus(start, center), cos), times(minus(quarter, center), sin)))
+  plus(@center, plus(times(minus(@start, @center), cos), times(minus(@quarter, @center), sin)))
 }
 
 // How many edges it would need if it were round, at its longest radius. A whole turn needs two.
 fn Bend.edges_needed(self, tolerance: F64) -> Int {
-  [center, start, quarter, _] = @spots
-  (u, v) = (minus(start, center), minus(quarter, center))
+  (u, v) = (minus(@start, @center), minus(@quarter, @center))
   (uu, vv, uv) = (u.0 * u.0 + u.1 * u.1, v.0 * v.0 + v.1 * v.1, u.0 * v.0 + u.1 * v.1)
   radius = ((uu + vv + (uu - vv).hypot(2.0 * uv)) / 2.0).sqrt()
   widest = 2.0 * max(1.0 - tolerance / radius, -1.0).acos()
