@@ -298,9 +298,10 @@ test "short lines are trimmed like any other polyline" (seed: u32) {
 }
 
 test "the random sites have every outcome, and few are too close to call" {
+  tolerance = each<F64?>(none, 0.05)
   var rng = random.new(1), fates = List<Text>(), compared = 0
   for _ in 0..200 {
-    found = try_random_site(edit rng)
+    found = try_random_site(edit rng, tolerance)
     if not found.is_empty() { compared += 1 }
     fates.append(found)
   }
