@@ -151,7 +151,8 @@ And for any call:
 
 - It ends, and no index in the library's own code is out of range.
 - The writer refuses a plan only if its text really is over the limit that it's given.
-- Reading, linking a block, expanding, tracing, combining, trimming, scaling and writing never panic.
+- Reading, linking a block, expanding, tracing, combining, trimming, scaling and writing never
+  panic.
 
 The claims compare the code with flat/shown.stet, flat/inventory.stet and dxf/format.stet, which say
 what a drawing shows and what text that makes.
