@@ -113,44 +113,49 @@ strangers, limit their size. Lower `max_bytes` too, since a tiny file can expand
 
 ## What's proved
 
-These hold for every call of `flatten` that returns a plan. They start from the layers, blocks and
-shapes that the reader found in each file, once each placement has been linked to its block. Reading
-is only tested.
+These hold for every call of `flatten` that returns a plan. They're about which shapes are written
+and counted, on which layer and in which color. Two jobs that they all rest on are only tested:
+reading the files, and the geometry that decides where a shape lands and what's left of it.
+
+A drawing *shows* a shape once for each copy that its model has, even if the layer is off or frozen,
+or the block is clipped. A curve is *distorted* if it's no longer round when it's seen from above.
 
 - **Layers.** Through any depth of blocks, a shape on layer 0 takes the layer of the nearest
   placement around it that has another, and any other shape keeps its own. So nothing in a block
   that's placed on a named layer is left on layer 0.
-- **Colors.** A shape has its own color, its placement's or that of the layer it ends up on, as it
-  asks. A placement gets its color in the same way.
-- **Only the chosen layers.** The text has one entity for each time that a drawing shows a shape on
-  a chosen layer, with that layer and color. With a window, it has the parts that trimming returns
-  for the shape in its place. It has no others but the frame. Shapes that the report counts as left
-  out aren't among them. Names are written in printable ASCII, so none can pass for a shape.
+- **Colors.** A shape has its own palette color, its placement's or that of the layer it ends up on,
+  as it asks. A placement gets its color in the same way.
+- **Only the chosen layers.** Each shape that's shown on a chosen layer is written once, with that
+  layer and its color, unless the report counts it as left out. With a window, what trimming leaves
+  of it is written instead. The plan has no other shape but the frame. Names are written in
+  printable ASCII, so none can pass for a shape.
 - **The frame.** It's written last, in color 7, on a layer that the plan defines. That layer isn't
   blank, 0 or one of the report's. No count includes the frame, and there's none without a window.
 - **Nothing goes missing.** No drawing is passed over. The report counts each shape exactly once
   for each time that it's shown: on the layer that it ends up on, chosen or not, or else under its
   kind and the reason that it was left out.
-- **Whole, trimmed and outside.** Each layer counts its shapes by what trimming returns for them,
-  and the three add up to its count without a window. A trimmed shape has at least one part.
-- **Units.** Each drawing is scaled to the unit of the first one that states one, by one factor in
-  every direction. Without a scale the plan has that unit, or the caller's if none states one.
+- **Whole, trimmed and outside.** Each layer counts every shape as one of these, as trimming judges
+  it, and the three add up to its count without a window. A trimmed shape has at least one part.
+- **Units.** The drawings' combined unit is that of the first one that states one. The caller's unit
+  only counts if none does. Each drawing is scaled by one factor in every direction, and without a
+  scale the plan states the combined unit. That the factor is right is only tested: it converts a
+  drawing's own unit, and leaves a drawing that states none as it is.
 - **Scale.** At 1:N there's a unit to scale from, and the plan and the report say millimeters. Every
   shape, and the frame, is scaled by that unit's length in millimeters over N.
-- **Short lines.** Without a tolerance, a distorted shape is counted as left out. With one, the
-  polyline that tracing returns takes its place in all of the above, and no other shape changes.
-  That polyline has no bulges, and is closed only if the shape is. At 1:N, tracing is given the
-  tolerance divided by the scale's factor, whichever drawing states the unit. The tolerance is a
-  finite number above zero.
-- **Limits.** The report's layers count at most `max_pieces` shapes, and the text has at most
-  `max_bytes` bytes.
+- **Short lines.** Without a tolerance, a distorted shape is counted as left out. With one, it's
+  traced as one polyline of straight edges, closed if the shape was and otherwise open. The rules
+  above then apply to that polyline, and no other shape changes. At 1:N the tolerance is taken as
+  millimeters on the model, whichever drawing states the unit. A tolerance that isn't a finite
+  number above zero is refused. That the lines stay within it is only tested.
+- **Limits.** The report's layers count at most `max_pieces` shapes, and the plan has at most
+  `max_bytes` bytes. That a drawing's polyline vertices count as pieces is only tested.
 - **Circular blocks.** In a drawing that's accepted, no block contains itself through visible
-  placements. Refusing a circle that has an invisible one is only tested.
+  placements. Refusing one that does so through an invisible placement is only tested.
 
 And for any call:
 
 - It ends, and no index in the library's own code is out of range.
-- The writer refuses a plan only if its text really is over the limit that it's given.
+- Writing fails only if the plan really is over the limit on bytes that the writer is given.
 - Reading, linking a block, expanding, tracing, combining, trimming, scaling and writing never
   panic.
 
@@ -163,12 +168,14 @@ what a drawing shows and what text that makes.
   in any case, escaping names and printing numbers. So they don't show that those are right. That
   includes where a shape lands, and whether a curve counts as distorted.
 - Trimming and the frame's corners are geometry too. So it's only tested that all that's inside the
-  window is cut, in its right place, and that nothing outside it is.
-- So is tracing. It's only tested that short lines stay within the tolerance, have their vertices on
-  the curve and in order, and have no more edges than are allowed.
-- Sorting is proved to keep every block, and linking to keep every entity of a block as it was read.
+  window is cut, in its right place, and that nothing outside it is. A shape that was wrongly judged
+  to be outside would still meet every rule above.
+- So is tracing. It's only tested that short lines follow the whole curve, have their vertices on it
+  and in order, and have no more edges than are allowed.
+- The rules start once a file's blocks have been read, sorted and linked to their placements.
+  Sorting is proved to keep every block, and linking to keep every entity of a block as it was read.
   That `Drawing.parse` passes each of them the right things is only tested.
-- They show that the text is as dxf/format.stet says, and not that this is good DXF.
+- The claims show that the text is as dxf/format.stet says, and not that this is good DXF.
 - They don't show that a good drawing is accepted, or which refusal a bad one gets. Refusing a
   window or a scale for its numbers is only tested.
 - Sorting the blocks isn't proved not to panic. It would on more than 2^30 blocks or placements, or
