@@ -71,6 +71,60 @@ test "a line that's barely inside is kept until it leaves" {
   expect left_of(line(1e-6, 2.0, -1e-3, 10_012.0)) == "0,2,0,10"
 }
 
+const site = Window { x: 0.0, y: 0.0, width: 100.0, height: 100.0 }
+
+// Takes a line or a polyline that's trimmed to one part.
+fn points_left_of(shape: Shape, window: Window = site) -> List<Vector> {
+  match window.trim(shape) {
+    some(:trimmed([:line(part)])) => [part.start, part.end]
+    some(:trimmed([:polyline(part)])) => part.vertices.map(vertex => vertex.point)
+    else => []
+  }
+}
+
+fn is_through(points: [Vector], wanted: [(Int, Int)]) -> Bool {
+  points.size == wanted.size and every at, (x, y) in wanted {
+    (points[at].x - F64(x)).hypot(points[at].y - F64(y)) <= 0.00005
+  }
+}
+
+test "a street that the window is lined up with is kept" {
+  turned = Window { ..site, degrees: -85.9144 }
+  expect is_through(points_left_of(line(0.0, 0.0, 294.0, 21.0), turned), [(0, 0), (0, 100)])
+}
+
+test "a line along any side is kept, even if it drifts out once it's past the window" {
+  (street, start, end) = each(
+    (line(0.0, 0.0, -0.0001, 1000.0), (0, 0), (0, 100)),
+    (line(100.0, 0.0, 100.0001, 1000.0), (100, 0), (100, 100)),
+    (line(0.0, 0.0, 1000.0, -0.0001), (0, 0), (100, 0)),
+    (line(0.0, 100.0, 1000.0, 100.0001), (0, 100), (100, 100)),
+  )
+
+  expect is_through(points_left_of(street), [start, end])
+}
+
+test "a polyline's edge along a side is kept too" {
+  street = path("50,50 0,0,{each(0.0, 1e-16)} -0.0001,1000")
+  expect is_through(points_left_of(street), [(50, 50), (0, 0), (0, 100)])
+}
+
+test "an edge that drifts out beside the window keeps what's inside, even with a trace of a bulge" {
+  points = points_left_of(path("0,0.00004,{each(0.0, 1e-16)} 100,-0.0001"))
+  expect points.size == 2 and points[0] == vec3(0.0, 0.00004, 0.0) and 28.5 < points[1].x < 28.6
+}
+
+test "what's never inside, and is off the edge while it's beside the window, is outside" {
+  shape = each(
+    line(50.0, 0.0, 150.0, -10.0),
+    line(0.0, -0.001, 100.0, -0.001),
+    line(0.0, 0.0, 100.0, -0.00006),
+    circle(50.0, -10.0, 10.0),
+  )
+
+  expect left_of(shape, site) == "outside"
+}
+
 test "touching at a point leaves no part, even if rounding puts the point just inside" {
   x = 10.0 + each(0.0, 1e-9, -1e-9)
   expect left_of(

@@ -75,6 +75,10 @@ cut_site --window -100,100,20,10,90
 plan_has '10 0 20 5 11 10 21 5'
 echo 'written: 1 on layer 0 (0 whole, 1 trimmed, 2 outside)' | diff - "$work/report"
 
+in_meters 0 LINE 10 0 20 0 11 294 21 21
+cut_site --window 0,0,100,100,-85.9144
+echo 'written: 1 on layer 0 (0 whole, 1 trimmed, 0 outside)' | diff - "$work/report"
+
 in_meters 0 LINE 8 Buildings 10 20 20 0 11 30 21 0 0 CIRCLE 8 Trees 10 5 20 5 40 1 \
   0 CIRCLE 8 Trees 10 10 20 5 40 1 0 CIRCLE 8 Trees 10 11 20 5 40 1 0 TEXT 10 50 20 50
 cut_site --window 0,0,10,10 --layer Buildings
