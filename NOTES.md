@@ -13,8 +13,8 @@ None.
 5. Only the chosen layers get cut. The frame is the one exception.
 6. Circular blocks and excessive expansion are refused. No drawing hangs or crashes the cutting
    program.
-7. Everything on a chosen layer that lies inside the window is cut, once and in its right place, and
-   nothing outside it is.
+7. Everything on a chosen layer that lies inside the window or along its edge is cut, once and in
+   its right place, and nothing outside it is.
 8. Each layer's whole, trimmed and outside shapes add up to its count without a window.
 9. At 1:N, every length on the model is the real length divided by N, whatever units the drawings
    use.
@@ -77,7 +77,10 @@ None.
 ### The window
 - Its edge is inside, so a line along it is kept. Touching it from outside at a point leaves no
   part. What's within half a millionth of its longer side is taken as on the edge, and a part that's
-  no longer than that is taken as a point.
+  no longer than that is taken as a point. README.md says when a line counts as along the edge.
+- A curve that leaves the edge beside the window, and is never further inside than what counts as on
+  the edge, only touches it. One that's flat enough to stay on the edge for the whole of that side
+  is trimmed like a line.
 - Lines stay lines, and trimmed arcs and circles become arcs. Trimmed polylines become open ones
   that keep their direction and their true curves.
 - Each unbroken stretch is one part, even where it passes a closed shape's starting point. An open

@@ -48,6 +48,13 @@ the frame, which is written last, frees them and the base. The report says:
 
 Each is optional, though a frame needs a window, and a scale needs a unit that's stated or given.
 
+What's within half a millionth of the window's longer side counts as on its edge. That's 0.00005 for
+a window of 100 by 100. A line, or a polyline's edge, is cut along any side if it stays that near
+all the way that it runs beside the window, wherever it goes after that. If it drifts further out
+while it's still beside the window, only what's strictly inside is cut. So in that window, a line
+from 0,0 to 100,-0.00004 is whole, and one to 100,-0.00006 is outside. If you line a window up with
+a street, give its angle to six decimals.
+
 ## Cut stretched curves
 
 The plan has no ellipses. So when a block is stretched or tilted, its arcs, circles and curved
@@ -199,6 +206,7 @@ layer table, what counts as a piece, and the C++ code.
 - tests/trimming.tests compares cut sites with a plain model, on those drawings with random windows
   and scales, with and without a tolerance. It also tries shapes that touch the edge or run along
   it, turned and at survey coordinates. tests/site.tests has worked examples of a site's settings.
+- tests/streets.tests runs random lines and flat curves along each side of a window, a hair off it.
 - tests/damage.tests damages drawings at random. Each has to be refused without a panic, or make a
   plan that reads back unchanged, with or without a window or a tolerance.
 - tests/losses.tests damages sections, records, vertices and applications' lists in ways that leave

@@ -70,37 +70,63 @@ fn Window.tolerance(self) -> F64 { max(@width, @height) * 0.5e-6 }
 
 fn Window.is_point(self, length: F64) -> Bool { length <= @tolerance() }
 
-fn Window.sides(self) -> [Side; 4] {
-  [
-    Side { inward: vec2(1.0, 0.0), level: 0.0 },
-    Side { inward: vec2(-1.0, 0.0), level: -@width },
-    Side { inward: vec2(0.0, 1.0), level: 0.0 },
-    Side { inward: vec2(0.0, -1.0), level: -@height },
-  ]
+// Two sides that face each other, and how long each of them is.
+data Band { sides: [Side; 2], length: F64 }
+
+fn Window.left_and_right(self) -> Band {
+  left = Side { inward: vec2(1.0, 0.0), level: 0.0 }
+  Band { sides: [left, Side { inward: vec2(-1.0, 0.0), level: -@width }], length: @height }
+}
+
+fn Window.bottom_and_top(self) -> Band {
+  bottom = Side { inward: vec2(0.0, 1.0), level: 0.0 }
+  Band { sides: [bottom, Side { inward: vec2(0.0, -1.0), level: -@height }], length: @width }
 }
 
 fn Window.is_beyond(self, side: Side, station: Station) -> Bool {
   side.depth(station.point) < -@tolerance()
 }
 
+// The two ends of some of an edge, between which neither x nor y turns back.
+type Span = (Station, Station)
+
+fn span_to(edge: Edge, next: Int) -> Span {
+  require 0 < next < edge.stations.size
+
+  (edge.stations[next - 1], edge.stations[next])
+}
+
+fn Window.goes_beyond(self, side: Side, span: Span) -> Bool {
+  @is_beyond(side, span.0) or @is_beyond(side, span.1)
+}
+
 // Rounding can push a curve that only touches a side just past it. What's inside is then far longer
 // than it's deep, so its length doesn't give it away.
 fn Window.is_only_grazed_by(self, edge: Edge) -> Bool {
-  edge.curvature != 0.0
-    and @sides().any(
-      side => edge.stations.any(station => @is_beyond(side, station))
-        and edge.stations.all(station => side.depth(station.point) <= @tolerance())
+  @is_grazing(edge, @left_and_right(), @bottom_and_top())
+    or @is_grazing(edge, @bottom_and_top(), @left_and_right())
+}
+
+// Says that a curve only touches a side of `band`. It's beside the window while it's in `across`.
+fn Window.is_grazing(self, edge: Edge, band: Band, across: Band) -> Bool {
+  // A curve that could stay on the edge for a whole side is as good as straight.
+  bow = edge.curvature.abs() * band.length * band.length / 8.0
+  bow > 2.0 * @tolerance()
+    and band.sides.any(
+      side => edge.stations.all(station => side.depth(station.point) <= @tolerance())
+        and any next in 1..edge.stations.size {
+          @clip_to(across, span_to(edge, next), edge.curvature) is some(beside)
+            and @goes_beyond(side, beside)
+        }
     )
 }
 
 fn Window.stretches_of(self, edge: Edge, at: Size) -> List<Stretch> {
   claim every stretch in result { stretch.edge == at }
 
-  if @is_only_grazed_by(edge) { return [] }
-
   var stretches = List<Stretch>()
   for next in 1..edge.stations.size {
-    (start, end) = @clip(edge.stations[next - 1], edge.stations[next], edge.curvature) else continue
+    (start, end) = @clip(span_to(edge, next), edge.curvature) else continue
     length = distance(start.point, end.point)
     is_to_end = end == edge.end()
     if edit stretches.last() is some(last) and last.end == start {
@@ -111,15 +137,42 @@ fn Window.stretches_of(self, edge: Edge, at: Size) -> List<Stretch> {
     }
   }
 
+  if stretches.is_empty() or @is_only_grazed_by(edge) { return [] }
+
   // A whole edge is kept however short it is, since a polyline may have nothing but short ones.
   stretches.retain(stretch => stretch.is_whole() or not @is_point(stretch.length))
   stretches
 }
 
-// Returns the ends of what's inside, between two stations that are next to each other.
-fn Window.clip(self, first: Station, second: Station, curvature: F64) -> (Station, Station)? {
-  var start = first, end = second
-  for side in @sides() {
+// Returns what's inside.
+fn Window.clip(self, span: Span, curvature: F64) -> Span? {
+  (upright, level) = (@left_and_right(), @bottom_and_top())
+  if not @leaves(upright, span) { return @clip_to(level, span, curvature) }
+  if not @leaves(level, span) { return @clip_to(upright, span, curvature) }
+
+  // A span along a side has to be cut down to what's beside the window before it's judged against
+  // that side, or it would be lost for drifting away further on. The wrong order only leaves less.
+  one = @clip_to_both(upright, level, span, curvature)
+  other = @clip_to_both(level, upright, span, curvature)
+  if length_of(other) - length_of(one) > @tolerance() { other } else { one }
+}
+
+fn Window.leaves(self, band: Band, span: Span) -> Bool {
+  band.sides.any(side => @goes_beyond(side, span))
+}
+
+fn length_of(span: Span?) -> F64 {
+  if span is some((start, end)) { distance(start.point, end.point) } else { 0.0 }
+}
+
+fn Window.clip_to_both(self, first: Band, second: Band, span: Span, curvature: F64) -> Span? {
+  @clip_to(second, try @clip_to(first, span, curvature), curvature)
+}
+
+// As a call, this slows a whole site down by about a tenth.
+inline fn Window.clip_to(self, band: Band, span: Span, curvature: F64) -> Span? {
+  var start = span.0, end = span.1
+  for side in band.sides {
     if @is_beyond(side, start) {
       if side.depth(end.point) <= 0.0 { return none }
       start = side.crossing(start, end, curvature)
