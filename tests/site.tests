@@ -123,6 +123,18 @@ test "a circle stays whole, is outside or leaves arcs, and counts once" {
   ]
 }
 
+test "an arc that ends a hair before it starts is a circle, and one with equal angles isn't" {
+  model: List<Text> = ["ARC 10=0 20=0 40=5 50=0 51=-1.4e-14", "ARC 10=0 20=0 40=5 50=30 51=30"]
+  expect shapes_in(cut(model, Options {})) == ["CIRCLE 0 0 5", "ARC 0 0 5 30 30"]
+}
+
+test "an arc that ends a hair before it starts is trimmed like a circle" {
+  model = [0, 10].map(x => "ARC 10={x} 20=5 40=4 50=30 51=29.99999999999999")
+  flat = cut(model, Options { window: square })
+  expect shapes_in(flat) == ["ARC 0 5 4 270 90", "ARC 10 5 4 90 270"]
+  expect counts_in(flat) == ["0 0 2 0"]
+}
+
 test "a mirrored block's curve is trimmed, and keeps the look that it inherited" {
   bow = block("Bow", ["LWPOLYLINE 62=0 10=-6 20=5 42=-1 10=-14 20=5"])
   file = in_unit(meters, [insert("Bow", "8=Trees 62=3 41=-1")], [bow])

@@ -94,6 +94,13 @@ test "an arc that goes all the way round is closed like a circle, and starts at 
   expect_ellipse(flat, (0.0, 0.0), (4.0, 2.0), 0.01)
 }
 
+test "an arc that ends a hair before it starts becomes a whole ellipse" {
+  flat = cut([placed("ARC 10=0 20=0 40=4 50=30 51=29.99999999999999", "41=2")])
+  (x, y) = vertices_in(flat)[0]
+  expect shapes_in(flat) == ["closed"] and x.is_near(6.928, 0.001) and y.is_near(2.0, 1e-12)
+  expect_ellipse(flat, (0.0, 0.0), (8.0, 4.0), 0.01)
+}
+
 test "a polyline keeps its own vertices and its straight edges" {
   house = "LWPOLYLINE 70=1 10=0 20=0 10=10 20=0 10=10 20=8 10=7 20=8 42=1 10=3 20=8 10=0 20=8"
   flat = cut([placed(house, "41=1.2")])

@@ -79,6 +79,11 @@ in_meters 0 LINE 10 0 20 0 11 294 21 21
 cut_site --window 0,0,100,100,-85.9144
 echo 'written: 1 on layer 0 (0 whole, 1 trimmed, 0 outside)' | diff - "$work/report"
 
+in_meters 0 ARC 10 0 20 5 40 4 50 30 51 29.99999999999999 \
+  0 ARC 10 10 20 5 40 4 50 30 51 29.99999999999999
+cut_site --window 0,0,10,10
+echo 'written: 2 on layer 0 (0 whole, 2 trimmed, 0 outside)' | diff - "$work/report"
+
 in_meters 0 LINE 8 Buildings 10 20 20 0 11 30 21 0 0 CIRCLE 8 Trees 10 5 20 5 40 1 \
   0 CIRCLE 8 Trees 10 10 20 5 40 1 0 CIRCLE 8 Trees 10 11 20 5 40 1 0 TEXT 10 50 20 50
 cut_site --window 0,0,10,10 --layer Buildings
