@@ -1,3 +1,4 @@
+import random
 import vectors { vec3 }
 
 fn at(x: F64, y: F64) -> Vector { vec3(x, y, 0.0) }
@@ -64,6 +65,21 @@ test "an arc keeps its length, however nearly its ends meet and however it's tur
   transform = Transform.turn(F64(turn) / 7.0).after(scaled(each(1.0, -1.0), 1.0))
   expect sweep_of(try arc(0.0, 1.0, start, end).flattened(transform)) < 2.0 * gap + 1e-12
   expect sweep_of(try arc(0.0, 1.0, end, start).flattened(transform)) > 360.0 - 2.0 * gap - 1e-9
+}
+
+test "however thin the hair between an arc's ends, their order says if it goes round" (seed: u32) {
+  var rng = random.new(seed)
+  for _ in 0..100 {
+    // Angles near 0 have the finest steps between them, down to the smallest number that there is.
+    size = if rng.below(2) == 0 { 720.0 } else { (10.0).pow(-330.0 * rng.float()) }
+    low = if rng.below(4) == 0 { 90.0 * F64(rng.below(9) - 4) } else { size * (rng.float() - 0.5) }
+    high = max(low + (10.0).pow(-10.0 - 10.0 * rng.float()) * min(size, 1.0), low.nextafter(720.0))
+    mirror = if rng.below(2) == 0 { 1.0 } else { -1.0 }
+    transform = Transform.turn(360.0 * rng.float()).after(scaled(mirror, 1.0))
+    expect arc(0.0, 1.0, high, low) is :circle(_)
+    expect sweep_of(try arc(0.0, 1.0, low, high).flattened(transform)) < 2e-10
+    expect sweep_of(try arc(0.0, 1.0, low, low).flattened(transform)) == 0.0
+  }
 }
 
 test "a mirrored polyline bulges the other way" {
