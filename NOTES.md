@@ -33,7 +33,8 @@ None.
 - An arc, a circle or a curved polyline that ends up out of round by more than a millionth is
   distorted. Without a tolerance it's left out whole, and counted as that. Straight shapes can be
   stretched freely.
-- An arc that goes all the way round is written as a circle. One with equal angles stays as it is.
+- An arc that goes all the way round is written as a circle. So is one that ends less than a
+  billionth of a degree before it starts. One that ends where it starts, or just after, is an arc.
 - Meshes, polylines with fewer than two vertices, invisible entities, entities on any print sheet
   and placements of other files are left out and counted. A placement that's left out counts as one.
 - A placement's attribute counts once, even in a grid. Its definition counts for each copy.

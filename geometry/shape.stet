@@ -23,11 +23,15 @@ const full_turn_tolerance = 1e-9
 // An arc that goes all the way round becomes a circle. Once it was turned its two angles would be
 // equal, and a reader could take it for an empty one.
 pub fn Shape.arc_or_circle(circle: Circle, start: F64, end: F64) -> Shape {
-  sweep = (end - start).floor_mod(360.0)
+  turn = end - start
+  sweep = turn.floor_mod(360.0)
 
   // Angles that are just under a turn apart, as from 359.9 to 0, only make a sliver.
-  has_gone_round = sweep < full_turn_tolerance and (end - start).abs() >= 360.0
-  if has_gone_round or sweep > 360.0 - full_turn_tolerance { return :circle(circle) }
+  has_gone_round = sweep < full_turn_tolerance and turn.abs() >= 360.0
+
+  // If the gap is thin enough, the sweep rounds to 360 and so comes out as 0.
+  ends_just_short = sweep > 360.0 - full_turn_tolerance or -full_turn_tolerance < turn < 0.0
+  if has_gone_round or ends_just_short { return :circle(circle) }
   :arc(Arc { circle, start: start.floor_mod(360.0), end: end.floor_mod(360.0) })
 }
 
