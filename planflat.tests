@@ -45,6 +45,19 @@ test "layers whose names are different words stay apart" {
     == ["0 0 false", "Maße 1 false", "Masse 1 true"]
 }
 
+test "a layer that's defined with a blank name is refused, and doesn't recolor layer 0" {
+  layers: List<Text> = ["LAYER 2=0 62=3", "LAYER 2={each("", "~~~")} 62=1"]
+  expect flatten_one(samples.drawing(layers, [], [line("8=0")])) fails Refusal {
+    drawing: 0,
+    problem: :malformed(_),
+  }
+}
+
+test "a shape whose layer is blank is on layer 0, and has its color" {
+  plan = samples.drawing(["LAYER 2=0 62=3"], [], [line("8={each("", "~~~")}")])
+  expect flatten_one(plan).dxf.contains("LINE\n8\n0\n62\n3\n")
+}
+
 test "flattening a flat drawing changes nothing" {
   once = flatten_one(park()).dxf
   expect flatten_one(once).dxf == once
