@@ -5,7 +5,8 @@ import ./names { CodePage }
 import ./records { Group, Record }
 
 pub type LayerTable { pub readonly layers: List<Layer>, ids_by_key: Map<Text, LayerId> }
-  claim @layers.size > 0 and every _, id in @ids_by_key { id < @layers.size }
+  claim @layers.size > 0
+  claim every key, id in @ids_by_key { id < @layers.size and names.key(@layers[id].name) == key }
 
 const name_code = 2
 const layer_code = 8
@@ -14,7 +15,7 @@ const color_code = 62
 pub fn LayerTable.new() -> LayerTable {
   LayerTable {
     layers: [Layer { name: default_layer_name }],
-    ids_by_key: Map.of_pairs([(default_layer_name, default_layer)]),
+    ids_by_key: Map.of_pairs([(names.key(default_layer_name), default_layer)]),
   }
 }
 
@@ -23,8 +24,18 @@ pub fn LayerTable.new() -> LayerTable {
 pub fn LayerTable.define(edit self, record: Record, code_page: CodePage) {
   claim @layers.size >= old @layers.size
 
+  // **Colors.** A definition changes no layer but the one that it names.
+  claim every id, layer in old @layers {
+    @layers[id] == layer or is_named(record, code_page, layer.name)
+  }
+
   id = @id_of(record.required(name_code), code_page)
   if read_color(record) is :own(color) { @layers[id].color = color }
+}
+
+spec fn is_named(record: Record, code_page: CodePage, name: Str) -> Bool {
+  given = names.decode(record.required(name_code), code_page) catch _ { return false }
+  names.key(given) == names.key(name)
 }
 
 // Reads an entity's layer and color. Its layer needn't have been defined.
