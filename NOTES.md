@@ -115,6 +115,8 @@ None.
   are refused. That includes one with an application's list (group 102) that's never closed.
 - A section that the format doesn't have is refused. So is a layer, block, placement or supported
   shape in a section that would otherwise be passed over.
+- A layer that's defined with a blank name is refused, like one with no name. A shape or a placement
+  whose layer is blank is on layer 0.
 - Color 257 is refused, and so is a whole number that's written as `1.0`.
 - A polyline is refused if it states a number of vertices and has another. So is a block, placement
   or other supported shape with a point (group 10) too many, even one that would be left out.

@@ -131,7 +131,8 @@ or the block is clipped. A curve is *distorted* if it's no longer round when it'
   placement around it that has another, and any other shape keeps its own. So nothing in a block
   that's placed on a named layer is left on layer 0.
 - **Colors.** A shape has its own palette color, its placement's or that of the layer it ends up on,
-  as it asks. A placement gets its color in the same way.
+  as it asks. A placement gets its color in the same way. Reading a layer's definition changes no
+  layer but the one that it names.
 - **Only the chosen layers.** Each shape that's shown on a chosen layer is written once, with that
   layer and its color, unless the report counts it as left out. With a window, what trimming leaves
   of it is written instead. The plan has no other shape but the frame. Names are written in

@@ -46,7 +46,8 @@ test "layers whose names are different words stay apart" {
 }
 
 test "a layer that's defined with a blank name is refused, and doesn't recolor layer 0" {
-  layers: List<Text> = ["LAYER 2=0 62=3", "LAYER 2={each("", "~~~")} 62=1"]
+  blank = each("", "~~~", "\u{a0}", `\U+0020`)
+  layers: List<Text> = ["LAYER 2=0 62=3", "LAYER 2={blank} 62=1"]
   expect flatten_one(samples.drawing(layers, [], [line("8=0")])) fails Refusal {
     drawing: 0,
     problem: :malformed(_),

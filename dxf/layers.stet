@@ -1,6 +1,7 @@
 // Gives each of a drawing's layers a number, as its records mention them.
 
 import /flat/style { Color, Layer, LayerId, Style, default_layer, default_layer_name }
+import /problem { Problem }
 import ./names { CodePage }
 import ./records { Group, Record }
 
@@ -29,7 +30,8 @@ pub fn LayerTable.define(edit self, record: Record, code_page: CodePage) {
     @layers[id] == layer or is_named(record, code_page, layer.name)
   }
 
-  id = @id_of(record.required(name_code), code_page)
+  group = record.required(name_code)
+  id = @id_of(group, code_page) else fail Problem.at(group.line, "a name for this LAYER")
   if read_color(record) is :own(color) { @layers[id].color = color }
 }
 
@@ -43,7 +45,7 @@ pub fn LayerTable.read_style(edit self, record: Record, code_page: CodePage) -> 
   claim @layers.size >= old @layers.size and if succeeds { result.layer < @layers.size }
 
   layer = if record.find(layer_code) is some(name) {
-    @id_of(name, code_page)
+    @id_of(name, code_page) else default_layer
   } else {
     default_layer
   }
@@ -51,12 +53,13 @@ pub fn LayerTable.read_style(edit self, record: Record, code_page: CodePage) -> 
   Style { layer, color: read_color(record) }
 }
 
-fn LayerTable.id_of(edit self, group: Group, code_page: CodePage) -> LayerId {
-  claim if succeeds { result < @layers.size }
+// Returns none for a blank name.
+fn LayerTable.id_of(edit self, group: Group, code_page: CodePage) -> LayerId? {
+  claim if succeeds and result is some(id) { id < @layers.size }
 
   name = names.decode(group, code_page)
   key = names.key(name)
-  if key.is_empty() { return default_layer }
+  if key.is_empty() { return none }
   if @ids_by_key.get(key) is some(id) { return id }
 
   id = @layers.size
