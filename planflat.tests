@@ -117,6 +117,33 @@ test "the caller's unit only counts if no drawing states one" {
     == flatten([in_unit(first).bytes, in_unit(second).bytes], Options {})
 }
 
+fn in_meters() -> Text {
+  samples.drawing([], [], ["LINE 10=0 20=0 11=100 21=0"], "9=$INSUNITS 70=6")
+}
+
+fn in_millimeters() -> Text {
+  samples.drawing([], [], ["LINE 10=0 20=0 11=0 21=50000"], "9=$INSUNITS 70=4")
+}
+
+test "two drawings that are joined in one file are refused" {
+  first = each(in_meters(), in_meters() + "999\nnext\n", in_meters().replace("0\nEOF\n", ""))
+  expect flatten_one(first + in_millimeters()) fails Refusal { drawing: 0, .. }
+}
+
+test "given as two files, each is scaled from its own unit" {
+  expect flatten([in_meters().bytes, in_millimeters().bytes], Options { scale: 500.0 }).dxf
+    .ends_with(file([
+      "LINE 8=0 62=7 10=0 20=0 11=200 21=0",
+      "LINE 8=0 62=7 10=0 20=0 11=0 21=100 ENDSEC",
+    ]))
+}
+
+test "anything but a section may follow the EOF record" {
+  rest =
+    each("\n\r\n\n", "\u{1a}", "saved on Tuesday\n", "999\nSECTION\n", "10\nSECTION\n", "0\nEOF")
+  expect flatten_one(in_meters() + rest) == flatten_one(in_meters())
+}
+
 test "a unit that the format doesn't have is refused" {
   expect flatten_one(in_unit(24)).report.unit == :survey_miles
   expect flatten_one(in_unit(each(-1, 25))) fails Refusal { drawing: 0, problem: :malformed(_) }

@@ -28,6 +28,9 @@ test "$(grep -cxE 'LINE|ARC|CIRCLE|POLYLINE|INSERT' "$work/plan.dxf")" = 10
 
 head -n 100 examples/street.dxf > "$work/cut.dxf"
 refuses 1 "$work/cut.dxf: the file ends before its EOF record" examples/street.dxf "$work/cut.dxf"
+cat examples/street.dxf examples/street.dxf > "$work/joined.dxf"
+refuses 1 "$work/joined.dxf: this has more than one drawing, so give each drawing as its own file" \
+  "$work/joined.dxf"
 refuses 1 "flatten: no drawing has a layer named Tres" --layer Tres examples/street.dxf
 refuses 1 "flatten: can't read examples" examples
 refuses 1 "flatten: can't read $work/missing.dxf" "$work/missing.dxf"
