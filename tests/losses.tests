@@ -86,3 +86,38 @@ test "lists change nothing wherever they are, and one that's left open loses not
     expect loses_nothing(groups[..at] + ["102\n\{OPEN\n"] + groups[at..], plan)
   }
 }
+
+// What an editor, a transfer or a tool that joins files may leave after a drawing.
+fn random_filler(edit rng: Rng) -> Text {
+  bits: List<Text> = ["\n", "\r\n", "  ", "\u{1a}", "\u{0}", "saved on Tuesday", "999\nnext\n"]
+  var filler = ""
+  for _ in 0..rng.below(4) { filler += pick(edit rng, bits) }
+  filler
+}
+
+// A drawing as one program or another would write it.
+fn in_any_style(edit rng: Rng, groups: [Text]) -> Text {
+  opening = pick<Text>(edit rng, ["", "", "\u{feff}", "999\nmade by hand\n"])
+  padding = pick<Text>(edit rng, ["", "  "])
+  text = opening + groups.map(group => padding + group).join("")
+  if rng.below(2) == 0 { text } else { text.replace("\n", "\r\n") }
+}
+
+test "no drawing is lost or rescaled by joining it to another, however that's done" (seed: u32) {
+  var rng = random.new(seed)
+  (groups, others) = (random_groups(edit rng), random_groups(edit rng))
+  (first, second) = (in_any_style(edit rng, groups), in_any_style(edit rng, others))
+  both = flatten([first.bytes, second.bytes], Options {}).dxf
+
+  // The first may have lost its last line break, or its whole EOF record.
+  without_eof = in_any_style(edit rng, groups[..groups.size - 1])
+  for opening in [first, copy first.trim_end(), without_eof] {
+    expect loses_nothing([opening, second], both)
+    expect loses_nothing([opening, random_filler(edit rng), second], both)
+  }
+
+  // The second may have only its shapes.
+  bare = in_any_style(edit rng, ["0\nSECTION\n", "2\nENTITIES\n", "0\nTEXT\n", "0\nENDSEC\n"])
+  expect plan_of([first, random_filler(edit rng), bare, "0\nEOF\n"]) fails
+  expect plan_of([first, random_filler(edit rng)]) == plan_of(groups)
+}
