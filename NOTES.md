@@ -20,6 +20,7 @@ None.
    use.
 10. Short lines and the true curve that they stand for are nowhere further apart than the tolerance.
 11. Only a tolerance turns a curve into short lines, and only one that would be left out without it.
+12. No drawing is passed over silently.
 
 ## Other rules
 ### Shapes
@@ -122,8 +123,9 @@ None.
   or other supported shape with a point (group 10) too many, even one that would be left out.
 - Other damage that leaves a well-formed file isn't noticed, such as a changed number, a lost group
   that has a default, or a shape that has run on from a record whose points can't be counted.
-- Whatever follows the EOF record is ignored, so of two files that are joined end to end, only the
-  first is read.
+- A file with a section after its EOF record, or with a second header, is refused as two drawings.
+  Anything else after the EOF record is ignored. Two drawings with no EOF record between them, and
+  at most one header, are read as one.
 - A name that isn't UTF-8 is read as Windows-1252, or refused if the header gives another code page.
 - Circular blocks are refused even if the model never places them, or they place each other
   invisibly.

@@ -13,7 +13,8 @@ It's a library for a C++17 program, which keeps the files: it takes their bytes 
       -pthread -o out/flatten
     out/flatten --layer Buildings --layer Trees examples/street.dxf > out/plan.dxf
 
-That small caller takes any number of drawings, and prints the report on standard error:
+That small caller takes any number of drawings, each in its own file. A file that has two joined
+together is refused. The caller prints the report on standard error:
 
     not chosen: 0 on layer 0
     written: 4 on layer Buildings
@@ -139,7 +140,7 @@ or the block is clipped. A curve is *distorted* if it's no longer round when it'
   printable ASCII, so none can pass for a shape.
 - **The frame.** It's written last, in color 7, on a layer that the plan defines. That layer isn't
   blank, 0 or one of the report's. No count includes the frame, and there's none without a window.
-- **Nothing goes missing.** No drawing is passed over. The report counts each shape exactly once
+- **Nothing goes missing.** No file is passed over. The report counts each shape exactly once
   for each time that it's shown: on the layer that it ends up on, chosen or not, or else under its
   kind and the reason that it was left out.
 - **Whole, trimmed and outside.** Each layer counts every shape as one of these, as trimming judges
@@ -211,7 +212,8 @@ layer table, what counts as a piece, and the C++ code.
 - tests/damage.tests damages drawings at random. Each has to be refused without a panic, or make a
   plan that reads back unchanged, with or without a window or a tolerance.
 - tests/losses.tests damages sections, records, vertices and applications' lists in ways that leave
-  a well-formed file. Each has to be refused, or make the same plan as the whole drawing.
+  a well-formed file. Each has to be refused, or make the same plan as the whole drawing. It also
+  joins two drawings in one file, since noticing that is only tested.
 - test/hosts.sh runs the C++ tests, which include very deep, wide and long drawings.
 
 All of the test drawings were written for this project. None came from a CAD program, and the output

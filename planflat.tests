@@ -126,8 +126,17 @@ fn in_millimeters() -> Text {
 }
 
 test "two drawings that are joined in one file are refused" {
-  first = each(in_meters(), in_meters() + "999\nnext\n", in_meters().replace("0\nEOF\n", ""))
-  expect flatten_one(first + in_millimeters()) fails Refusal { drawing: 0, .. }
+  ending = each("0\nEOF\n", "0\nEOF\n999\nnext\n", "", "0\nEOF", "0\nEOF999\nnext\n")
+  expect flatten_one(in_meters().replace("0\nEOF\n", ending) + in_millimeters()) fails Refusal {
+    drawing: 0,
+    problem: :joined_drawings,
+  }
+}
+
+test "a second drawing is noticed even if it's in a form that can't be read" {
+  binary = "AutoCAD Binary DXF\r\n\u{1a}\u{0}\u{0}\u{0}SECTION\u{0}\u{2}\u{0}HEADER\u{0}"
+  second = each<Text>(binary, in_millimeters().replace("\n", "\r"))
+  expect flatten_one(in_meters() + second) fails Refusal { drawing: 0, problem: :joined_drawings }
 }
 
 test "given as two files, each is scaled from its own unit" {
@@ -218,6 +227,7 @@ test describe {
   :scale_without_unit          => "the scale needs a unit, and no drawing states one"
   :bad_window                  => "the window needs finite numbers, and a width and height above zero"
   :bad_tolerance               => "the tolerance has to be a finite number above zero"
+  :joined_drawings             => "this has more than one drawing, so give each drawing as its own file"
   :frame_without_window        => "the frame needs a window"
   :bad_frame_layer("A")        => `the frame needs a new layer, and "A" is blank, 0 or in a drawing`
 }

@@ -31,6 +31,8 @@ pub type Problem =
   | bad_frame_layer(Text)
   // The tolerance isn't a finite number above zero.
   | bad_tolerance
+  // The file has a section after its EOF record, or a second header.
+  | joined_drawings
 
 // A place where a file breaks the format. Lines are numbered from 1.
 pub data Damage { line: Int, expected: Text }
@@ -57,6 +59,7 @@ pub Problem is Shown {
       :bad_frame_layer(name) =>
         "the frame needs a new layer, and \"{name}\" is blank, 0 or in a drawing"
       :bad_tolerance => "the tolerance has to be a finite number above zero"
+      :joined_drawings => "this has more than one drawing, so give each drawing as its own file"
     }
   }
 }

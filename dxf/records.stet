@@ -33,7 +33,7 @@ pub fn Reader.new(file: [u8]) -> Reader {
   Reader { rest: file.strip_prefix("\u{feff}") else file, lines_read: 0 }
 }
 
-// Returns the next record, or none at the EOF record. Whatever follows that is never read.
+// Returns the next record, or none at the EOF record. Anything but a section may follow that.
 pub fn Reader.next(edit self) -> Record? {
   claim @rest.size <= old @rest.size and if succeeds { @rest.size < old @rest.size }
 
@@ -45,12 +45,15 @@ pub fn Reader.next(edit self) -> Record? {
     fail Problem.at(head.line, "the kind of a record")
   }
 
+  // If a drawing has no line break at its end, the next one's first code runs on from its EOF.
+  is_end = kind == "EOF" or (kind.starts_with("EOF") and @peek_code() is none)
+  if is_end and has_section(kind, @rest) { fail Problem.joined_drawings }
   if kind == "EOF" { return none }
 
   // An application can keep a list of its own groups between "{NAME" and "}". They may use any
   // code, and may include other lists. `open_lists` has the line where each began.
   var groups = List<Group>(), open_lists = List<Int>()
-  while not @is_at_record() {
+  while @peek_code() != kind_code {
     group = @next_group()
     if group.code != application_code {
       if open_lists.is_empty() and group.code != comment_code { groups.push(group) }
@@ -69,6 +72,27 @@ pub fn Reader.next(edit self) -> Record? {
   record = Record { kind, line: head.line, groups }
   record.check_points()
   record
+}
+
+const line_breaks = ascii_set("\r\n")
+
+// Looks for the start of a section in the lines that follow `first_line`. They needn't be in step,
+// and its code may have a byte order mark or other text before it.
+fn has_section(first_line: [u8], following: [u8]) -> Bool {
+  var code = first_line, rest = following
+  while not rest.is_empty() {
+    (line, after) = rest.cut_in(line_breaks)
+    rest = after else []
+    value = line.trim()
+    if value == "SECTION" and code.ends_with("0") and (code.to_int() else kind_code) == kind_code {
+      return true
+    }
+
+    if not value.is_empty() { code = value }
+  }
+
+  // This is how one starts in a binary DXF.
+  following.contains("\u{0}SECTION\u{0}")
 }
 
 // Each shape has a point. So a record with too many has run on into a shape that lost its group 0,
@@ -91,7 +115,7 @@ fn Record.check_points(self) {
   }
 }
 
-fn Reader.is_at_record(self) -> Bool { @rest.cut('\n').0.trim().to_int() == kind_code }
+fn Reader.peek_code(self) -> Int? { @rest.cut('\n').0.trim().to_int() }
 
 fn Reader.next_group(edit self) -> Group {
   claim @rest.size <= old @rest.size and if succeeds { @rest.size < old @rest.size }

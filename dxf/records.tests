@@ -25,7 +25,7 @@ test "a value of 0 or EOF isn't taken for a code or a kind" {
   expect outline("0\nTEXT\n8\n0\n1\nEOF\n0\nEOF\n") == ["TEXT 8=0 1=EOF"]
 }
 
-test "comments, an application's groups and whatever follows EOF are skipped" {
+test "comments, an application's groups and a Ctrl-Z after EOF are skipped" {
   file = "999\nhi\n0\nLINE\n102\n\{MINE\n8\nWrong\n102\n}\n999\nho\n8\nRight\n0\nEOF\n\u{1a}"
   expect outline(file) == ["LINE 8=Right"]
 }

@@ -35,6 +35,7 @@ pub data Definition { name: Text, base: Vector, is_external: Bool, entities: Lis
 type Parser {
   reader: Reader,
   table: LayerTable = LayerTable.new(),
+  has_header: Bool = false,
   code_page: CodePage = :windows_1252,
   unit: Unit = :unstated,
   definitions: List<Definition> = [],
@@ -117,6 +118,10 @@ fn Parser.next_before(edit self, end: Str) -> Record? {
 }
 
 fn Parser.read_header(edit self, header: Record) {
+  // A second header is another drawing's, and its unit would rescale this one.
+  if @has_header { fail Problem.joined_drawings }
+  @has_header = true
+
   if variable(header, "$DWGCODEPAGE") is some(group) { @code_page = CodePage.named(group.value) }
   if variable(header, "$INSUNITS") is some(group) {
     @unit = Unit.all[group.integer(0, Unit.all.size - 1)]

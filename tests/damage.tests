@@ -136,7 +136,7 @@ test "the damage reaches every stage, and often leaves a drawing that's accepted
   for _ in 0..2000 {
     _ = flatten([damaged_file(edit rng)], limits) catch refusal {
       problems.add(match refusal.problem {
-        :truncated | :malformed(_) | :not_text => "reading"
+        :truncated | :malformed(_) | :not_text | :joined_drawings => "reading"
         :missing_block(_) => "missing"
         :ambiguous_block(_) => "ambiguous"
         :circular_blocks(_) => "circular"
