@@ -60,12 +60,41 @@ for scale in '' 1:500 1/500 2,5; do
   refuses 1 "flatten: the scale has to be N, for 1:N" --scale "$scale" examples/street.dxf
 done
 
-in_meters() {
-  printf '%s\n' 0 SECTION 2 HEADER 9 '$INSUNITS' 70 6 0 ENDSEC 0 SECTION 2 ENTITIES "$@" \
-    0 ENDSEC 0 EOF > "$work/site.dxf"
+# Writes a drawing whose header gives the unit with this number.
+in_unit() {
+  number=$1
+  shift
+  printf '%s\n' 0 SECTION 2 HEADER 9 '$INSUNITS' 70 "$number" 0 ENDSEC 0 SECTION 2 ENTITIES "$@" \
+    0 ENDSEC 0 EOF
 }
 
-cut_site() { "$flatten" "$@" "$work/site.dxf" > "$work/plan.dxf" 2> "$work/report"; }
+reports() { printf '%s\n' "$@" | diff - "$work/report"; }
+plan() { "$flatten" "$@" > "$work/plan.dxf" 2> "$work/report"; }
+
+in_unit 4 0 LINE 10 0 20 0 11 100 21 0 > "$work/stated.dxf"
+in_unit 0 0 LINE 10 0 20 0 11 100 21 0 > "$work/unstated.dxf"
+in_unit 4 > "$work/empty.dxf"
+in_unit 21 > "$work/survey.dxf"
+not_used='unit not used: meters, since the drawings are in millimeters'
+plan --unit m --scale 500 "$work/stated.dxf"
+plan_has '11 0.2 21 0'
+reports "$not_used" 'written: 1 on layer 0'
+plan --unit m --scale 500 "$work/unstated.dxf" "$work/empty.dxf"
+plan_has '11 0.2 21 0'
+reports "$not_used" 'written: 1 on layer 0'
+plan --unit m "$work/stated.dxf"
+reports "$not_used" 'written: 1 on layer 0'
+plan --unit mm --scale 500 "$work/survey.dxf"
+reports 'unit not used: millimeters, since the drawings are in survey feet' 'written: 0 on layer 0'
+plan --unit mm --scale 500 "$work/stated.dxf"
+reports 'written: 1 on layer 0'
+plan --scale 500 "$work/stated.dxf"
+reports 'written: 1 on layer 0'
+plan --unit m --scale 500 "$work/unstated.dxf"
+reports 'written: 1 on layer 0'
+
+in_meters() { in_unit 6 "$@" > "$work/site.dxf"; }
+cut_site() { plan "$@" "$work/site.dxf"; }
 
 in_meters 0 LINE 10 511950 20 5403050 11 512100 21 5403050 0 CIRCLE 10 512010 20 5403020 40 3 \
   0 LINE 10 513000 20 5403050 11 513010 21 5403050
@@ -118,7 +147,6 @@ done
 printf '%s\n' 0 SECTION 2 BLOCKS 0 BLOCK 2 Tree 0 CIRCLE 62 0 10 0 20 0 40 2 0 ENDBLK 0 ENDSEC \
   0 SECTION 2 ENTITIES 0 INSERT 2 Tree 8 Trees 62 3 10 10 20 20 41 2 0 ENDSEC 0 EOF \
   > "$work/site.dxf"
-reports() { printf '%s\n' "$@" | diff - "$work/report"; }
 
 cut_site --tolerance 0.01
 plan_has 'ENTITIES 0 POLYLINE 8 Trees 62 3 66 1 10 0 20 0 70 1'
