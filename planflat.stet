@@ -109,6 +109,8 @@ pub data Report {
   // Every layer of the drawings, including those that weren't chosen.
   layers: List<PlanLayer>,
   omissions: List<Omission>,
+  // The drawings' combined unit, if the caller gave a different one, which then wasn't used.
+  unit_used_instead: Unit? = none,
 }
 
 pub data Flat { dxf: Text, report: Report }
@@ -169,8 +171,16 @@ spec fn Flat.is_true_to(self, shown: Inventory, options: Options) -> Bool {
   factor = options.scale.map(scale => full_size_unit.scale_to(:millimeters) / scale)
   cuts = if factor is some(given) { scaled(chosen + frames, given) } else { chosen + frames }
 
+  // **Units.** The report says so if the caller's isn't the one that was used.
+  is_overruled = options.unit is not :unstated and options.unit != full_size_unit
+
   @dxf == dxf_text(unit, layers, cuts)
     and @report.unit == unit
+    and (if is_overruled {
+      @report.unit_used_instead == full_size_unit
+    } else {
+      @report.unit_used_instead is none
+    })
     and (if factor is some(given) {
       full_size_unit is not :unstated and can_scale(chosen + frames, given)
     })
