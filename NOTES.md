@@ -20,7 +20,7 @@ None.
    use.
 10. Short lines and the true curve that they stand for are nowhere further apart than the tolerance.
 11. Only a tolerance turns a curve into short lines, and only one that would be left out without it.
-12. No drawing is passed over silently.
+12. Neither a drawing nor the caller's unit is passed over silently.
 
 ## Other rules
 ### Shapes

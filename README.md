@@ -44,10 +44,13 @@ the frame, which is written last, frees them and the base. The report says:
 |-|-|-|
 | `--window X,Y,WIDTH,HEIGHT[,ANGLE]` | `options.window = planflat::Window{18, -4, 12, 16};` | Writes only what's inside, moved and turned to run from 0,0 to WIDTH,HEIGHT. It's given at full size, in the drawings' combined unit, and is turned ANGLE degrees counterclockwise about X,Y, its lower left corner |
 | `--scale N` | `options.scale = 200;` | Writes the plan in millimeters at 1:N |
-| `--unit mm\|cm\|m\|in\|ft` | `options.unit = planflat_Unit_meters;` | Gives the drawings' unit, if none of them states one |
+| `--unit mm\|cm\|m\|in\|ft` | `options.unit = planflat_Unit_meters;` | Gives the drawings' unit, if none of them states one. Otherwise theirs is used |
 | `--frame LAYER` | `options.frame = "Edge";` | Writes the window's outline on this new layer, whichever layers are chosen |
 
 Each is optional, though a frame needs a window, and a scale needs a unit that's stated or given.
+If you give a unit that isn't the drawings' combined unit, the report says so:
+
+    unit not used: meters, since the drawings are in millimeters
 
 What's within half a millionth of the window's longer side counts as on its edge. That's 0.00005 for
 a window of 100 by 100. A line, or a polyline's edge, is cut along any side if it stays that near
@@ -103,7 +106,8 @@ std::optional<std::string> plan_to_cut(std::string_view site, std::string_view s
 
 The report's `layers` lists every layer, chosen or not, with a `shape_count` that's split into
 `whole`, `trimmed` and `outside`. Its `sources` says which drawings were scaled to another's unit,
-and which had RGB colors or clipped blocks, neither of which the plan keeps.
+and which had RGB colors or clipped blocks, neither of which the plan keeps. If `options.unit` was
+overruled, `unit_used_instead` has the drawings' combined unit, which `unit_name` puts in words.
 Names and kinds are as the drawings give them, and `printable` replaces their control characters.
 NOTES.md has the detailed rules.
 
@@ -146,7 +150,8 @@ or the block is clipped. A curve is *distorted* if it's no longer round when it'
 - **Whole, trimmed and outside.** Each layer counts every shape as one of these, as trimming judges
   it, and the three add up to its count without a window. A trimmed shape has at least one part.
 - **Units.** The drawings' combined unit is that of the first one that states one. The caller's unit
-  only counts if none does. Each drawing is scaled by one factor in every direction, and without a
+  only counts if none does, and the report gives the unit that was used instead just when the caller
+  gave a different one. Each drawing is scaled by one factor in every direction, and without a
   scale the plan states the combined unit. That the factor is right is only tested: it converts a
   drawing's own unit, and leaves a drawing that states none as it is.
 - **Scale.** At 1:N there's a unit to scale from, and the plan and the report say millimeters. Every

@@ -34,7 +34,8 @@ pub data Options {
   max_pieces: Size = default_max_pieces,
   // The largest that the flat drawing may be.
   max_bytes: Size = default_max_bytes,
-  // The drawings' unit, if none of them states one. It's ignored otherwise.
+  // The drawings' unit, if none of them states one. Otherwise theirs is used, and the report
+  // says so if it's a different one.
   unit: Unit = :unstated,
   // With 500, the plan is written in millimeters at 1:500.
   scale: F64? = none,
@@ -110,7 +111,7 @@ pub data Report {
   layers: List<PlanLayer>,
   omissions: List<Omission>,
   // The drawings' combined unit, if the caller gave a different one, which then wasn't used.
-  unit_used_instead: Unit? = none,
+  unit_used_instead: Unit?,
 }
 
 pub data Flat { dxf: Text, report: Report }
@@ -212,6 +213,9 @@ spec fn Options.frames(self) -> [Mark] {
 // Says what's wrong, in a phrase for the person who chose the drawings.
 export fn describe(problem: Problem) -> Text { printable("{problem}") }
 
+// Returns a unit's name in words, such as "survey feet".
+export fn unit_name(unit: Unit) -> Text { unit.name.replace("_", " ") }
+
 // Replaces the control characters in a name or a kind, so that it can't forge or erase other lines.
 export fn printable(text: Str) -> Text { printf.replace_control_chars(text) }
 
@@ -253,13 +257,20 @@ fn Job.finish(take self, options: Options) -> Flat {
   layers = @plan.layers
   omissions = @plan.omissions()
 
-  var pattern = Pattern.new(take @plan, if @unit is :unstated { options.unit } else { @unit })
+  unit = if @unit is :unstated { options.unit } else { @unit }
+  unit_used_instead: Unit? = if options.unit is :unstated or options.unit == unit {
+    none
+  } else {
+    unit
+  }
+
+  var pattern = Pattern.new(take @plan, unit)
   if options.frame is some(name) and options.window is some(window) {
     pattern.add_frame(name, window.outline())
   }
 
   if options.scale is some(scale) { pattern.scale_down(scale) }
 
-  report = Report { unit: pattern.unit, sources: @sources, layers, omissions }
+  report = Report { unit: pattern.unit, sources: @sources, layers, omissions, unit_used_instead }
   Flat { dxf: write_pattern(pattern, options.max_bytes), report }
 }

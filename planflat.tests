@@ -113,8 +113,24 @@ test "the caller's unit only counts if no drawing states one" {
   expect unstated.dxf == flatten([in_unit(2).bytes, in_unit(2).bytes], Options {}).dxf
 
   (first, second) = each((0, 6), (6, 0))
+  plain = flatten([in_unit(first).bytes, in_unit(second).bytes], Options {})
   expect flatten([in_unit(first).bytes, in_unit(second).bytes], Options { unit: :feet })
-    == flatten([in_unit(first).bytes, in_unit(second).bytes], Options {})
+    == Flat { ..plain, report: Report { ..plain.report, unit_used_instead: Unit.meters } }
+}
+
+// Takes the caller's unit, and the numbers of those that the drawings state.
+fn used_instead(unit: Unit, stated: [Int]) -> Unit? {
+  files = stated.map(number => in_unit(number))
+  options = Options { unit, scale: each<F64?>(none, 500.0) }
+  flatten(files.map(file => file.bytes), options).report.unit_used_instead
+}
+
+test "the report gives the drawings' combined unit, if that isn't the caller's" {
+  stated = each<List<Int>>([4], [0, 4], [4, 6])
+  expect used_instead(:meters, stated) == Unit.millimeters
+  expect used_instead(:millimeters, stated) is none
+  expect used_instead(:unstated, stated) is none
+  expect used_instead(:meters, [0]) is none
 }
 
 fn in_meters() -> Text {

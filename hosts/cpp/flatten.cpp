@@ -107,6 +107,11 @@ const char *explain(planflat_Reason reason) {
 }
 
 void print_report(const planflat::Flat &flat, const Command &command) {
+  if (flat.unit_used_instead) {
+    std::cerr << "unit not used: " << planflat::unit_name(command.options.unit)
+              << ", since the drawings are in " << planflat::unit_name(*flat.unit_used_instead)
+              << "\n";
+  }
   const char *unit = command.options.scale ? "the drawings' combined unit" : "the plan's unit";
   for (size_t i = 0; i < command.paths.size(); i++) {
     const planflat::Source &source = flat.sources[i];

@@ -59,6 +59,7 @@ struct Flat {
   std::vector<Source> sources;
   std::vector<Layer> layers;
   std::vector<Omission> omissions;
+  std::optional<planflat_Unit> unit_used_instead;
 };
 
 struct Refusal : std::runtime_error {
@@ -96,6 +97,7 @@ inline Flat copy(const planflat_Flat &given) {
   Flat flat;
   flat.dxf = copy(given.dxf);
   flat.unit = report.unit;
+  if (report.unit_used_instead.is_some) flat.unit_used_instead = report.unit_used_instead.value;
   for (size_t i = 0; i < report.sources.size; i++) {
     const planflat_Source &source = report.sources.data[i];
     const planflat_Ignored &ignored = source.ignored;
@@ -166,6 +168,13 @@ inline std::string printable(std::string_view text) {
   detail::Heap memory;
   planflat_Text result;
   detail::check(planflat_try_printable(&memory.heap, {text.data(), text.size()}, &result));
+  return detail::copy(result);
+}
+
+inline std::string unit_name(planflat_Unit unit) {
+  detail::Heap memory;
+  planflat_Text result;
+  detail::check(planflat_try_unit_name(&memory.heap, unit, &result));
   return detail::copy(result);
 }
 

@@ -71,6 +71,13 @@ void converts_units() {
   planflat::Flat flat = planflat::flatten({in_unit("1"), in_unit("2")});
   EXPECT(flat.unit == planflat_Unit_inches && flat.sources.size() == 2);
   EXPECT(flat.sources[1].unit == planflat_Unit_feet && flat.sources[1].scale == 12);
+  EXPECT(!flat.unit_used_instead);
+
+  planflat::Options options;
+  options.unit = planflat_Unit_feet;
+  options.scale = 500;
+  flat = planflat::flatten({in_unit("1"), in_unit("2")}, options);
+  EXPECT(flat.unit == planflat_Unit_millimeters && flat.unit_used_instead == planflat_Unit_inches);
 }
 
 void cuts_a_site() {
