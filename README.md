@@ -53,11 +53,11 @@ If you give a unit that isn't the drawings' combined unit, the report says so:
     unit not used: meters, since the drawings are in millimeters
 
 What's within half a millionth of the window's longer side counts as on its edge. That's 0.00005 for
-a window of 100 by 100. A line, or a polyline's edge, is cut along any side if it stays that near
-all the way that it runs beside the window, wherever it goes after that. If it drifts further out
-while it's still beside the window, only what's strictly inside is cut. So in that window, a line
-from 0,0 to 100,-0.00004 is whole, and one to 100,-0.00006 is outside. If you line a window up with
-a street, give its angle to six decimals.
+a window of 100 by 100. A line, or a polyline's straight edge, is cut along any side if it stays
+that near all the way that it runs beside the window, wherever it goes after that. If it drifts
+further out while it's still beside the window, only what's strictly inside is cut. So in that
+window, a line from 0,0 to 100,-0.00004 is whole, and one to 100,-0.00006 is outside. If you line a
+window up with a street, give its angle to six decimals.
 
 ## Cut stretched curves
 
