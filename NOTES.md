@@ -32,10 +32,13 @@ None.
 - The plan is seen from above, so heights are dropped. So are line types and widths.
 - Blocks may also be scaled, and placed in a grid. A block's own shapes come before those it places.
 - An arc, a circle or a curved polyline that ends up out of round by more than a millionth is
-  distorted. Without a tolerance it's left out whole, and counted as that. Straight shapes can be
+  distorted. Without a tolerance it's left out whole, and counted as that. A polyline is curved if
+  any of its edges has a bulge, even an edge of no length. Other polylines and lines can be
   stretched freely.
-- An arc that goes all the way round is written as a circle. So is one that ends less than a
-  billionth of a degree before it starts. One that ends where it starts, or just after, is an arc.
+- An arc runs counterclockwise from its start to its end, and whole turns between its angles don't
+  count. So 0 to 450 is a quarter circle, and 0 to 360.00001 is a sliver. An arc goes all the way
+  round, and is written as a circle, in just two cases. Either it ends less than a billionth of a
+  degree before it starts, or its angles are at least 360 apart and it ends less than that after.
 - Meshes, polylines with fewer than two vertices, invisible entities, entities on any print sheet
   and placements of other files are left out and counted. A placement that's left out counts as one.
 - A placement's attribute counts once, even in a grid. Its definition counts for each copy.
@@ -135,6 +138,7 @@ None.
 - A setting's refusal says which setting is wrong. These are refused: a number that isn't finite; a
   width, height, scale or tolerance that isn't above zero; a scale when no unit is stated or given;
   a frame without a window; and a frame whose layer is blank, is 0, or is one that a drawing has.
-- For choosing and for the frame, a drawing has a layer if it defines it, or puts a supported shape
-  or a placement on it.
+- For choosing and for the frame, a drawing has layer 0, each layer that it defines, and each that
+  it puts a supported shape or a placement on. That doesn't count one that's invisible or on a print
+  sheet, or a polyline with fewer than two vertices.
 - A call is refused if the window or the scale takes a shape past the largest number.
