@@ -59,6 +59,19 @@ test "a shape whose layer is blank is on layer 0, and has its color" {
   expect flatten_one(plan).dxf.contains("LINE\n8\n0\n62\n3\n")
 }
 
+test "a layer that's defined twice has its first spelling, and the last color that it's given" {
+  (second, color) = each(("LAYER 2=TREES 62=1", 1), ("LAYER 2=TREES", 3))
+  plan = samples.drawing(["LAYER 2=Trees 62=3", second], [], [line("8=trees")])
+  expect flatten_one(plan).dxf.contains("LINE\n8\nTrees\n62\n{color}\n")
+}
+
+test "a chosen layer is written even if it's frozen and off, and so is its placement's" {
+  layers: List<Text> = ["LAYER 2=Walls 70=1 62=-5", "LAYER 2=Old 70=1"]
+  plan = samples.drawing(layers, [block("Hut", [line("8=Walls")])], [insert("Hut", "8=Old")])
+  expect flatten_one(plan, Options { layers: :only(["Walls"]) }).dxf
+    .contains("LINE\n8\nWalls\n62\n5\n")
+}
+
 test "flattening a flat drawing changes nothing" {
   once = flatten_one(park()).dxf
   expect flatten_one(once).dxf == once
@@ -86,6 +99,29 @@ test "what's on each print sheet is counted" {
   second = block(each("*Paper_Space0", "*Paper_Space", "$PAPER_SPACE"), ["TEXT 67=1", "TEXT"])
   expect flatten_one(samples.drawing([], [second], ["TEXT 67=1"])).report.omissions
     == [Omission { kind: "TEXT", reason: :paper_space, count: 3 }]
+}
+
+fn omissions_in(flat: Flat) -> List<Text> {
+  flat.report.omissions.map(omission => "{omission.count} {omission.kind} {omission.reason.name}")
+}
+
+test "what's left out is counted under its reason, and a grid of another file counts as one" {
+  model: List<Text> = [
+    "LWPOLYLINE 10=0 20=0",
+    line("60=1"),
+    line("67=1"),
+    insert("Map", "70=2 71=3"),
+  ]
+
+  expect omissions_in(flatten_one(samples.drawing([], ["BLOCK 2=Map 70=4 ENDBLK"], model)))
+    == ["1 INSERT external", "1 LINE invisible", "1 LINE paper_space", "1 LWPOLYLINE empty"]
+}
+
+test "a grid's attribute counts once, and its definition counts for each copy" {
+  model: List<Text> = [insert("Bay", "66=1 70=3 71=2"), "ATTRIB SEQEND"]
+  flat = flatten_one(samples.drawing([], [block("Bay", [line(), "ATTDEF"])], model))
+  expect flat.dxf.count("\nLINE\n") == 6
+  expect omissions_in(flat) == ["6 ATTDEF unsupported", "1 ATTRIB unsupported"]
 }
 
 fn in_unit(number: Int) -> Text { samples.drawing([], [], [line()], "9=$INSUNITS 70={number}") }
@@ -163,6 +199,15 @@ test "given as two files, each is scaled from its own unit" {
     ]))
 }
 
+test "a second section of shapes is part of the drawing, if there's no EOF record before it" {
+  second = file(["SECTION 2=ENTITIES LINE 10=0 20=0 11=0 21=3 ENDSEC"])
+  expect flatten_one(in_unit(6).replace("0\nEOF\n", second), Options { scale: 500.0 }).dxf
+    .ends_with(file([
+      "LINE 8=0 62=7 10=0 20=0 11=2 21=0",
+      "LINE 8=0 62=7 10=0 20=0 11=0 21=6 ENDSEC",
+    ]))
+}
+
 test "anything but a section may follow the EOF record" {
   rest =
     each("\n\r\n\n", "\u{1a}", "saved on Tuesday\n", "999\nSECTION\n", "10\nSECTION\n", "0\nEOF")
@@ -184,6 +229,22 @@ test "RGB colors and clipping boundaries are reported, since the plan doesn't ha
   flat = flatten_one(dxf)
   expect flat.report.sources[0].ignored == Ignored { true_colors: 2, clips: 1 }
   expect flat.dxf.contains("LINE\n8\n0\n62\n1\n")
+}
+
+test "each drawing has its own factor and its own losses, and the scale changes neither" {
+  second = file([
+    "SECTION 2=HEADER 9=$INSUNITS 70=4 ENDSEC",
+    "SECTION 2=ENTITIES LINE 62=1 420=255 10=0 20=0 11=2000 21=0 ENDSEC",
+    "SECTION 2=OBJECTS SPATIAL_FILTER SPATIAL_FILTER ENDSEC",
+  ])
+
+  (scale, end) = each<(F64?, Int)>((none, 2), (500.0, 4))
+  flat = flatten([in_unit(6).bytes, second.bytes], Options { scale })
+  expect flat.dxf.ends_with(file(["LINE 8=0 62=1 10=0 20=0 11={end} 21=0 ENDSEC"]))
+  expect flat.report.sources == [
+    Source { unit: :meters, scale: 1.0, ignored: Ignored {} },
+    Source { unit: :millimeters, scale: 0.001, ignored: Ignored { true_colors: 1, clips: 2 } },
+  ]
 }
 
 test "only what's kept counts as an RGB color, and only a boundary as a clip" {

@@ -69,6 +69,16 @@ test "a scale needs a unit, which the caller can give" {
   expect is_in_millimeters(flat) and shapes_in(flat) == ["LINE 0 0 15.24 0"]
 }
 
+test "a wrong layer is refused before a missing unit, unless the tolerance needs that unit" {
+  bare = in_unit(0, [line()])
+  options = Options { scale: 500.0, layers: :only(["Nope"]) }
+  expect flatten([bare.bytes], options) fails Refusal { problem: :unknown_layer("Nope"), .. }
+  expect flatten([bare.bytes], Options { ..options, tolerance: 0.1 }) fails Refusal {
+    problem: :scale_without_unit,
+    ..,
+  }
+}
+
 test "a drawing with no unit is scaled in the unit that a later one states" {
   files = [in_unit(0, [line()]), in_unit(meters, [line()]), in_unit(millimeters, [line()])]
   flat = flatten(files.map(file => file.bytes), Options { scale: 100.0, unit: :feet })
@@ -133,6 +143,25 @@ test "an arc that ends a hair before it starts is trimmed like a circle" {
   flat = cut(model, Options { window: square })
   expect shapes_in(flat) == ["ARC 0 5 4 270 90", "ARC 10 5 4 90 270"]
   expect counts_in(flat) == ["0 0 2 0"]
+}
+
+test "an arc that goes further than all the way round loses the whole turn" {
+  model: List<Text> = [
+    "ARC 10=0 20=0 40=5 50=0 51=360.0000000001",
+    "ARC 10=0 20=0 40=5 50=0 51=360.00001",
+    "ARC 10=0 20=0 40=5 50=0 51=450",
+  ]
+
+  flat = cut(model, Options {})
+  expect shapes_in(flat) == ["CIRCLE 0 0 5", "ARC 0 0 5 0 0", "ARC 0 0 5 0 90"]
+  sliver = try written_records(flat.dxf).first_where(record => record.kind == "ARC")
+  expect sliver.number("51").is_near(0.00001, 1e-12)
+}
+
+test "an arc that goes all the way round leaves its circle's parts, wherever it starts" {
+  flat = cut(["ARC 10=5 20=5 40=6 50=90 51=450"], Options { window: square })
+  expect flat == cut(["CIRCLE 10=5 20=5 40=6"], Options { window: square })
+  expect shapes_in(flat) is ["ARC 5 5 6 33.557 56.443", _, _, _]
 }
 
 test "a mirrored block's curve is trimmed, and keeps the look that it inherited" {
@@ -257,6 +286,21 @@ test "a frame needs a new layer, even if the old one is empty or isn't chosen" {
     drawing: none,
     problem: :bad_frame_layer(_),
   }
+}
+
+test "a layer with only hidden shapes can't be chosen, and can be the frame's" {
+  model: List<Text> = [line("8=A {each("60=1", "67=1")}")]
+  expect cut(model, Options { layers: :only(["A"]) }) fails Refusal {
+    problem: :unknown_layer("A"),
+    ..,
+  }
+
+  expect cut(model, Options { window: square, frame: "A" }).dxf.contains("POLYLINE\n8\nA\n")
+}
+
+test "the frame's layer can't be chosen" {
+  options = Options { window: square, frame: "Edge", layers: :only(["Edge"]) }
+  expect cut([line("8=A 60=1")], options) fails Refusal { problem: :unknown_layer("Edge"), .. }
 }
 
 test "layer 0 can't be the frame's, even with no drawings" {

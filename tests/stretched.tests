@@ -114,6 +114,18 @@ test "a polyline keeps its own vertices and its straight edges" {
   expect nearest_on(bay, (6.0, 10.0)) <= 0.01
 }
 
+test "a bulge on an edge of no length still makes a polyline curved" {
+  corners = "10=0 20=0 10=4 20=0 42=0.4142 10=4 20=0 10=4 20=3 10=0 20=3"
+  house = placed("LWPOLYLINE 70=1 {corners}", "41=2")
+  plain = cut([house], Options {})
+  expect shapes_in(plain).is_empty()
+  expect plain.report.omissions == [Omission { kind: "LWPOLYLINE", reason: :distorted, count: 1 }]
+
+  traced = cut([house])
+  expect shapes_in(traced) == ["closed"]
+  expect vertices_in(traced) == [(0.0, 0.0), (8.0, 0.0), (8.0, 0.0), (8.0, 3.0), (0.0, 3.0)]
+}
+
 test "a tilted circle is traced, a level one stays round, and an ellipse stays unsupported" {
   model: List<Text> = [
     "CIRCLE 10=0 20=0 30=0 40=5 210=0 220=0.6 230=0.8",
