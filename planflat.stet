@@ -12,6 +12,7 @@ import ./dxf/format { dxf_text }
 import ./dxf/sections { Ignored }
 import ./dxf/units { Unit }
 import ./dxf/write { write_pattern }
+import ./flat/combined { CombinedUnit }
 import ./flat/expand { Budget, expand }
 import ./flat/inventory { Inventory, drawing_in, inventory_of, stated_unit }
 import ./flat/pattern { Pattern, can_scale, is_new_layer, scaled }
@@ -70,33 +71,37 @@ fn Options.full_size_tolerance(self, drawings: [[u8]]) -> F64? {
 
   tolerance = try @tolerance
   scale = @scale else return tolerance
-  stated = first_stated_unit(drawings)
-  unit = if stated is :unstated { @unit } else { stated }
-  if unit is :unstated { fail Refusal { drawing: none, problem: :scale_without_unit } }
-  tolerance / (unit.scale_to(:millimeters) / scale)
+  combined = read_ahead_for_unit(drawings, @unit)
+  factor = combined.factor_to_model(scale) catch problem { fail Refusal { drawing: none, problem } }
+  tolerance / factor
 }
 
-// This reads ahead, since a drawing with no unit is expanded before the one that gives it a unit.
-// Each is dropped and read again later, so that only one is in memory at a time.
-fn first_stated_unit(drawings: [[u8]]) -> Unit {
-  claim if succeeds { result == stated_unit(drawings) }
+// A drawing with no unit is expanded before the one that gives it a unit, and its short lines can't
+// wait for that. Each is dropped and read again later, so that only one is in memory at a time.
+fn read_ahead_for_unit(drawings: [[u8]], given: Unit) -> CombinedUnit {
+  claim if succeeds {
+    result.given == given and result.stated == stated_unit(drawings)
+  }
 
+  var combined = CombinedUnit.new(given)
   for at, file in drawings {
+    invariant combined.given == given and not combined.is_settled()
     invariant stated_unit(drawings[..at]) is :unstated
 
     drawing = Drawing.parse(file) catch problem { fail Refusal { drawing: at, problem } }
-    if drawing.unit is not :unstated { return drawing.unit }
+    combined.add(drawing.unit)
+    if combined.is_settled() { break }
   }
 
-  :unstated
+  combined
 }
 
 // What was done to one of the drawings.
 pub data Source {
   // The unit that its header gives.
   unit: Unit,
-  // What its lengths were multiplied by, to put them in the drawings' combined unit. The options'
-  // scale is applied after that.
+  // The factor that its lengths were multiplied by, to put them in the drawings' combined unit. It
+  // doesn't include the model's scale, which is applied after that.
   scale: F64,
   ignored: Ignored,
 }
@@ -144,13 +149,14 @@ export fn flatten(drawings: [[u8]], options: Options) -> Flat fails Refusal {
   var job = Job {
     plan: Plan.new(options.layers, options.window),
     budget: Budget.new(options.max_pieces),
+    combined: CombinedUnit.new(options.unit),
   }
 
   for at, file in drawings {
     invariant identical(job.inventory(), inventory_of(drawings[..at], tolerance))
     invariant every each in drawings[..at] { drawing_in(each) is not none }
     invariant job.plan.choice == options.layers and job.budget.limit == options.max_pieces
-    invariant identical(job.plan.window, options.window)
+    invariant identical(job.plan.window, options.window) and job.combined.given == options.unit
 
     job.add(file, tolerance) catch problem { fail Refusal { drawing: at, problem } }
   }
@@ -219,12 +225,12 @@ export fn unit_name(unit: Unit) -> Text { unit.name.replace("_", " ") }
 // Replaces the control characters in a name or a kind, so that it can't forge or erase other lines.
 export fn printable(text: Str) -> Text { printf.replace_control_chars(text) }
 
-type Job { plan: Plan, budget: Budget, unit: Unit = :unstated, sources: List<Source> = [] }
+type Job { plan: Plan, budget: Budget, combined: CombinedUnit, sources: List<Source> = [] }
   claim shape_total(@plan.layers) <= @budget.spent
   claim @plan.marks.size + @plan.left_out.size <= @budget.spent
 
 spec fn Job.inventory(self) -> Inventory {
-  Inventory { unit: @unit, marks: @plan.marks, left_out: @plan.left_out }
+  Inventory { unit: @combined.stated, marks: @plan.marks, left_out: @plan.left_out }
 }
 
 fn Job.add(edit self, file: [u8], tolerance: F64?) {
@@ -234,18 +240,19 @@ fn Job.add(edit self, file: [u8], tolerance: F64?) {
   }
 
   claim @plan.choice == old @plan.choice and @budget.limit == old @budget.limit
-  claim identical(@plan.window, old @plan.window)
+  claim identical(@plan.window, old @plan.window) and @combined.given == old @combined.given
 
   drawing = Drawing.parse(file)
-  if @unit is :unstated { @unit = drawing.unit }
-  scale = drawing.unit.scale_to(@unit)
-  to_plan = Transform.scale(vec3(scale, scale, scale))
+  @combined.add(drawing.unit)
+  factor = @combined.factor_from(drawing.unit)
+  to_plan = Transform.scale(vec3(factor, factor, factor))
   @plan.add(drawing.layers, expand(drawing, tolerance, to_plan, edit @budget))
-  @sources.push(Source { unit: drawing.unit, scale, ignored: drawing.ignored })
+  @sources.push(Source { unit: drawing.unit, scale: factor, ignored: drawing.ignored })
 }
 
 fn Job.finish(take self, options: Options) -> Flat {
   proved require @plan.choice == options.layers and identical(@plan.window, options.window)
+  proved require @combined.given == options.unit
   claim never panics
   claim if succeeds { result.is_true_to((old self).inventory(), options) }
   claim if succeeds {
@@ -257,20 +264,14 @@ fn Job.finish(take self, options: Options) -> Flat {
   layers = @plan.layers
   omissions = @plan.omissions()
 
-  unit = if @unit is :unstated { options.unit } else { @unit }
-  unit_used_instead: Unit? = if options.unit is :unstated or options.unit == unit {
-    none
-  } else {
-    unit
-  }
-
-  var pattern = Pattern.new(take @plan, unit)
+  var pattern = Pattern.new(take @plan, @combined.unit())
   if options.frame is some(name) and options.window is some(window) {
     pattern.add_frame(name, window.outline())
   }
 
-  if options.scale is some(scale) { pattern.scale_down(scale) }
+  if options.scale is some(scale) { pattern.scale_to_model(@combined.factor_to_model(scale)) }
 
+  unit_used_instead = @combined.used_instead()
   report = Report { unit: pattern.unit, sources: @sources, layers, omissions, unit_used_instead }
   Flat { dxf: write_pattern(pattern, options.max_bytes), report }
 }

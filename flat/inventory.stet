@@ -43,8 +43,8 @@ pub spec fn inventory_of(files: [[u8]], tolerance: F64?) -> Inventory {
 
 pub spec fn Inventory.and_then(self, drawing: Drawing, tolerance: F64?) -> Inventory {
   unit = if @unit is :unstated { drawing.unit } else { @unit }
-  scale = drawing.unit.scale_to(unit)
-  shown = shown_in(drawing, tolerance, Transform.scale(vec3(scale, scale, scale)))
+  factor = drawing.unit.scale_to(unit)
+  shown = shown_in(drawing, tolerance, Transform.scale(vec3(factor, factor, factor)))
   Inventory {
     unit,
     marks: @marks + marks_on(drawing.layers, placed_among(shown)),

@@ -62,19 +62,16 @@ pub spec fn scaled(marks: [Mark], factor: F64) -> [Mark] {
   marks.map(mark => Mark { ..mark, shape: mark.shape.scaled(factor) else mark.shape })
 }
 
-// Puts the pattern in millimeters, at 1:`scale`.
-pub fn Pattern.scale_down(edit self, scale: F64) {
+// Puts the pattern in millimeters on the model, given the factor that takes its lengths there.
+pub fn Pattern.scale_to_model(edit self, factor: F64) {
   spec before = (old self).cuts()
-  spec ratio = (old @unit).scale_to(:millimeters) / scale
-  claim if succeeds { old @unit is not :unstated and @unit is :millimeters }
+  claim if succeeds { @unit is :millimeters }
   claim if succeeds {
-    can_scale(before, ratio) and identical(@cuts(), scaled(before, ratio))
+    can_scale(before, factor) and identical(@cuts(), scaled(before, factor))
   }
 
   claim @layers == old @layers
 
-  if @unit is :unstated { fail Problem.scale_without_unit }
-  factor = @unit.scale_to(:millimeters) / scale
   for at in 0..@shapes.size {
     invariant every done in 0..at {
       @shapes[done].look == (old @shapes)[done].look
