@@ -92,11 +92,12 @@ pub fn Edge.is_finite(self) -> Bool {
   @stations.all(station => station.point.is_finite() and station.heading.is_finite())
 }
 
-// The line on which a point's part along `inward` is `level`. That's a unit vector along an axis.
-pub data Side { inward: Point, level: F64 }
+// The line on which a point's part along `inward` is `position`. `inward` is a unit vector along an
+// axis.
+pub data Side { inward: Point, position: F64 }
 
 // This is negative for a point that's outside.
-pub fn Side.depth(self, point: Point) -> F64 { point.dot(@inward) - @level }
+pub fn Side.depth(self, point: Point) -> F64 { point.dot(@inward) - @position }
 
 // Returns where an edge crosses this side, between two stations on either side of it. The edge
 // mustn't turn back between them.
@@ -116,7 +117,7 @@ pub fn Side.crossing(self, start: Station, end: Station, curvature: F64) -> Stat
   offset = near.point.dot(along) + step * ((sin + new_sin) / (cos + new_cos))
   turned = near.turned + (2.0 * (growth / (cos + new_cos)).atan()).to_degrees()
   Station {
-    point: @inward.scale(@level)
+    point: @inward.scale(@position)
       + along.scale(between(offset, start.point.dot(along), end.point.dot(along))),
     heading: @inward.scale(new_cos) + along.scale(new_sin),
     turned: between(turned, start.turned, end.turned),

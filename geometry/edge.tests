@@ -4,7 +4,7 @@ fn is_at(station: Station, x: F64, y: F64) -> Bool { distance(station.point, vec
 
 // Where the edge crosses the line x = `x`, between its first two stations.
 fn crossing_at(edge: Edge, x: F64) -> Station {
-  Side { inward: vec2(1.0, 0.0), level: x }.crossing(
+  Side { inward: vec2(1.0, 0.0), position: x }.crossing(
     edge.stations[0],
     edge.stations[1],
     edge.curvature,

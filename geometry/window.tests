@@ -1,3 +1,6 @@
+import ./shape { Arc, Circle, Line }
+import ./transform { Vector }
+
 const square = Window { x: 0.0, y: 0.0, width: 10.0, height: 10.0 }
 
 fn line(x1: F64, y1: F64, x2: F64, y2: F64) -> Shape {
