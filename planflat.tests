@@ -1,4 +1,7 @@
-import ./dxf/samples { block, file, insert, line }
+import ./dxf/samples {
+  block, feet, file, in_unit, inches, insert, line, meters, millimeters, no_unit,
+}
+import ./tests/flattening { flatten_all, flatten_one, omissions_in }
 
 fn park() -> Text {
   oak = block("Oak", [
@@ -12,8 +15,6 @@ fn park() -> Text {
   model: List<Text> = ["INSERT 2=Oak 8=Trees 62=1 10=10 20=20 41=-1", line("8=Roads")]
   samples.drawing(["LAYER 2=Trees 62=3"], [oak], model)
 }
-
-fn flatten_one(dxf: [u8], options: Options = Options {}) -> Flat { flatten([dxf], options) }
 
 test "the chosen layers are written as one flat drawing" {
   flat = flatten_one(park(), Options { layers: :only(["TREES", "stämme"]) })
@@ -91,18 +92,14 @@ test "survey coordinates keep every digit" {
 
 test "each drawing has its own blocks" {
   other = samples.drawing([], [block("Oak", ["SPLINE"])], [insert("Oak")])
-  omissions = flatten([park().bytes, other.bytes], Options {}).report.omissions
-  expect omissions.map(omission => "{omission.count} {omission.kind}") == ["1 HATCH", "1 SPLINE"]
+  expect omissions_in(flatten_all([park(), other]))
+    == ["1 HATCH unsupported", "1 SPLINE unsupported"]
 }
 
 test "what's on each print sheet is counted" {
   second = block(each("*Paper_Space0", "*Paper_Space", "$PAPER_SPACE"), ["TEXT 67=1", "TEXT"])
   expect flatten_one(samples.drawing([], [second], ["TEXT 67=1"])).report.omissions
     == [Omission { kind: "TEXT", reason: :paper_space, count: 3 }]
-}
-
-fn omissions_in(flat: Flat) -> List<Text> {
-  flat.report.omissions.map(omission => "{omission.count} {omission.kind} {omission.reason.name}")
 }
 
 test "what's left out is counted under its reason, and a grid of another file counts as one" {
@@ -124,11 +121,13 @@ test "a grid's attribute counts once, and its definition counts for each copy" {
   expect omissions_in(flat) == ["6 ATTDEF unsupported", "1 ATTRIB unsupported"]
 }
 
-fn in_unit(number: Int) -> Text { samples.drawing([], [], [line()], "9=$INSUNITS 70={number}") }
+// Flattens a drawing of one line in each of these units.
+fn lines_in(units: [Int], options: Options = Options {}) -> Flat {
+  flatten_all(units.map(unit => in_unit(unit, [line()])), options)
+}
 
 test "drawings are converted to the first unit that's given" {
-  flat =
-    flatten([in_unit(0).bytes, in_unit(4).bytes, in_unit(6).bytes, in_unit(0).bytes], Options {})
+  flat = lines_in([no_unit, millimeters, meters, no_unit])
   expect flat.report.unit == :millimeters and flat.dxf.contains("$INSUNITS\n70\n4\n")
   expect flat.report.sources.map(source => source.scale) == [1.0, 1.0, 1000.0, 1.0]
   expect flat.dxf.count("\n11\n1\n") == 3 and flat.dxf.count("\n11\n1000\n") == 1
@@ -136,50 +135,42 @@ test "drawings are converted to the first unit that's given" {
 
 test "a converted drawing keeps its proportions, so its circles stay round" {
   model: List<Text> = ["LINE 10=1 20=2 11=3 21=4", "CIRCLE 10=5 20=6 40=7"]
-  in_feet = samples.drawing([], [], model, "9=$INSUNITS 70=2")
-  expect flatten([in_unit(1).bytes, in_feet.bytes], Options {}).dxf.ends_with(file([
+  expect flatten_all([in_unit(inches, [line()]), in_unit(feet, model)]).dxf.ends_with(file([
     "LINE 8=0 62=7 10=12 20=24 11=36 21=48",
     "CIRCLE 8=0 62=7 10=60 20=72 40=84 ENDSEC",
   ]))
 }
 
 test "the caller's unit only counts if no drawing states one" {
-  unstated = flatten([in_unit(0).bytes, in_unit(0).bytes], Options { unit: :feet })
+  unstated = lines_in([no_unit, no_unit], Options { unit: :feet })
   expect unstated.report.unit == :feet and unstated.report.sources[0].unit == :unstated
-  expect unstated.dxf == flatten([in_unit(2).bytes, in_unit(2).bytes], Options {}).dxf
+  expect unstated.dxf == lines_in([feet, feet]).dxf
 
-  (first, second) = each((0, 6), (6, 0))
-  plain = flatten([in_unit(first).bytes, in_unit(second).bytes], Options {})
-  expect flatten([in_unit(first).bytes, in_unit(second).bytes], Options { unit: :feet })
+  stated = each([no_unit, meters], [meters, no_unit])
+  plain = lines_in(stated)
+  expect lines_in(stated, Options { unit: :feet })
     == Flat { ..plain, report: Report { ..plain.report, unit_used_instead: Unit.meters } }
 }
 
 // Takes the caller's unit, and the numbers of those that the drawings state.
 fn used_instead(unit: Unit, stated: [Int]) -> Unit? {
-  files = stated.map(number => in_unit(number))
-  options = Options { unit, scale: each<F64?>(none, 500.0) }
-  flatten(files.map(file => file.bytes), options).report.unit_used_instead
+  lines_in(stated, Options { unit, scale: each<F64?>(none, 500.0) }).report.unit_used_instead
 }
 
 test "the report gives the drawings' combined unit, if that isn't the caller's" {
-  stated = each<List<Int>>([4], [0, 4], [4, 6])
+  stated = each<List<Int>>([millimeters], [no_unit, millimeters], [millimeters, meters])
   expect used_instead(:meters, stated) == Unit.millimeters
   expect used_instead(:millimeters, stated) is none
   expect used_instead(:unstated, stated) is none
-  expect used_instead(:meters, [0]) is none
+  expect used_instead(:meters, [no_unit]) is none
 }
 
-fn in_meters() -> Text {
-  samples.drawing([], [], ["LINE 10=0 20=0 11=100 21=0"], "9=$INSUNITS 70=6")
-}
-
-fn in_millimeters() -> Text {
-  samples.drawing([], [], ["LINE 10=0 20=0 11=0 21=50000"], "9=$INSUNITS 70=4")
-}
+fn road() -> Text { in_unit(meters, ["LINE 10=0 20=0 11=100 21=0"]) }
+fn path() -> Text { in_unit(millimeters, ["LINE 10=0 20=0 11=0 21=50000"]) }
 
 test "two drawings that are joined in one file are refused" {
   ending = each("0\nEOF\n", "0\nEOF\n999\nnext\n", "", "0\nEOF", "0\nEOF999\nnext\n")
-  expect flatten_one(in_meters().replace("0\nEOF\n", ending) + in_millimeters()) fails Refusal {
+  expect flatten_one(road().replace("0\nEOF\n", ending) + path()) fails Refusal {
     drawing: 0,
     problem: :joined_drawings,
   }
@@ -187,36 +178,35 @@ test "two drawings that are joined in one file are refused" {
 
 test "a second drawing is noticed even if it's in a form that can't be read" {
   binary = "AutoCAD Binary DXF\r\n\u{1a}\u{0}\u{0}\u{0}SECTION\u{0}\u{2}\u{0}HEADER\u{0}"
-  second = each<Text>(binary, in_millimeters().replace("\n", "\r"))
-  expect flatten_one(in_meters() + second) fails Refusal { drawing: 0, problem: :joined_drawings }
+  second = each<Text>(binary, path().replace("\n", "\r"))
+  expect flatten_one(road() + second) fails Refusal { drawing: 0, problem: :joined_drawings }
 }
 
 test "given as two files, each is scaled from its own unit" {
-  expect flatten([in_meters().bytes, in_millimeters().bytes], Options { scale: 500.0 }).dxf
-    .ends_with(file([
-      "LINE 8=0 62=7 10=0 20=0 11=200 21=0",
-      "LINE 8=0 62=7 10=0 20=0 11=0 21=100 ENDSEC",
-    ]))
+  expect flatten_all([road(), path()], Options { scale: 500.0 }).dxf.ends_with(file([
+    "LINE 8=0 62=7 10=0 20=0 11=200 21=0",
+    "LINE 8=0 62=7 10=0 20=0 11=0 21=100 ENDSEC",
+  ]))
 }
 
 test "a second section of shapes is part of the drawing, if there's no EOF record before it" {
   second = file(["SECTION 2=ENTITIES LINE 10=0 20=0 11=0 21=3 ENDSEC"])
-  expect flatten_one(in_unit(6).replace("0\nEOF\n", second), Options { scale: 500.0 }).dxf
-    .ends_with(file([
-      "LINE 8=0 62=7 10=0 20=0 11=2 21=0",
-      "LINE 8=0 62=7 10=0 20=0 11=0 21=6 ENDSEC",
-    ]))
+  both = in_unit(meters, [line()]).replace("0\nEOF\n", second)
+  expect flatten_one(both, Options { scale: 500.0 }).dxf.ends_with(file([
+    "LINE 8=0 62=7 10=0 20=0 11=2 21=0",
+    "LINE 8=0 62=7 10=0 20=0 11=0 21=6 ENDSEC",
+  ]))
 }
 
 test "anything but a section may follow the EOF record" {
   rest =
     each("\n\r\n\n", "\u{1a}", "saved on Tuesday\n", "999\nSECTION\n", "10\nSECTION\n", "0\nEOF")
-  expect flatten_one(in_meters() + rest) == flatten_one(in_meters())
+  expect flatten_one(road() + rest) == flatten_one(road())
 }
 
 test "a unit that the format doesn't have is refused" {
-  expect flatten_one(in_unit(24)).report.unit == :survey_miles
-  expect flatten_one(in_unit(each(-1, 25))) fails Refusal { drawing: 0, problem: :malformed(_) }
+  expect lines_in([24]).report.unit == :survey_miles
+  expect lines_in([each(-1, 25)]) fails Refusal { drawing: 0, problem: :malformed(_) }
 }
 
 test "RGB colors and clipping boundaries are reported, since the plan doesn't have them" {
@@ -239,7 +229,7 @@ test "each drawing has its own factor and its own losses, and the scale changes 
   ])
 
   (scale, end) = each<(F64?, Int)>((none, 2), (500.0, 4))
-  flat = flatten([in_unit(6).bytes, second.bytes], Options { scale })
+  flat = flatten_all([in_unit(meters, [line()]), second], Options { scale })
   expect flat.dxf.ends_with(file(["LINE 8=0 62=1 10=0 20=0 11={end} 21=0 ENDSEC"]))
   expect flat.report.sources == [
     Source { unit: :meters, scale: 1.0, ignored: Ignored {} },
@@ -257,10 +247,7 @@ test "only what's kept counts as an RGB color, and only a boundary as a clip" {
 }
 
 test "a refusal says which drawing it's about" {
-  expect flatten([park().bytes, "0\nSECTION\n".bytes], Options {}) fails Refusal {
-    drawing: 1,
-    problem: :truncated,
-  }
+  expect flatten_all([park(), "0\nSECTION\n"]) fails Refusal { drawing: 1, problem: :truncated }
 
   expect flatten_one(park(), Options { layers: :only(["Tres"]) }) fails Refusal {
     drawing: none,
@@ -269,8 +256,8 @@ test "a refusal says which drawing it's about" {
 }
 
 test "the drawings share one limit on pieces" {
-  expect flatten([park().bytes, park().bytes], Options { max_pieces: 16 }) succeeds
-  expect flatten([park().bytes, park().bytes], Options { max_pieces: 15 }) fails Refusal {
+  expect flatten_all([park(), park()], Options { max_pieces: 16 }) succeeds
+  expect flatten_all([park(), park()], Options { max_pieces: 15 }) fails Refusal {
     drawing: 1,
     problem: :too_many_pieces(15),
   }

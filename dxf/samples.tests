@@ -32,6 +32,23 @@ pub fn drawing(layers: [Text], blocks: [Text], model: [Text], header: Str = "") 
   ])
 }
 
+// These are the format's numbers for units, which tests don't take from the code that they check.
+pub const no_unit = 0
+pub const inches = 1
+pub const feet = 2
+pub const millimeters = 4
+pub const meters = 6
+
+pub fn millimeters_in(unit: Int) -> F64 {
+  lengths = Map.of_pairs([(inches, 25.4), (feet, 304.8), (millimeters, 1.0), (meters, 1000.0)])
+  lengths.get(unit) else panic("no such unit")
+}
+
+// Builds a drawing whose header gives the unit with this number.
+pub fn in_unit(unit: Int, model: [Text], blocks: [Text] = [], layers: [Text] = []) -> Text {
+  drawing(layers, blocks, model, "9=$INSUNITS 70={unit}")
+}
+
 pub fn block(name: Str, records: [Text]) -> Text { "BLOCK 2={name} {records.join(" ")} ENDBLK" }
 
 // Places a block at the origin.

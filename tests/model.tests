@@ -5,8 +5,10 @@
 import math { tau }
 import random { Rng }
 import /dxf/entities { Reason }
+import /dxf/samples { feet, millimeters_in, no_unit }
 import /flat/plan { Choice }
-import /planflat { Flat, Options, Refusal, default_max_pieces, flatten }
+import /planflat { Flat, Options, Refusal, default_max_pieces }
+import ./flattening { flatten_all }
 import ./paths { distance_to_edge }
 import ./sketches {
   Corner, Item, Place, Sketch, Spot, Sweep, What, by_block, by_layer, defined_layers, dxf_for,
@@ -268,12 +270,8 @@ fn pieces_in(sketch: Sketch, at: Size) -> Int {
   })
 }
 
-fn millimeters_in(unit: Int) -> F64 {
-  Map.of_pairs([(1, 25.4), (2, 304.8), (4, 1.0), (6, 1000.0)]).get(unit) else panic("no such unit")
-}
-
 fn scale_of(sketch: Sketch, plan_unit: Int) -> F64 {
-  if sketch.unit == 0 { 1.0 } else { millimeters_in(sketch.unit) / millimeters_in(plan_unit) }
+  if sketch.unit == no_unit { 1.0 } else { millimeters_in(sketch.unit) / millimeters_in(plan_unit) }
 }
 
 // ---- Reading the output
@@ -372,7 +370,7 @@ fn Order.wants(self, layer: Str) -> Bool {
 }
 
 fn Order.unit(self) -> Int {
-  @sketches.first_where(sketch => sketch.unit != 0)?.unit else 0
+  @sketches.first_where(sketch => sketch.unit != no_unit)?.unit else no_unit
 }
 
 fn Order.pieces(self) -> Int {
@@ -382,7 +380,7 @@ fn Order.pieces(self) -> Int {
 fn Order.flattened(self, max_pieces: Size, options: Options = Options {}) -> Flat {
   files = @sketches.map(sketch => dxf_for(sketch))
   layers: Choice = if @chosen is some(names) { :only(names) } else { :all }
-  flatten(files.map(file => file.bytes), Options { ..options, layers, max_pieces })
+  flatten_all(files, Options { ..options, layers, max_pieces })
 }
 
 fn on_sheets(sketch: Sketch) -> List<Mark> {
@@ -426,7 +424,7 @@ test "with a tolerance, short lines follow each curve that a plain model finds d
   var rng = random.new(seed)
   order = random_order(edit rng)
   scale: F64? = if rng.below(2) == 0 { none } else { pick(edit rng, [0.5, 500.0]) }
-  unit = if order.unit() == 0 { 2 } else { order.unit() }
+  unit = if order.unit() == no_unit { feet } else { order.unit() }
   factors = order.sketches.map(
     sketch => scale_of(sketch, unit) * (scale.map(n => millimeters_in(unit) / n) else 1.0)
   )

@@ -1,22 +1,18 @@
 // Cuts sites out of small drawings, and reads back what was written.
 
-import /dxf/samples { block, insert, line }
+import /dxf/samples { block, in_unit, insert, line, meters, millimeters, no_unit }
 import /geometry/window { Window }
-import /planflat { Flat, Options, Refusal, flatten }
+import /planflat { Flat, Options, Refusal }
+import ./flattening { counts_in, flatten_all, flatten_one, omissions_in }
 import ./written { written_records }
 
-const meters = 6
-const millimeters = 4
 const square = Window { x: 0.0, y: 0.0, width: 10.0, height: 10.0 }
 
-fn in_unit(unit: Int, model: [Text], blocks: [Text] = []) -> Text {
-  samples.drawing([], blocks, model, "9=$INSUNITS 70={unit}")
-}
-
-fn cut(model: [Text], options: Options) -> Flat { flatten([in_unit(meters, model).bytes], options) }
+// Takes the model of one drawing, in meters.
+fn cut(model: [Text], options: Options) -> Flat { flatten_one(in_unit(meters, model), options) }
 
 // Lists each record's geometry, to three places.
-fn shapes_in(flat: Flat) -> List<Text> {
+fn geometry_in(flat: Flat) -> List<Text> {
   written_records(flat.dxf).filter_map(record => {
     codes = match record.kind {
       "LINE" | "ARC" | "CIRCLE" | "VERTEX" => "10 20 11 21 40 50 51 42"
@@ -27,10 +23,6 @@ fn shapes_in(flat: Flat) -> List<Text> {
     numbers = codes.words().filter(code => record.values.has(code))
     "{record.kind} {numbers.map(code => "{record.number(code).round_to(3) + 0.0}").join(" ")}"
   })
-}
-
-fn counts_in(flat: Flat) -> List<Text> {
-  flat.report.layers.map(layer => "{layer.name} {layer.whole} {layer.trimmed} {layer.outside}")
 }
 
 fn is_in_millimeters(flat: Flat) -> Bool {
@@ -47,42 +39,42 @@ test "without a window, every kind of shape is scaled about 0,0" {
 
   flat = cut(model, Options { scale: 500.0 })
   expect is_in_millimeters(flat)
-  expect shapes_in(flat) == [
+  expect geometry_in(flat) == [
     "LINE 2 4 -6 8", "CIRCLE 10 12 14", "ARC 2 2 4 350 20", "closed", "VERTEX 2 0 -0.5",
     "VERTEX 8 6",
   ]
 }
 
 test "a scale needn't be whole, and may enlarge" {
-  expect shapes_in(cut([line()], Options { scale: 62.5 })) == ["LINE 0 0 16 0"]
-  expect shapes_in(cut([line()], Options { scale: 0.5 })) == ["LINE 0 0 2000 0"]
+  expect geometry_in(cut([line()], Options { scale: 62.5 })) == ["LINE 0 0 16 0"]
+  expect geometry_in(cut([line()], Options { scale: 0.5 })) == ["LINE 0 0 2000 0"]
 }
 
 test "a scale needs a unit, which the caller can give" {
-  bare = in_unit(0, ["LINE 10=0 20=0 11=10 21=0"])
-  expect flatten([bare.bytes], Options { scale: 200.0 }) fails Refusal {
+  bare = in_unit(no_unit, ["LINE 10=0 20=0 11=10 21=0"])
+  expect flatten_one(bare, Options { scale: 200.0 }) fails Refusal {
     drawing: none,
     problem: :scale_without_unit,
   }
 
-  flat = flatten([bare.bytes], Options { scale: 200.0, unit: :feet })
-  expect is_in_millimeters(flat) and shapes_in(flat) == ["LINE 0 0 15.24 0"]
+  flat = flatten_one(bare, Options { scale: 200.0, unit: :feet })
+  expect is_in_millimeters(flat) and geometry_in(flat) == ["LINE 0 0 15.24 0"]
 }
 
 test "a wrong layer is refused before a missing unit, unless the tolerance needs that unit" {
-  bare = in_unit(0, [line()])
+  bare = in_unit(no_unit, [line()])
   options = Options { scale: 500.0, layers: :only(["Nope"]) }
-  expect flatten([bare.bytes], options) fails Refusal { problem: :unknown_layer("Nope"), .. }
-  expect flatten([bare.bytes], Options { ..options, tolerance: 0.1 }) fails Refusal {
+  expect flatten_one(bare, options) fails Refusal { problem: :unknown_layer("Nope"), .. }
+  expect flatten_one(bare, Options { ..options, tolerance: 0.1 }) fails Refusal {
     problem: :scale_without_unit,
     ..,
   }
 }
 
 test "a drawing with no unit is scaled in the unit that a later one states" {
-  files = [in_unit(0, [line()]), in_unit(meters, [line()]), in_unit(millimeters, [line()])]
-  flat = flatten(files.map(file => file.bytes), Options { scale: 100.0, unit: :feet })
-  expect shapes_in(flat) == ["LINE 0 0 10 0", "LINE 0 0 10 0", "LINE 0 0 0.01 0"]
+  files = [in_unit(no_unit, [line()]), in_unit(meters, [line()]), in_unit(millimeters, [line()])]
+  flat = flatten_all(files, Options { scale: 100.0, unit: :feet })
+  expect geometry_in(flat) == ["LINE 0 0 10 0", "LINE 0 0 10 0", "LINE 0 0 0.01 0"]
   expect flat.report.sources.map(source => source.scale) == [1.0, 1.0, 0.001]
 }
 
@@ -109,7 +101,7 @@ test "a site at survey coordinates is trimmed, moved and scaled" {
 
   window = Window { x: 512_000.0, y: 5_403_000.0, width: 200.0, height: 100.0 }
   flat = cut(model, Options { window, scale: 500.0 })
-  expect shapes_in(flat) == ["LINE 0 100 200 100", "CIRCLE 20 40 6"]
+  expect geometry_in(flat) == ["LINE 0 100 200 100", "CIRCLE 20 40 6"]
   expect is_in_millimeters(flat) and counts_in(flat) == ["0 1 1 1"]
 }
 
@@ -123,7 +115,7 @@ test "a circle stays whole, is outside or leaves arcs, and counts once" {
 
   flat = cut(model, Options { window: Window { ..square, width: 8.0, height: 8.0 } })
   expect counts_in(flat) == ["0 1 2 1"] and flat.report.unit == :meters
-  expect shapes_in(flat) == [
+  expect geometry_in(flat) == [
     "CIRCLE 4 4 4",
     "ARC 4 4 5 36.87 53.13",
     "ARC 4 4 5 126.87 143.13",
@@ -135,13 +127,13 @@ test "a circle stays whole, is outside or leaves arcs, and counts once" {
 
 test "an arc that ends a hair before it starts is a circle, and one with equal angles isn't" {
   model: List<Text> = ["ARC 10=0 20=0 40=5 50=0 51=-1.4e-14", "ARC 10=0 20=0 40=5 50=30 51=30"]
-  expect shapes_in(cut(model, Options {})) == ["CIRCLE 0 0 5", "ARC 0 0 5 30 30"]
+  expect geometry_in(cut(model, Options {})) == ["CIRCLE 0 0 5", "ARC 0 0 5 30 30"]
 }
 
 test "an arc that ends a hair before it starts is trimmed like a circle" {
   model = [0, 10].map(x => "ARC 10={x} 20=5 40=4 50=30 51=29.99999999999999")
   flat = cut(model, Options { window: square })
-  expect shapes_in(flat) == ["ARC 0 5 4 270 90", "ARC 10 5 4 90 270"]
+  expect geometry_in(flat) == ["ARC 0 5 4 270 90", "ARC 10 5 4 90 270"]
   expect counts_in(flat) == ["0 0 2 0"]
 }
 
@@ -153,7 +145,7 @@ test "an arc that goes further than all the way round loses the whole turn" {
   ]
 
   flat = cut(model, Options {})
-  expect shapes_in(flat) == ["CIRCLE 0 0 5", "ARC 0 0 5 0 0", "ARC 0 0 5 0 90"]
+  expect geometry_in(flat) == ["CIRCLE 0 0 5", "ARC 0 0 5 0 0", "ARC 0 0 5 0 90"]
   sliver = try written_records(flat.dxf).first_where(record => record.kind == "ARC")
   expect sliver.number("51").is_near(0.00001, 1e-12)
 }
@@ -161,14 +153,14 @@ test "an arc that goes further than all the way round loses the whole turn" {
 test "an arc that goes all the way round leaves its circle's parts, wherever it starts" {
   flat = cut(["ARC 10=5 20=5 40=6 50=90 51=450"], Options { window: square })
   expect flat == cut(["CIRCLE 10=5 20=5 40=6"], Options { window: square })
-  expect shapes_in(flat) is ["ARC 5 5 6 33.557 56.443", _, _, _]
+  expect geometry_in(flat) is ["ARC 5 5 6 33.557 56.443", _, _, _]
 }
 
 test "a mirrored block's curve is trimmed, and keeps the look that it inherited" {
   bow = block("Bow", ["LWPOLYLINE 62=0 10=-6 20=5 42=-1 10=-14 20=5"])
   file = in_unit(meters, [insert("Bow", "8=Trees 62=3 41=-1")], [bow])
-  flat = flatten([file.bytes], Options { window: square })
-  expect shapes_in(flat) == ["open", "VERTEX 6 5 0.414", "VERTEX 10 1"]
+  flat = flatten_one(file, Options { window: square })
+  expect geometry_in(flat) == ["open", "VERTEX 6 5 0.414", "VERTEX 10 1"]
   expect flat.dxf.contains("POLYLINE\n8\nTrees\n62\n3\n") and flat.dxf.contains("42\n0.41421")
 }
 
@@ -182,13 +174,13 @@ test "a turned window is turned back" {
   degrees = each(90.0, -270.0, 450.0)
   window = Window { x: 100.0, y: 100.0, width: 20.0, height: 10.0, degrees }
   flat = cut(model, Options { window })
-  expect shapes_in(flat) == ["LINE 0 5 10 5", "LINE 0 0 20 0"] and counts_in(flat) == ["0 1 1 1"]
+  expect geometry_in(flat) == ["LINE 0 5 10 5", "LINE 0 0 20 0"] and counts_in(flat) == ["0 1 1 1"]
 }
 
 test "the window is in the drawings' combined unit" {
   files = [in_unit(meters, []), in_unit(millimeters, ["LINE 10=0 20=5000 11=30000 21=5000"])]
   options = Options { window: square, scale: 200.0, unit: each(:unstated, :feet) }
-  expect shapes_in(flatten(files.map(file => file.bytes), options)) == ["LINE 0 25 50 25"]
+  expect geometry_in(flatten_all(files, options)) == ["LINE 0 25 50 25"]
 }
 
 fn grove() -> List<Text> {
@@ -198,10 +190,10 @@ fn grove() -> List<Text> {
 
 test "a window may be empty, and every layer is counted" {
   flat = cut(grove(), Options { window: square, layers: :only(["Buildings"]) })
-  expect shapes_in(flat).is_empty()
+  expect geometry_in(flat).is_empty()
   expect counts_in(flat) == ["0 0 0 0", "Trees 1 1 1", "Buildings 0 0 1"]
   expect flat.report.layers.map(layer => layer.shape_count) == [0, 3, 1]
-  expect flat.report.omissions.map(omission => "{omission.count} {omission.kind}") == ["1 TEXT"]
+  expect omissions_in(flat) == ["1 TEXT unsupported"]
 }
 
 test "pieces are counted before trimming, and bytes after" {
@@ -246,7 +238,7 @@ test "the frame is written last, on a layer that the plan defines" {
     frame: "Edge",
   })
 
-  expect shapes_in(flat).join(", ").replace("VERTEX ", "")
+  expect geometry_in(flat).join(", ").replace("VERTEX ", "")
     == "open, 10 6, 8 6, 8 2, 10 2, closed, 0 0, 10 0, 10 10, 0 10"
   expect flat.dxf.contains("POLYLINE\n8\nEdge\n62\n7\n66\n1\n10\n0\n20\n0\n70\n1\n")
   expect flat.dxf.contains("TABLE\n2\nLAYER\n70\n2\n")
@@ -256,7 +248,8 @@ test "the frame is written last, on a layer that the plan defines" {
 test "the frame is at the model's scale, whichever layers are chosen" {
   window = Window { x: 7.0, y: 9.0, width: 20.0, height: 10.0, degrees: 30.0 }
   flat = cut(grove(), Options { window, frame: "Edge", scale: 200.0, layers: :only([]) })
-  expect shapes_in(flat) == ["closed", "VERTEX 0 0", "VERTEX 100 0", "VERTEX 100 50", "VERTEX 0 50"]
+  expect geometry_in(flat)
+    == ["closed", "VERTEX 0 0", "VERTEX 100 0", "VERTEX 100 50", "VERTEX 0 50"]
 }
 
 test "no count includes the frame, but the limit on bytes does" {
@@ -282,10 +275,7 @@ test "a frame needs a new layer, even if the old one is empty or isn't chosen" {
   files = [in_unit(meters, grove()), samples.drawing(["LAYER 2=Unused"], [], [])]
   frame: Text = each("", " \t", "0", " 0 ", "TREES", " trees", "Unused")
   options = Options { window: square, frame, layers: each(:all, :only(["Buildings"])) }
-  expect flatten(files.map(file => file.bytes), options) fails Refusal {
-    drawing: none,
-    problem: :bad_frame_layer(_),
-  }
+  expect flatten_all(files, options) fails Refusal { drawing: none, problem: :bad_frame_layer(_) }
 }
 
 test "a layer with only hidden shapes can't be chosen, and can be the frame's" {
@@ -304,7 +294,7 @@ test "the frame's layer can't be chosen" {
 }
 
 test "layer 0 can't be the frame's, even with no drawings" {
-  expect flatten([], Options { window: square, frame: "0" }) fails Refusal {
+  expect flatten_all([], Options { window: square, frame: "0" }) fails Refusal {
     problem: :bad_frame_layer("0"),
     ..,
   }

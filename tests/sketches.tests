@@ -1,7 +1,7 @@
 // Makes up drawings at random, as plain data and as DXF text.
 
 import random { Rng }
-import /dxf/samples
+import /dxf/samples { feet, in_unit, inches, meters, millimeters, no_unit }
 
 pub type Spot = (F64, F64, F64)
 
@@ -147,7 +147,8 @@ pub fn random_sketch(edit rng: Rng) -> Sketch {
     sheets.push([random_item(edit rng, 3), random_item(edit rng, 3)])
   }
 
-  Sketch { unit: pick(edit rng, [0, 0, 1, 2, 4, 6]), layers, groups, sheets }
+  unit = pick(edit rng, [no_unit, no_unit, inches, feet, millimeters, meters])
+  Sketch { unit, layers, groups, sheets }
 }
 
 // ---- As DXF
@@ -199,5 +200,5 @@ pub fn dxf_for(sketch: Sketch) -> Text {
   }
 
   layers = sketch.layers.map(((name, color)) => "LAYER 2={name} 62={color}")
-  samples.drawing(layers, blocks, records.last_items(1), "9=$INSUNITS 70={sketch.unit}")
+  in_unit(sketch.unit, records.last_items(1), blocks, layers)
 }

@@ -1,24 +1,15 @@
 // Cuts stretched and tilted curves as short lines, and reads back what was written.
 
-import /dxf/samples { block, insert }
+import /dxf/samples { block, in_unit, insert, meters, millimeters, no_unit }
 import /dxf/units { Unit }
 import /flat/plan { Omission }
 import /geometry/window { Window }
-import /planflat { Flat, Options, Refusal, flatten }
+import /planflat { Flat, Options, Refusal }
+import ./flattening { counts_in, flatten_all, flatten_one }
 import ./paths { Spot, gap_between, nearest_on }
 import ./written { written_records }
 
-const meters = 6
-const millimeters = 4
 const fine = Options { tolerance: 0.01 }
-
-fn in_unit(unit: Int, model: [Text], blocks: [Text] = []) -> Text {
-  samples.drawing([], blocks, model, "9=$INSUNITS 70={unit}")
-}
-
-fn cut(files: [Text], options: Options = fine) -> Flat {
-  flatten(files.map(file => file.bytes), options)
-}
 
 // Places one record in a block at the origin, in meters.
 fn placed(record: Text, groups: Str) -> Text {
@@ -30,7 +21,7 @@ fn tree(unit: Int = meters) -> Text {
   in_unit(unit, ["INSERT 2=Tree 8=Trees 62=3 10=10 20=20 41=2"], [crown])
 }
 
-fn shapes_in(flat: Flat) -> List<Text> {
+fn kinds_in(flat: Flat) -> List<Text> {
   written_records(flat.dxf).filter_map(record => match record.kind {
     "LINE" | "ARC" | "CIRCLE" => record.kind
     "POLYLINE" => if record.text("70") == "1" { "closed" } else { "open" }
@@ -43,10 +34,6 @@ fn vertices_in(flat: Flat) -> List<Spot> {
   vertices = written_records(flat.dxf).filter(record => record.kind == "VERTEX")
   expect vertices.all(vertex => not vertex.values.has("42"))
   vertices.map(vertex => (vertex.number("10"), vertex.number("20")))
-}
-
-fn counts_in(flat: Flat) -> List<Text> {
-  flat.report.layers.map(layer => "{layer.name} {layer.whole} {layer.trimmed} {layer.outside}")
 }
 
 // `reach` is how far the ellipse goes from its center, in x and in y.
@@ -66,46 +53,46 @@ fn expect_ellipse(flat: Flat, center: Spot, reach: Spot, tolerance: F64) {
 }
 
 test "a stretched circle becomes a closed polyline, with its layer and color" {
-  flat = cut([tree()])
-  expect shapes_in(flat) == ["closed"] and flat.dxf.contains("POLYLINE\n8\nTrees\n62\n3\n")
+  flat = flatten_one(tree(), fine)
+  expect kinds_in(flat) == ["closed"] and flat.dxf.contains("POLYLINE\n8\nTrees\n62\n3\n")
   expect vertices_in(flat).size <= 90
   expect_ellipse(flat, (10.0, 20.0), (4.0, 2.0), 0.01)
   expect counts_in(flat) == ["0 0 0 0", "Trees 1 0 0"] and flat.report.omissions.is_empty()
 }
 
 test "without a tolerance, it's left out" {
-  flat = cut([tree()], Options {})
-  expect shapes_in(flat).is_empty()
+  flat = flatten_one(tree())
+  expect kinds_in(flat).is_empty()
   expect flat.report.omissions == [Omission { kind: "CIRCLE", reason: :distorted, count: 1 }]
 }
 
 test "a mirrored arc runs from its start to its end" {
-  flat = cut([placed("ARC 10=0 20=0 40=1 50=0 51=90", "41=-3")])
+  flat = flatten_one(placed("ARC 10=0 20=0 40=1 50=0 51=90", "41=-3"), fine)
   vertices = vertices_in(flat)
-  expect shapes_in(flat) == ["open"] and nearest_on(vertices, (-1.8, 0.8)) <= 0.01
+  expect kinds_in(flat) == ["open"] and nearest_on(vertices, (-1.8, 0.8)) <= 0.01
   expect vertices.first() == (-3.0, 0.0) and vertices.last() == (0.0, 1.0)
 }
 
 test "an arc that goes all the way round is closed like a circle, and starts at its own ends" {
   (start, end) = each((90, 450), (-270, 90), (90, -270))
-  flat = cut([placed("ARC 10=0 20=0 40=2 50={start} 51={end}", "41=2")])
+  flat = flatten_one(placed("ARC 10=0 20=0 40=2 50={start} 51={end}", "41=2"), fine)
   vertices = vertices_in(flat)
-  expect shapes_in(flat) == ["closed"] and vertices[0] == (0.0, 2.0) and vertices[1].0 < 0.0
+  expect kinds_in(flat) == ["closed"] and vertices[0] == (0.0, 2.0) and vertices[1].0 < 0.0
   expect_ellipse(flat, (0.0, 0.0), (4.0, 2.0), 0.01)
 }
 
 test "an arc that ends a hair before it starts becomes a whole ellipse" {
-  flat = cut([placed("ARC 10=0 20=0 40=4 50=30 51=29.99999999999999", "41=2")])
+  flat = flatten_one(placed("ARC 10=0 20=0 40=4 50=30 51=29.99999999999999", "41=2"), fine)
   (x, y) = vertices_in(flat)[0]
-  expect shapes_in(flat) == ["closed"] and x.is_near(6.928, 0.001) and y.is_near(2.0, 1e-12)
+  expect kinds_in(flat) == ["closed"] and x.is_near(6.928, 0.001) and y.is_near(2.0, 1e-12)
   expect_ellipse(flat, (0.0, 0.0), (8.0, 4.0), 0.01)
 }
 
 test "a polyline keeps its own vertices and its straight edges" {
   house = "LWPOLYLINE 70=1 10=0 20=0 10=10 20=0 10=10 20=8 10=7 20=8 42=1 10=3 20=8 10=0 20=8"
-  flat = cut([placed(house, "41=1.2")])
+  flat = flatten_one(placed(house, "41=1.2"), fine)
   vertices = vertices_in(flat)
-  expect shapes_in(flat) == ["closed"]
+  expect kinds_in(flat) == ["closed"]
   expect vertices[..4] == [(0.0, 0.0), (12.0, 0.0), (12.0, 8.0), (7.0 * 1.2, 8.0)]
   expect vertices.last_items(2) == [(3.0 * 1.2, 8.0), (0.0, 8.0)]
 
@@ -117,12 +104,12 @@ test "a polyline keeps its own vertices and its straight edges" {
 test "a bulge on an edge of no length still makes a polyline curved" {
   corners = "10=0 20=0 10=4 20=0 42=0.4142 10=4 20=0 10=4 20=3 10=0 20=3"
   house = placed("LWPOLYLINE 70=1 {corners}", "41=2")
-  plain = cut([house], Options {})
-  expect shapes_in(plain).is_empty()
+  plain = flatten_one(house)
+  expect kinds_in(plain).is_empty()
   expect plain.report.omissions == [Omission { kind: "LWPOLYLINE", reason: :distorted, count: 1 }]
 
-  traced = cut([house])
-  expect shapes_in(traced) == ["closed"]
+  traced = flatten_one(house, fine)
+  expect kinds_in(traced) == ["closed"]
   expect vertices_in(traced) == [(0.0, 0.0), (8.0, 0.0), (8.0, 0.0), (8.0, 3.0), (0.0, 3.0)]
 }
 
@@ -133,8 +120,8 @@ test "a tilted circle is traced, a level one stays round, and an ellipse stays u
     "ELLIPSE",
   ]
 
-  flat = cut([in_unit(meters, model)])
-  expect shapes_in(flat) == ["closed", "CIRCLE"] and counts_in(flat) == ["0 2 0 0"]
+  flat = flatten_one(in_unit(meters, model), fine)
+  expect kinds_in(flat) == ["closed", "CIRCLE"] and counts_in(flat) == ["0 2 0 0"]
   expect_ellipse(flat, (0.0, 0.0), (5.0, 4.0), 0.01)
   expect flat.report.omissions == [Omission { kind: "ELLIPSE", reason: :unsupported, count: 1 }]
 }
@@ -142,36 +129,49 @@ test "a tilted circle is traced, a level one stays round, and an ellipse stays u
 test "with a scale, the tolerance is in millimeters on the model, wherever the unit comes from" {
   (files, unit) = each<(List<Text>, Unit)>(
     ([tree()], :unstated),
-    ([tree(0), in_unit(meters, [])], :unstated),
+    ([tree(no_unit), in_unit(meters, [])], :unstated),
     (
-      [in_unit(0, []), tree(0), in_unit(0, []), in_unit(meters, []), in_unit(millimeters, [])],
+      [
+        in_unit(no_unit, []),
+        tree(no_unit),
+        in_unit(no_unit, []),
+        in_unit(meters, []),
+        in_unit(millimeters, []),
+      ],
       :feet,
     ),
-    ([tree(0)], :meters),
+    ([tree(no_unit)], :meters),
   )
 
-  flat = cut(files, Options { scale: 500.0, tolerance: 0.02, unit })
-  expect shapes_in(flat) == ["closed"] and vertices_in(flat).size <= 90
+  flat = flatten_all(files, Options { scale: 500.0, tolerance: 0.02, unit })
+  expect kinds_in(flat) == ["closed"] and vertices_in(flat).size <= 90
   expect_ellipse(flat, (20.0, 40.0), (8.0, 4.0), 0.02)
 }
 
 test "without a scale, the tolerance is in the drawings' combined unit" {
-  flat = cut([in_unit(millimeters, []), tree()], Options { tolerance: 10.0 })
+  flat = flatten_all([in_unit(millimeters, []), tree()], Options { tolerance: 10.0 })
   expect vertices_in(flat).size <= 90
   expect_ellipse(flat, (10_000.0, 20_000.0), (4000.0, 2000.0), 10.0)
 }
 
 test "looking for the unit doesn't hide what's wrong behind too many pieces" {
   options = Options { scale: 500.0, tolerance: 1e-30 }
-  expect cut([tree(0)], options) fails Refusal { drawing: none, problem: :scale_without_unit }
-  expect cut([tree(0), "0\nSECTION\n"], options) fails Refusal { drawing: 1, problem: :truncated }
+  expect flatten_one(tree(no_unit), options) fails Refusal {
+    drawing: none,
+    problem: :scale_without_unit,
+  }
+
+  expect flatten_all([tree(no_unit), "0\nSECTION\n"], options) fails Refusal {
+    drawing: 1,
+    problem: :truncated,
+  }
 }
 
 test "a window trims the short lines like any other polyline" {
   window = Window { x: 10.0, y: 15.0, width: 10.0, height: 10.0 }
-  flat = cut([tree()], Options { ..fine, window })
+  flat = flatten_one(tree(), Options { ..fine, window })
   vertices = vertices_in(flat)
-  expect shapes_in(flat) == ["open"] and counts_in(flat) == ["0 0 0 0", "Trees 0 1 0"]
+  expect kinds_in(flat) == ["open"] and counts_in(flat) == ["0 0 0 0", "Trees 0 1 0"]
   expect nearest_on(vertices, (4.0, 5.0)) <= 0.01
 
   (start, end) = (try vertices.first(), try vertices.last())
@@ -179,23 +179,29 @@ test "a window trims the short lines like any other polyline" {
 }
 
 test "a traced shape is counted on its layer, even if that isn't chosen" {
-  flat = cut([tree()], Options { ..fine, layers: :only(["0"]) })
-  expect shapes_in(flat).is_empty() and flat.report.omissions.is_empty()
+  flat = flatten_one(tree(), Options { ..fine, layers: :only(["0"]) })
+  expect kinds_in(flat).is_empty() and flat.report.omissions.is_empty()
   expect flat.report.layers.map(layer => "{layer.name} {layer.shape_count} {layer.is_chosen}")
     == ["0 0 true", "Trees 1 false"]
 }
 
 test "a tolerance that isn't a finite number above zero is refused" {
   tolerance = each(0.0, -0.0, -1.0, F64.infinity(), F64.nan())
-  expect cut([tree()], Options { tolerance }) fails Refusal {
+  expect flatten_one(tree(), Options { tolerance }) fails Refusal {
     drawing: none,
     problem: :bad_tolerance,
   }
 
-  expect cut([], Options { tolerance }) fails Refusal { drawing: none, problem: :bad_tolerance }
+  expect flatten_all([], Options { tolerance }) fails Refusal {
+    drawing: none,
+    problem: :bad_tolerance,
+  }
 }
 
 test "too fine a tolerance is refused as too many pieces, on any layer" {
   options = Options { tolerance: each(1e-15, 5e-324), layers: each(:all, :only([])) }
-  expect cut([tree()], options) fails Refusal { drawing: 0, problem: :too_many_pieces(2_000_000) }
+  expect flatten_one(tree(), options) fails Refusal {
+    drawing: 0,
+    problem: :too_many_pieces(2_000_000),
+  }
 }

@@ -3,10 +3,11 @@
 // inside. It finds curves by their centers, and shares no code with the library.
 
 import random { Rng }
-import /dxf/samples
+import /dxf/samples { millimeters_in }
 import /flat/plan { Choice }
 import /geometry/window { Window }
-import /planflat { Flat, Options, flatten }
+import /planflat { Flat, Options }
+import ./flattening { flatten_all, flatten_one }
 import ./sketches { dxf_for, pick, random_sketch }
 import ./written { Written, written_records }
 
@@ -260,9 +261,8 @@ fn summary(figure: Figure) -> Text {
 // Returns what became of the shapes, or nothing if that was too close to call. The tolerance is
 // at full size.
 fn try_random_site(edit rng: Rng, tolerance: F64? = none) -> List<Text> {
-  texts = [dxf_for(random_sketch(edit rng)), dxf_for(random_sketch(edit rng))]
-  files = texts.map(text => text.bytes)
-  whole = flatten(files, Options { unit: :feet, tolerance })
+  files = [dxf_for(random_sketch(edit rng)), dxf_for(random_sketch(edit rng))]
+  whole = flatten_all(files, Options { unit: :feet, tolerance })
   window = Window {
     x: -20.0 * rng.float(),
     y: -20.0 * rng.float(),
@@ -273,12 +273,11 @@ fn try_random_site(edit rng: Rng, tolerance: F64? = none) -> List<Text> {
 
   site = site_in(whole, window) catch _ { return [] }
 
-  millimeters = Map.of_pairs([(1, 25.4), (2, 304.8), (4, 1.0), (6, 1000.0)])
   scale: F64? = if rng.below(3) == 0 { none } else { pick(edit rng, [0.5, 62.5, 500.0]) }
-  factor = scale.map(n => (millimeters.get(Int(whole.report.unit)) else panic("no such unit")) / n)
+  factor = scale.map(n => millimeters_in(Int(whole.report.unit)) / n)
   layers: Choice = if rng.below(2) == 0 { :all } else { :only(["Trees", "0"]) }
   on_model = tolerance.map(length => length * (factor else 1.0))
-  flat = flatten(files, Options { window, scale, layers, unit: :feet, tolerance: on_model })
+  flat = flatten_all(files, Options { window, scale, layers, unit: :feet, tolerance: on_model })
   expect_site(flat, site, window, factor else 1.0)
   expect flat.report.omissions == whole.report.omissions
   expect flat.report.layers.map(layer => layer.whole + layer.trimmed + layer.outside)
@@ -342,7 +341,7 @@ test "shapes that touch the edge are cut alike wherever the site is" (seed: u32)
   var rng = random.new(seed), shapes = List<Text>()
   for _ in 0..40 { shapes.push(grid_shape(edit rng)) }
   at_origin = Window { x: 0.0, y: 0.0, width: 6.0, height: 4.0 }
-  site = site_in(flatten([samples.drawing([], [], shapes).bytes], Options {}), at_origin)
+  site = site_in(flatten_one(samples.drawing([], [], shapes)), at_origin)
 
   for (x, y, degrees) in [
     (0.0, 0.0, 0.0),
@@ -355,6 +354,6 @@ test "shapes that touch the edge are cut alike wherever the site is" (seed: u32)
       ["INSERT 2=Site 10={x} 20={y} 50={degrees}"],
     )
     window = Window { ..at_origin, x, y, degrees }
-    expect_site(flatten([placed.bytes], Options { window }), site, window, 1.0)
+    expect_site(flatten_one(placed, Options { window }), site, window, 1.0)
   }
 }
