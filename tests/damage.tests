@@ -5,7 +5,7 @@ import random { Rng }
 import /geometry/window { Window }
 import /planflat { Flat, Options, Refusal, flatten }
 import ./sketches { dxf_for, pick, random_sketch }
-import ./written { written_records }
+import ./written { written_records, written_shapes }
 
 const street: [u8] = embed "../examples/street.dxf"
 
@@ -80,7 +80,7 @@ fn check_plan(flat: Flat) {
   expect flat.dxf.bytes.all(byte => byte is ' '..='~' | '\n')
   records = written_records(flat.dxf)
   layers = records.filter(record => record.kind == "LAYER").map(record => record.text("2"))
-  shapes = records.filter(record => record.kind is "LINE" | "ARC" | "CIRCLE" | "POLYLINE")
+  shapes = written_shapes(flat.dxf)
   expect shapes.size == flat.report.layers.sum(layer => layer.shape_count)
   expect shapes.all(shape => layers.has(shape.text("8")))
 
@@ -122,11 +122,8 @@ test "a site in a damaged drawing is refused, or has no line end or vertex outsi
     flat = flatten([damaged_file(edit rng)], Options { ..limits, window }) catch _ { continue }
     expect flatten([flat.dxf.bytes], Options {}).dxf == flat.dxf
 
-    for record in written_records(flat.dxf) {
-      if record.kind is not ("LINE" | "VERTEX") { continue }
-      for code in ["10", "20", "11", "21"] {
-        if record.values.has(code) { expect -1e-6 <= record.number(code) / size <= 1.0 + 1e-6 }
-      }
+    for (x, y) in written_shapes(flat.dxf).flat_map(shape => shape.path()) {
+      expect [x, y].all(length => -1e-6 <= length / size <= 1.0 + 1e-6)
     }
   }
 }

@@ -9,12 +9,12 @@ import /dxf/samples { feet, millimeters_in, no_unit }
 import /flat/plan { Choice }
 import /planflat { Flat, Options, Refusal, default_max_pieces }
 import ./flattening { flatten_all }
-import ./paths { distance_to_edge }
+import ./paths { Spot, distance_to_edge }
 import ./sketches {
-  Corner, Item, Place, Sketch, Spot, Sweep, What, by_block, by_layer, defined_layers, dxf_for,
+  Corner, Item, Place, Sketch, Point3, Sweep, What, by_block, by_layer, defined_layers, dxf_for,
   in_any_case, pick, random_sketch, spacing,
 }
-import ./written { Written, written_records }
+import ./written { Written, written_records, written_shapes }
 
 // A circle's spots are its center and one on it. Any other shape's are the ends and the middle of
 // each edge. A shape with curves also has a `gauge`, which begins as the corner of a unit square in
@@ -24,14 +24,14 @@ data Mark {
   kind: Text,
   layer: Text,
   color: Int,
-  spots: List<Spot> = [],
-  gauge: List<Spot> = [],
+  spots: List<Point3> = [],
+  gauge: List<Point3> = [],
   bends: List<Bend> = [],
   is_closed: Bool = false,
   left_out_as: Text? = none,
 }
 
-fn Mark.moved(self, move: fn(Spot) -> Spot) -> Mark {
+fn Mark.moved(self, move: fn(Point3) -> Point3) -> Mark {
   Mark {
     ..self,
     spots: @spots.map(spot => move(spot)),
@@ -48,15 +48,15 @@ fn Mark.moved(self, move: fn(Spot) -> Spot) -> Mark {
 
 // One edge. `quarter` is a quarter turn on from its start. A straight edge has no sweep, and only
 // its ends count.
-data Bend { center: Spot, start: Spot, quarter: Spot, end: Spot, radians: F64 }
+data Bend { center: Point3, start: Point3, quarter: Point3, end: Point3, radians: F64 }
 
-fn Bend.about(center: Spot, start: Spot, degrees: F64) -> Bend {
+fn Bend.about(center: Point3, start: Point3, degrees: F64) -> Bend {
   arm = minus(start, center)
   (quarter, end) = (plus(center, turned(arm, 90.0)), plus(center, turned(arm, degrees)))
   Bend { center, start, quarter, end, radians: degrees.to_radians() }
 }
 
-fn Bend.between(start: Spot, end: Spot, bulge: F64) -> Bend {
+fn Bend.between(start: Point3, end: Point3, bulge: F64) -> Bend {
   if bulge == 0.0 {
     return Bend { center: start, start, quarter: start, end, radians: 0.0 }
   }
@@ -67,7 +67,7 @@ fn Bend.between(start: Spot, end: Spot, bulge: F64) -> Bend {
 }
 
 // `part` runs from 0 at the start to 1 at the end.
-fn Bend.at(self, part: F64) -> Spot {
+fn Bend.at(self, part: F64) -> Point3 {
   if @radians == 0.0 { return plus(@start, times(minus(@end, @start), part)) }
   (cos, sin) = ((@radians * part).cos(), (@radians * part).sin())
   plus(@center, plus(times(minus(@start, @center), cos), times(minus(@quarter, @center), sin)))
@@ -97,21 +97,21 @@ fn Mark.omission(self) -> Text? {
   if @distortion() > 1e-6 { "{@kind} distorted" } else { none }
 }
 
-fn plus(a: Spot, b: Spot) -> Spot { (a.0 + b.0, a.1 + b.1, a.2 + b.2) }
-fn minus(a: Spot, b: Spot) -> Spot { plus(a, times(b, -1.0)) }
-fn times(a: Spot, factor: F64) -> Spot { (a.0 * factor, a.1 * factor, a.2 * factor) }
-fn one_long(a: Spot) -> Spot { times(a, 1.0 / a.0.hypot(a.1).hypot(a.2)) }
+fn plus(a: Point3, b: Point3) -> Point3 { (a.0 + b.0, a.1 + b.1, a.2 + b.2) }
+fn minus(a: Point3, b: Point3) -> Point3 { plus(a, times(b, -1.0)) }
+fn times(a: Point3, factor: F64) -> Point3 { (a.0 * factor, a.1 * factor, a.2 * factor) }
+fn one_long(a: Point3) -> Point3 { times(a, 1.0 / a.0.hypot(a.1).hypot(a.2)) }
 
 // As it's seen from above.
-fn distance(a: Spot, b: Spot) -> F64 { (a.0 - b.0).hypot(a.1 - b.1) }
+fn distance(a: Point3, b: Point3) -> F64 { (a.0 - b.0).hypot(a.1 - b.1) }
 
-fn turned(spot: Spot, degrees: F64) -> Spot {
+fn turned(spot: Point3, degrees: F64) -> Point3 {
   (sin, cos) = (degrees.to_radians().sin(), degrees.to_radians().cos())
   (spot.0 * cos - spot.1 * sin, spot.0 * sin + spot.1 * cos, spot.2)
 }
 
 // Takes a spot from a plane's own coordinates to its block's, by the format's rule.
-fn out_of_plane(spot: Spot, normal: Spot) -> Spot {
+fn out_of_plane(spot: Point3, normal: Point3) -> Point3 {
   z = one_long(normal)
   is_near_pole = max(z.0.abs(), z.1.abs()) < 0.015625
   x = one_long(if is_near_pole { (z.2, 0.0, -z.0) } else { (-z.1, z.0, 0.0) })
@@ -119,28 +119,28 @@ fn out_of_plane(spot: Spot, normal: Spot) -> Spot {
   plus(plus(times(x, spot.0), times(y, spot.1)), times(z, spot.2))
 }
 
-fn circle_spots(center: Spot, radius: F64) -> List<Spot> {
+fn circle_spots(center: Point3, radius: F64) -> List<Point3> {
   [center, plus(center, (radius, 0.0, 0.0))]
 }
 
-fn arc_spots(center: Spot, arc: Sweep) -> List<Spot> {
+fn arc_spots(center: Point3, arc: Sweep) -> List<Point3> {
   [0.0, 0.5, 1.0].map(
     part => plus(center, turned((arc.radius, 0.0, 0.0), arc.start + part * arc.degrees))
   )
 }
 
 // A positive bulge puts an edge's middle to the right of its chord.
-fn edge_spots(start: Spot, end: Spot, bulge: F64) -> List<Spot> {
+fn edge_spots(start: Point3, end: Point3, bulge: F64) -> List<Point3> {
   half = times(minus(end, start), 0.5)
   [start, plus(plus(start, half), (half.1 * bulge, -half.0 * bulge, 0.0)), end]
 }
 
-fn edges(corners: [Corner], is_closed: Bool) -> List<(Corner, Spot)> {
+fn edges(corners: [Corner], is_closed: Bool) -> List<(Corner, Point3)> {
   count = if is_closed { corners.size } else { corners.size - 1 }
   List.filled_by(count, at => (corners[at], corners[(at + 1) % corners.size].at))
 }
 
-fn trail_spots(corners: [Corner], is_closed: Bool) -> List<Spot> {
+fn trail_spots(corners: [Corner], is_closed: Bool) -> List<Point3> {
   edges(corners, is_closed).flat_map(((start, end)) => edge_spots(start.at, end, start.bulge))
 }
 
@@ -162,7 +162,7 @@ fn hidden_as(item: Item, is_in_model: Bool) -> Text? {
 
 // Returns what an item shows, in the coordinates of the group that it's in. `mark` has its look.
 fn marks_of(sketch: Sketch, item: Item, mark: Mark) -> List<Mark> {
-  gauge: List<Spot> = [(0.0, 0.0, 0.0), (1.0, 0.0, 0.0), (0.0, 1.0, 0.0)]
+  gauge: List<Point3> = [(0.0, 0.0, 0.0), (1.0, 0.0, 0.0), (0.0, 1.0, 0.0)]
   in_plane: List<Mark> = match item.what {
     :other(_) => return [Mark { ..mark, left_out_as: "unsupported" }]
     :reference => return [Mark { ..mark, left_out_as: "external" }]
@@ -243,7 +243,7 @@ fn marks_in(sketch: Sketch, at: Size, outer_layer: Str, outer_color: Int) -> Lis
   own + placed
 }
 
-fn copies(marks: [Mark], base: Spot, place: Place, at: Spot) -> List<Mark> {
+fn copies(marks: [Mark], base: Point3, place: Place, at: Point3) -> List<Mark> {
   var all = List<Mark>()
   for row in 0..place.rows {
     for column in 0..place.columns {
@@ -276,42 +276,38 @@ fn scale_of(sketch: Sketch, plan_unit: Int) -> F64 {
 
 // ---- Reading the output
 
-fn spot_of(record: Written) -> Spot { (record.number("10"), record.number("20"), 0.0) }
+fn on_ground(spot: Spot) -> Point3 { (spot.0, spot.1, 0.0) }
 
-fn written_corners(records: [Written]) -> List<Corner> {
-  count = records.find_where(record => record.kind != "VERTEX") else panic("no SEQEND")
-  records[..count].map(vertex => Corner {
-    at: spot_of(vertex),
-    bulge: if vertex.values.has("42") { vertex.number("42") } else { 0.0 },
-  })
+fn written_spots(shape: Written) -> List<Point3> {
+  at = on_ground(shape.spot())
+  match shape.kind {
+    "LINE" => edge_spots(at, on_ground(shape.spot(11)), 0.0)
+    "CIRCLE" => circle_spots(at, shape.number("40"))
+    "ARC" => {
+      start = shape.number("50")
+      degrees = (shape.number("51") - start).floor_mod(360.0)
+      arc_spots(at, Sweep { radius: shape.number("40"), start, degrees })
+    }
+    else => trail_spots(
+      shape.vertices.map(vertex => Corner { at: on_ground(vertex.spot()), bulge: vertex.bulge() }),
+      shape.is_closed_polyline(),
+    )
+  }
 }
 
-fn written_marks(records: [Written]) -> List<Mark> {
-  var marks = List<Mark>()
-  for at, record in records {
-    spots: List<Spot> = match record.kind {
-      "LINE" => edge_spots(spot_of(record), (record.number("11"), record.number("21"), 0.0), 0.0)
-      "CIRCLE" => circle_spots(spot_of(record), record.number("40"))
-      "ARC" => {
-        start = record.number("50")
-        degrees = (record.number("51") - start).floor_mod(360.0)
-        arc_spots(spot_of(record), Sweep { radius: record.number("40"), start, degrees })
-      }
-      "POLYLINE" => trail_spots(written_corners(records[at + 1..]), record.text("70") == "1")
-      else => continue
-    }
-
-    color = record.text("62").to_int() else panic("not a color")
-    is_closed = record.values.get("70") == "1"
-    marks.push(Mark { kind: record.kind, layer: record.text("8"), color, spots, is_closed })
-  }
-
-  marks
+fn written_marks(flat: Flat) -> List<Mark> {
+  written_shapes(flat.dxf).map(shape => Mark {
+    kind: shape.kind,
+    layer: shape.text("8"),
+    color: shape.text("62").to_int() else panic("not a color"),
+    spots: written_spots(shape),
+    is_closed: shape.is_closed_polyline(),
+  })
 }
 
 // ---- The comparison
 
-fn is_same_curve(written: [Spot], mark: Mark) -> Bool {
+fn is_same_curve(written: [Point3], mark: Mark) -> Bool {
   // Tilts can nearly cancel, and leave a curve that's just round enough to be written as round.
   // The largest is about 1,000 units across.
   tolerance = 1e-9 + mark.distortion() * 1000.0
@@ -327,13 +323,13 @@ fn is_same_curve(written: [Spot], mark: Mark) -> Bool {
     or (mark.kind == "ARC" and is_along(written, wanted.reversed(), tolerance))
 }
 
-fn is_along(a: [Spot], b: [Spot], tolerance: F64) -> Bool {
+fn is_along(a: [Point3], b: [Point3], tolerance: F64) -> Bool {
   every at in 0..a.size { distance(a[at], b[at]) < tolerance }
 }
 
 // Says whether some written edges follow these bends in turn. Each edge has three spots. This only
 // recognizes edges that split a bend evenly.
-fn follows(written: [Spot], bends: [Bend], tolerance: F64) -> Bool {
+fn follows(written: [Point3], bends: [Bend], tolerance: F64) -> Bool {
   bend = bends.first() else return written.is_empty()
   most = if bend.radians == 0.0 { 1 } else { 2 * bend.edges_needed(tolerance) }
   any count in 1..=min(most, written.size / 3) {
@@ -345,7 +341,7 @@ fn follows(written: [Spot], bends: [Bend], tolerance: F64) -> Bool {
 
 // A curve runs from one end of its chord to the other. So if all of it is near the chord, then all
 // of the chord is near it.
-fn is_chord_of(bend: Bend, at: Int, count: Int, edge: [Spot], tolerance: F64) -> Bool {
+fn is_chord_of(bend: Bend, at: Int, count: Int, edge: [Point3], tolerance: F64) -> Bool {
   (start, end) = (bend.at(F64(at) / F64(count)), bend.at(F64(at + 1) / F64(count)))
   is_along(edge, edge_spots(start, end, 0.0), 1e-9) and every step in 1..8 {
     (x, y, _) = bend.at((F64(at) + F64(step) / 8.0) / F64(count))
@@ -400,7 +396,7 @@ test "the plan has the shapes that a plain model gives" (seed: u32) {
   var rng = random.new(seed)
   for _ in 0..5 {
     order = random_order(edit rng)
-    written = written_marks(written_records(order.flattened(order.pieces()).dxf))
+    written = written_marks(order.flattened(order.pieces()))
     var count = 0
     for sketch in order.sketches {
       scale = scale_of(sketch, order.unit())
@@ -432,7 +428,7 @@ test "with a tolerance, short lines follow each curve that a plain model finds d
   // This is from 0.01 to 100 in the drawing whose unit is the longest.
   tolerance = (try factors.max_by(factor => factor)) * (10.0).pow(4.0 * rng.float() - 2.0)
   flat = order.flattened(default_max_pieces, Options { tolerance, scale, unit: :feet })
-  written = written_marks(written_records(flat.dxf))
+  written = written_marks(flat)
   var count = 0
   for at, sketch in order.sketches {
     for mark in shown_by(sketch) {

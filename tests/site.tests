@@ -4,25 +4,25 @@ import /dxf/samples { block, in_unit, insert, line, meters, millimeters, no_unit
 import /geometry/window { Window }
 import /planflat { Flat, Options, Refusal }
 import ./flattening { counts_in, flatten_all, flatten_one, omissions_in }
-import ./written { written_records }
+import ./written { Written, written_shapes }
 
 const square = Window { x: 0.0, y: 0.0, width: 10.0, height: 10.0 }
 
 // Takes the model of one drawing, in meters.
 fn cut(model: [Text], options: Options) -> Flat { flatten_one(in_unit(meters, model), options) }
 
-// Lists each record's geometry, to three places.
+// Lists each shape's geometry, to three places. A polyline's vertices each have their own item.
 fn geometry_in(flat: Flat) -> List<Text> {
-  written_records(flat.dxf).filter_map(record => {
-    codes = match record.kind {
-      "LINE" | "ARC" | "CIRCLE" | "VERTEX" => "10 20 11 21 40 50 51 42"
-      "POLYLINE" => return if record.text("70") == "1" { "closed" } else { "open" }
-      else => return none
-    }
-
-    numbers = codes.words().filter(code => record.values.has(code))
-    "{record.kind} {numbers.map(code => "{record.number(code).round_to(3) + 0.0}").join(" ")}"
+  written_shapes(flat.dxf).flat_map(shape => {
+    if shape.kind != "POLYLINE" { return [geometry_of(shape)] }
+    form: Text = if shape.is_closed_polyline() { "closed" } else { "open" }
+    [form] + shape.vertices.map(vertex => geometry_of(vertex))
   })
+}
+
+fn geometry_of(record: Written) -> Text {
+  codes = "10 20 11 21 40 50 51 42".words().filter(code => record.values.has(code))
+  "{record.kind} {codes.map(code => "{record.number(code).round_to(3) + 0.0}").join(" ")}"
 }
 
 fn is_in_millimeters(flat: Flat) -> Bool {
@@ -146,8 +146,7 @@ test "an arc that goes further than all the way round loses the whole turn" {
 
   flat = cut(model, Options {})
   expect geometry_in(flat) == ["CIRCLE 0 0 5", "ARC 0 0 5 0 0", "ARC 0 0 5 0 90"]
-  sliver = try written_records(flat.dxf).first_where(record => record.kind == "ARC")
-  expect sliver.number("51").is_near(0.00001, 1e-12)
+  expect written_shapes(flat.dxf)[1].number("51").is_near(0.00001, 1e-12)
 }
 
 test "an arc that goes all the way round leaves its circle's parts, wherever it starts" {

@@ -3,21 +3,22 @@
 import random { Rng }
 import /dxf/samples { feet, in_unit, inches, meters, millimeters, no_unit }
 
-pub type Spot = (F64, F64, F64)
+// A point in space, which becomes a Spot when it's seen from above.
+pub type Point3 = (F64, F64, F64)
 
 // `normal` says which way the item's plane faces. It needn't be one unit long.
 pub data Item {
   layer: Text,
   color: Int,
-  at: Spot,
-  normal: Spot,
+  at: Point3,
+  normal: Point3,
   is_invisible: Bool,
   is_on_sheet: Bool,
   what: What,
 }
 
 pub type What =
-  | line(Spot)
+  | line(Point3)
   | circle(F64)
   | arc(Sweep)
   | trail(Trail)
@@ -32,12 +33,12 @@ pub data Sweep { radius: F64, start: F64, degrees: F64 }
 // A polyline. Unless it's spatial, its corners are all at its item's height.
 pub data Trail { form: Form, corners: List<Corner>, is_closed: Bool }
 pub type Form = light | heavy | spatial
-pub data Corner { at: Spot, bulge: F64 }
+pub data Corner { at: Point3, bulge: F64 }
 
-pub data Place { block: Size, degrees: F64, scale: Spot, columns: Size, rows: Size }
+pub data Place { block: Size, degrees: F64, scale: Point3, columns: Size, rows: Size }
 
 // A block. None of its flags should change how it's placed.
-pub data Group { base: Spot, flags: Int, items: List<Item> }
+pub data Group { base: Point3, flags: Int, items: List<Item> }
 
 // Each group places only those before it, and the last is the model. `unit` is the format's number,
 // and `layers` has the name and color of each layer that's defined. `sheets` has the items of each
@@ -62,13 +63,13 @@ pub fn in_any_case(edit rng: Rng, name: Str) -> Text {
   pick<Text>(edit rng, [name, name, name.upper_ascii(), name.lower_ascii()])
 }
 
-fn random_spot(edit rng: Rng) -> Spot {
+fn random_spot(edit rng: Rng) -> Point3 {
   (random_length(edit rng), random_length(edit rng), random_length(edit rng))
 }
 
 // Most planes are level, or few curves would stay round. Some lean by about 1/64, which is where
 // the format changes how it chooses their axes.
-fn random_normal(edit rng: Rng) -> Spot {
+fn random_normal(edit rng: Rng) -> Point3 {
   leans = [0.0, 0.01, -0.015, 0.016, -0.02]
   match rng.below(16) {
     0 => random_spot(edit rng)
@@ -153,7 +154,7 @@ pub fn random_sketch(edit rng: Rng) -> Sketch {
 
 // ---- As DXF
 
-fn point(code: Int, spot: Spot) -> Text {
+fn point(code: Int, spot: Point3) -> Text {
   "{code}={spot.0} {code + 10}={spot.1} {code + 20}={spot.2}"
 }
 

@@ -4,10 +4,11 @@
 import random { Rng }
 import /dxf/samples { block }
 import /geometry/window { Window }
-import /planflat { Options, flatten }
+import /planflat { Options }
+import ./flattening { flatten_one }
 import ./paths { Spot }
 import ./sketches { pick }
-import ./written { written_records }
+import ./written { written_shapes }
 
 // One of a window's sides. A spot beside it is given as how far along it is, and how far inside.
 data Border { window: Window, is_upright: Bool, is_far: Bool, is_backward: Bool }
@@ -47,7 +48,7 @@ fn Border.in_window(self, spot: Spot) -> Spot {
 data Street { start: Spot, end: Spot, bulge: F64 }
 
 // Returns the ends of each part that's cut, in the window's coordinates.
-fn Border.cut(self, street: Street, is_line: Bool) -> List<Spot> {
+fn Border.ends_left_of(self, street: Street, is_line: Bool) -> List<Spot> {
   (start, end) = (@in_window(street.start), @in_window(street.end))
   is_mirrored = (@is_upright != @is_far) != @is_backward
   bulge = if is_mirrored { -street.bulge } else { street.bulge }
@@ -59,13 +60,7 @@ fn Border.cut(self, street: Street, is_line: Bool) -> List<Spot> {
 
   placement = "INSERT 2=Street 10={@window.x} 20={@window.y} 50={@window.degrees}"
   file = samples.drawing([], [block("Street", [record])], [placement])
-  var ends = List<Spot>()
-  for each in written_records(flatten([file.bytes], Options { window: @window }).dxf) {
-    if each.kind is "LINE" | "VERTEX" { ends.push((each.number("10"), each.number("20"))) }
-    if each.kind == "LINE" { ends.push((each.number("11"), each.number("21"))) }
-  }
-
-  ends
+  written_shapes(flatten_one(file, Options { window: @window }).dxf).flat_map(part => part.path())
 }
 
 // Expects the street to leave one part with these ends, or none, whichever way it's drawn.
@@ -73,7 +68,7 @@ fn Border.expect_cut(self, street: Street, ends: [Spot], slack: F64) {
   wanted = ends.map(spot => @in_window(spot))
   back = Street { start: street.end, end: street.start, bulge: -street.bulge }
   for is_line in [false, street.bulge == 0.0] {
-    for found in [@cut(street, is_line), @cut(back, is_line).reversed()] {
+    for found in [@ends_left_of(street, is_line), @ends_left_of(back, is_line).reversed()] {
       expect found.size == wanted.size
       for at, (x, y) in found { expect (x - wanted[at].0).hypot(y - wanted[at].1) <= slack }
     }

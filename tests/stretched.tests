@@ -7,7 +7,7 @@ import /geometry/window { Window }
 import /planflat { Flat, Options, Refusal }
 import ./flattening { counts_in, flatten_all, flatten_one }
 import ./paths { Spot, gap_between, nearest_on }
-import ./written { written_records }
+import ./written { written_shapes }
 
 const fine = Options { tolerance: 0.01 }
 
@@ -21,19 +21,20 @@ fn tree(unit: Int = meters) -> Text {
   in_unit(unit, ["INSERT 2=Tree 8=Trees 62=3 10=10 20=20 41=2"], [crown])
 }
 
+// Lists each shape's kind, or whether it's closed or open if it's a polyline.
 fn kinds_in(flat: Flat) -> List<Text> {
-  written_records(flat.dxf).filter_map(record => match record.kind {
-    "LINE" | "ARC" | "CIRCLE" => record.kind
-    "POLYLINE" => if record.text("70") == "1" { "closed" } else { "open" }
-    else => none
+  written_shapes(flat.dxf).map(shape => {
+    if shape.kind != "POLYLINE" { return shape.kind }
+    if shape.is_closed_polyline() { "closed" } else { "open" }
   })
 }
 
 // Takes a plan with one polyline, which mustn't have bulges.
 fn vertices_in(flat: Flat) -> List<Spot> {
-  vertices = written_records(flat.dxf).filter(record => record.kind == "VERTEX")
-  expect vertices.all(vertex => not vertex.values.has("42"))
-  vertices.map(vertex => (vertex.number("10"), vertex.number("20")))
+  [polyline] = written_shapes(flat.dxf).filter(shape => shape.kind == "POLYLINE")
+    else panic("the plan has one polyline")
+  expect polyline.vertices.all(vertex => not vertex.values.has("42"))
+  polyline.path()
 }
 
 // `reach` is how far the ellipse goes from its center, in x and in y.

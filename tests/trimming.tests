@@ -8,10 +8,9 @@ import /flat/plan { Choice }
 import /geometry/window { Window }
 import /planflat { Flat, Options }
 import ./flattening { flatten_all, flatten_one }
+import ./paths { Spot }
 import ./sketches { dxf_for, pick, random_sketch }
-import ./written { Written, written_records }
-
-type Spot = (F64, F64)
+import ./written { Written, written_shapes }
 
 fn distance(a: Spot, b: Spot) -> F64 { (a.0 - b.0).hypot(a.1 - b.1) }
 
@@ -57,9 +56,8 @@ data Figure { kind: Text, layer: Text, color: Text, is_closed: Bool, ways: List<
 
 // ---- Reading a plan, in a window's coordinates
 
-fn spot_in(window: Window, record: Written, code: Int = 10) -> Spot {
+fn spot_in(window: Window, spot: Spot) -> Spot {
   corner = (window.x, window.y)
-  spot = (record.number("{code}"), record.number("{code + 10}"))
   toward((0.0, 0.0), angle_of(corner, spot) - window.degrees, distance(corner, spot))
 }
 
@@ -71,45 +69,36 @@ fn bulging(start: Spot, end: Spot, bulge: F64) -> Way {
   :curved(Curved { center, radius, start: angle_of(center, start), sweep })
 }
 
-fn figures_in(flat: Flat, window: Window) -> List<Figure> {
-  records = written_records(flat.dxf)
-  var figures = List<Figure>()
-  for at, record in records {
-    if record.kind is not ("LINE" | "CIRCLE" | "ARC" | "POLYLINE") { continue }
-
-    is_closed = record.kind == "CIRCLE" or record.values.get("70") == "1"
-    spot = spot_in(window, record)
-    ways: List<Way> = match record.kind {
-      "LINE" => [bulging(spot, spot_in(window, record, 11), 0.0)]
-      "CIRCLE" => [
-        :curved(Curved { center: spot, radius: record.number("40"), start: 0.0, sweep: 360.0 }),
-      ]
-      "ARC" => {
-        start = record.number("50") - window.degrees
-        sweep = (record.number("51") - record.number("50")).floor_mod(360.0)
-        [:curved(Curved { center: spot, radius: record.number("40"), start, sweep })]
-      }
-      else => {
-        count = records[at + 1..].find_where(each => each.kind != "VERTEX") else panic("no SEQEND")
-        vertices = records[at + 1..][..count]
-        List.filled_by(if is_closed { count } else { count - 1 }, edge => {
-          (start, end) = (vertices[edge], vertices[(edge + 1) % count])
-          bulge = if start.values.has("42") { start.number("42") } else { 0.0 }
-          bulging(spot_in(window, start), spot_in(window, end), bulge)
-        })
-      }
+fn ways_of(shape: Written, window: Window) -> List<Way> {
+  spot = spot_in(window, shape.spot())
+  match shape.kind {
+    "LINE" => [bulging(spot, spot_in(window, shape.spot(11)), 0.0)]
+    "CIRCLE" => [
+      :curved(Curved { center: spot, radius: shape.number("40"), start: 0.0, sweep: 360.0 }),
+    ]
+    "ARC" => {
+      start = shape.number("50") - window.degrees
+      sweep = (shape.number("51") - shape.number("50")).floor_mod(360.0)
+      [:curved(Curved { center: spot, radius: shape.number("40"), start, sweep })]
     }
-
-    figures.push(Figure {
-      kind: record.kind,
-      layer: record.text("8"),
-      color: record.text("62"),
-      is_closed,
-      ways,
-    })
+    else => {
+      count = shape.vertices.size
+      List.filled_by(if shape.is_closed_polyline() { count } else { count - 1 }, edge => {
+        (start, end) = (shape.vertices[edge], shape.vertices[(edge + 1) % count])
+        bulging(spot_in(window, start.spot()), spot_in(window, end.spot()), start.bulge())
+      })
+    }
   }
+}
 
-  figures
+fn figures_in(flat: Flat, window: Window) -> List<Figure> {
+  written_shapes(flat.dxf).map(shape => Figure {
+    kind: shape.kind,
+    layer: shape.text("8"),
+    color: shape.text("62"),
+    is_closed: shape.kind == "CIRCLE" or shape.is_closed_polyline(),
+    ways: ways_of(shape, window),
+  })
 }
 
 // ---- The model
