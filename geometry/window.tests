@@ -1,5 +1,4 @@
 import ./shape { Arc, Circle, Line }
-import ./transform { Vector }
 
 const square = Window { x: 0.0, y: 0.0, width: 10.0, height: 10.0 }
 
@@ -26,29 +25,30 @@ fn path(vertices: Str, is_closed: Bool = false) -> Shape {
   })
 }
 
-fn rounded(numbers: [F64]) -> Text {
-  numbers.map(number => "{number.round_to(3) + 0.0}").join(",")
+fn rounded(numbers: [F64], places: u8 = 3) -> Text {
+  numbers.map(number => "{number.round_to(places) + 0.0}").join(",")
 }
 
-fn vertex_text(vertex: Vertex) -> Text {
-  point = rounded([vertex.point.x, vertex.point.y])
-  if vertex.bulge.abs() < 1e-9 { point } else { "{point},{rounded([vertex.bulge])}" }
+fn vertex_text(vertex: Vertex, places: u8) -> Text {
+  point = rounded([vertex.point.x, vertex.point.y], places)
+  if vertex.bulge.abs() < 1e-9 { point } else { "{point},{rounded([vertex.bulge], places)}" }
 }
 
-fn outline_of(shape: Shape) -> Text {
+fn outline_of(shape: Shape, places: u8) -> Text {
   match shape {
-    :line(found) => rounded([found.start.x, found.start.y, found.end.x, found.end.y])
-    :arc(found) => "arc {rounded([found.start, found.end])}"
+    :line(found) => rounded([found.start.x, found.start.y, found.end.x, found.end.y], places)
+    :arc(found) => "arc {rounded([found.start, found.end], places)}"
     :circle(_) => "circle"
-    :polyline(found) => found.vertices.map(vertex => vertex_text(vertex)).join(" ")
+    :polyline(found) => found.vertices.map(vertex => vertex_text(vertex, places)).join(" ")
       + if found.is_closed { " closed" } else { "" }
   }
 }
 
-fn left_of(shape: Shape, window: Window = square) -> Text {
+// Says what the window leaves of a shape, with numbers rounded to this many decimal places.
+fn left_of(shape: Shape, window: Window = square, places: u8 = 3) -> Text {
   match window.trim(shape) else return "out of range" {
     :whole(_) => "whole"
-    :trimmed(parts) => parts.map(part => outline_of(part)).join(" | ")
+    :trimmed(parts) => parts.map(part => outline_of(part, places)).join(" | ")
     :outside => "outside"
   }
 }
@@ -74,47 +74,33 @@ test "a line that's barely inside is kept until it leaves" {
   expect left_of(line(1e-6, 2.0, -1e-3, 10_012.0)) == "0,2,0,10"
 }
 
+// This one's margin is 0.00005, so it takes five places to see what's on its edge.
 const site = Window { x: 0.0, y: 0.0, width: 100.0, height: 100.0 }
-
-// Takes a line or a polyline that's trimmed to one part.
-fn points_left_of(shape: Shape, window: Window = site) -> List<Vector> {
-  match window.trim(shape) {
-    some(:trimmed([:line(part)])) => [part.start, part.end]
-    some(:trimmed([:polyline(part)])) => part.vertices.map(vertex => vertex.point)
-    else => []
-  }
-}
-
-fn is_through(points: [Vector], wanted: [(Int, Int)]) -> Bool {
-  points.size == wanted.size and every at, (x, y) in wanted {
-    (points[at].x - F64(x)).hypot(points[at].y - F64(y)) <= 0.00005
-  }
-}
 
 test "a street that the window is lined up with is kept" {
   turned = Window { ..site, degrees: -85.9144 }
-  expect is_through(points_left_of(line(0.0, 0.0, 294.0, 21.0), turned), [(0, 0), (0, 100)])
+  expect left_of(line(0.0, 0.0, 294.0, 21.0), turned, 5) == "0,0,-0.00003,100"
 }
 
 test "a line along any side is kept, even if it drifts out once it's past the window" {
-  (street, start, end) = each(
-    (line(0.0, 0.0, -0.0001, 1000.0), (0, 0), (0, 100)),
-    (line(100.0, 0.0, 100.0001, 1000.0), (100, 0), (100, 100)),
-    (line(0.0, 0.0, 1000.0, -0.0001), (0, 0), (100, 0)),
-    (line(0.0, 100.0, 1000.0, 100.0001), (0, 100), (100, 100)),
-  )
-
-  expect is_through(points_left_of(street), [start, end])
+  expect left_of(line(0.0, 0.0, -0.0001, 1000.0), site, 5) == "0,0,-0.00001,100"
+  expect left_of(line(100.0, 0.0, 100.0001, 1000.0), site, 5) == "100,0,100.00001,100"
+  expect left_of(line(0.0, 0.0, 1000.0, -0.0001), site, 5) == "0,0,100,-0.00001"
+  expect left_of(line(0.0, 100.0, 1000.0, 100.0001), site, 5) == "0,100,100,100.00001"
 }
 
 test "a polyline's edge along a side is kept too" {
   street = path("50,50 0,0,{each(0.0, 1e-16)} -0.0001,1000")
-  expect is_through(points_left_of(street), [(50, 50), (0, 0), (0, 100)])
+  expect left_of(street, site, 5) == "50,50 0,0 -0.00001,100"
 }
 
 test "an edge that drifts out beside the window keeps what's inside, even with a trace of a bulge" {
-  points = points_left_of(path("0,0.00004,{each(0.0, 1e-16)} 100,-0.0001"))
-  expect points.size == 2 and points[0] == vec3(0.0, 0.00004, 0.0) and 28.5 < points[1].x < 28.6
+  street = path("0,0.00004,{each(0.0, 1e-16)} 100,-0.0001")
+  expect left_of(street, site, 5) == "0,0.00004 28.57143,0"
+
+  // Its start isn't moved at all, which rounding could hide.
+  expect site.trim(street) is some(:trimmed([:polyline(part)]))
+    and part.vertices[0].point == vec3(0.0, 0.00004, 0.0)
 }
 
 test "what's never inside, and is off the edge while it's beside the window, is outside" {
