@@ -78,56 +78,62 @@ pub fn read_entity(
   claim if succeeds { result.is_on(table.layers.size) }
   claim table.layers.size >= old table.layers.size
 
-  vertices = if record.kind == "POLYLINE" { vertex_records(edit reader) } else { [] }
-
-  // What's in a block goes wherever that is placed, even if it was first drawn on a print sheet.
-  is_on_sheet = home is :sheet or (home is :entities_section and record.has_flag(67, 1))
-  if is_on_sheet { return omit(record.kind, :paper_space) }
-  if record.has_flag(60, 1) {
-    if record.kind != "INSERT" { return omit(record.kind, :invisible) }
-    return :invisible_insert(names.decode(record.required(2), code_page))
+  vertices = if record.supported is some(:heavy_polyline) {
+    vertex_records(edit reader)
+  } else {
+    []
   }
 
-  shape: Shape = match record.kind {
-    "LINE" => :line(Line { start: point(record, 10), end: point(record, 11) })
-    "CIRCLE" => :circle(circle(record))
-    "ARC" => Shape.arc_or_circle(
-      circle(record),
-      record.required(50).number(),
-      record.required(51).number(),
-    )
-    "LWPOLYLINE" => :polyline(light_polyline(record))
-    "POLYLINE" if record.has_flag(70, mesh_flags) => return omit("POLYLINE mesh", :unsupported)
-    "POLYLINE" => :polyline(heavy_polyline(record, vertices))
-    "INSERT" => {
-      block_name = names.decode(record.required(2), code_page)
+  if as_hidden(record, code_page, home) is some(hidden) { return hidden }
+
+  supported = record.supported else return omit(record.kind, :unsupported)
+  outline = match supported {
+    :line => line(record)
+    :circle => Outline { shape: :circle(circle(record)) }
+    :arc => arc(record)
+    :light_polyline => light_polyline(record)
+    :heavy_polyline if record.has_flag(70, mesh_flags) => return omit("POLYLINE mesh", :unsupported)
+    :heavy_polyline => heavy_polyline(record, vertices)
+    :insert => {
+      block_name = block_placed_by(record, code_page)
       style = table.read_style(record, code_page)
       return :insert(Insert { block_name, grid: grid(record), style })
     }
-    else => return omit(record.kind, :unsupported)
   }
 
+  Outline { shape, is_spatial, seam } = take outline
   if shape is :polyline(polyline) and polyline.vertices.size < 2 {
     return omit(record.kind, :empty)
   }
 
-  // These two kinds give their points in the coordinates of the block, whatever their normal is.
-  is_spatial =
-    record.kind == "LINE" or (record.kind == "POLYLINE" and record.has_flag(70, spatial_flag))
   :figure(Figure {
     kind: record.kind,
     shape,
     normal: if is_spatial { up } else { normal(record) },
     style: table.read_style(record, code_page),
-    seam: if record.kind == "ARC" and shape is :circle(_) {
-      record.required(50).number().floor_mod(360.0)
-    } else {
-      0.0
-    },
+    seam,
   })
 }
 
+// Returns what stands for an entity that the model doesn't show, or none if it does show it.
+fn as_hidden(record: Record, code_page: CodePage, home: Home) -> Entity? {
+  // What's in a block goes wherever that is placed, even if it was first drawn on a print sheet.
+  is_on_sheet = home is :sheet or (home is :entities_section and record.has_flag(67, 1))
+  if is_on_sheet { return omit(record.kind, :paper_space) }
+  if not record.has_flag(60, 1) { return none }
+  if record.supported is not some(:insert) { return omit(record.kind, :invisible) }
+  :invisible_insert(block_placed_by(record, code_page))
+}
+
+fn block_placed_by(record: Record, code_page: CodePage) -> Text {
+  names.decode(record.required(2), code_page)
+}
+
 fn omit(kind: Str, reason: Reason) -> Entity { :omitted(Omitted { kind, reason }) }
+
+// What a figure gets from the groups that are special to its kind. A spatial one gives its points
+// in the coordinates of the block, whatever its normal is.
+data Outline { shape: Shape, is_spatial: Bool = false, seam: F64 = 0.0 }
 
 // A point's y has a code 10 more than its x, and its z has one 20 more.
 fn point(record: Record, x_code: u8) -> Vector {
@@ -140,11 +146,25 @@ fn normal(record: Record) -> Vector {
   given.normalize() else fail Problem.at(record.line, "a normal that has a direction")
 }
 
+fn line(record: Record) -> Outline {
+  Outline {
+    shape: :line(Line { start: point(record, 10), end: point(record, 11) }),
+    is_spatial: true,
+  }
+}
+
 fn circle(record: Record) -> Circle {
   group = record.required(40)
   radius = group.number()
   if radius < 0.0 { fail Problem.at(group.line, "a radius that isn't negative") }
   Circle { center: point(record, 10), radius }
+}
+
+fn arc(record: Record) -> Outline {
+  whole = circle(record)
+  (start, end) = (record.required(50).number(), record.required(51).number())
+  shape = Shape.arc_or_circle(whole, start, end)
+  Outline { shape, seam: if shape is :circle(_) { start.floor_mod(360.0) } else { 0.0 } }
 }
 
 // These are flags in a polyline's group 70.
@@ -153,7 +173,7 @@ const spatial_flag = 8
 const mesh_flags = 16 | 64
 
 // Each group 10 begins a vertex.
-fn light_polyline(record: Record) -> Polyline {
+fn light_polyline(record: Record) -> Outline {
   elevation = record.number(38, 0.0)
   var vertices = List<Vertex>()
   for at, group in record.groups {
@@ -166,7 +186,7 @@ fn light_polyline(record: Record) -> Polyline {
     }
   }
 
-  Polyline { vertices, is_closed: record.has_flag(70, closed_flag) }
+  Outline { shape: :polyline(Polyline { vertices, is_closed: record.has_flag(70, closed_flag) }) }
 }
 
 fn y_after(x: Group, next: Group?) -> F64 {
@@ -189,7 +209,7 @@ fn vertex_records(edit reader: Reader) -> List<Record> {
 // A smoothed polyline also lists the control points that it was fitted to, which aren't on it.
 const control_point_flag = 16
 
-fn heavy_polyline(record: Record, vertex_records: [Record]) -> Polyline {
+fn heavy_polyline(record: Record, vertex_records: [Record]) -> Outline {
   is_spatial = record.has_flag(70, spatial_flag)
   elevation = record.number(30, 0.0)
   var vertices = List<Vertex>()
@@ -205,7 +225,8 @@ fn heavy_polyline(record: Record, vertex_records: [Record]) -> Polyline {
     )
   }
 
-  Polyline { vertices, is_closed: record.has_flag(70, closed_flag) }
+  is_closed = record.has_flag(70, closed_flag)
+  Outline { shape: :polyline(Polyline { vertices, is_closed }), is_spatial }
 }
 
 // A grid is turned with its block, but its spacing is never scaled or mirrored.

@@ -2,17 +2,18 @@
 // and a value on the next. A group with code 0 begins a record, and names its kind.
 
 import /problem { Problem }
+import ./kinds { Points, Supported }
 
 // Values stay as bytes, since those that we never look at may be in any encoding. `line` is the
 // value's.
 pub data Group { code: Int, value: [u8], line: Int }
 
-pub data Record { kind: Str, line: Int, groups: List<Group> }
+// `supported` is none unless the record is one of the entities that we read.
+pub data Record { kind: Str, supported: Supported?, line: Int, groups: List<Group> }
 
-// Says that the plan depends on the groups of this kind of record.
-pub fn is_read(kind: Str) -> Bool {
-  kind is "SECTION" | "LAYER" | "BLOCK" | "INSERT"
-    or kind is "LINE" | "CIRCLE" | "ARC" | "LWPOLYLINE" | "POLYLINE" | "VERTEX"
+// Says that the plan depends on the groups of this record.
+pub fn Record.is_read(self) -> Bool {
+  @supported is not none or @kind is "SECTION" | "LAYER" | "BLOCK" | "VERTEX"
 }
 
 pub type Reader { pub readonly rest: [u8], lines_read: Int }
@@ -64,12 +65,13 @@ pub fn Reader.next(edit self) -> Record? {
     }
   }
 
+  record = Record { kind, supported: Supported.named(kind), line: head.line, groups }
+
   // A list that's never closed hides all the groups after it, such as a placement's layer.
-  if open_lists.first() is some(line) and is_read(kind) {
+  if open_lists.first() is some(line) and record.is_read() {
     fail Problem.at(line, "a group 102 to close this one")
   }
 
-  record = Record { kind, line: head.line, groups }
   record.check_points()
   record
 }
@@ -99,19 +101,25 @@ fn has_section(first_line: [u8], following: [u8]) -> Bool {
 // and a polyline with too few has lost a vertex.
 fn Record.check_points(self) {
   points = @groups.count(group => group.code == point_code)
-  most = match @kind {
-    "LINE" | "CIRCLE" | "ARC" | "POLYLINE" | "VERTEX" | "INSERT" | "BLOCK" => 1
-    "SEQEND" => 0
-    "SECTION" if @find(2) is some(name) and name.value != "HEADER" => 0
-    "LWPOLYLINE" if @find(vertex_count_code) is some(stated) => {
-      if stated.value.to_int() == points { return }
-      fail Problem.at(stated.line, "{points}, the number of vertices in this LWPOLYLINE")
+  match @points_allowed() {
+    :at_most(most) => if points > most {
+      fail Problem.at(@line, "fewer points (group 10) in this {@kind}")
     }
-    else => return
+    :as_many_as_stated => if @find(vertex_count_code) is some(stated)
+        and stated.value.to_int() != points {
+      fail Problem.at(stated.line, "{points}, the number of vertices in this {@kind}")
+    }
+    :any_number => {}
   }
+}
 
-  if points > most {
-    fail Problem.at(@line, "fewer points (group 10) in this {@kind}")
+fn Record.points_allowed(self) -> Points {
+  if @supported is some(supported) { return supported.points }
+  match @kind {
+    "VERTEX" | "BLOCK" => :at_most(1)
+    "SEQEND" => :at_most(0)
+    "SECTION" if @find(2) is some(name) and name.value != "HEADER" => :at_most(0)
+    else => :any_number
   }
 }
 

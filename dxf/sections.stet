@@ -7,7 +7,7 @@ import /problem { Problem }
 import ./entities { Entity, Home, read_entity }
 import ./layers { LayerTable }
 import ./names { CodePage }
-import ./records { Group, Reader, Record, is_read }
+import ./records { Group, Reader, Record }
 import ./units { Unit }
 
 // What a file says, before the names of its blocks have been looked up.
@@ -98,7 +98,7 @@ fn Parser.read_section(edit self, section: Record) {
       @read_block(record)
     } else if name == "OBJECTS" and record.kind == "SPATIAL_FILTER" {
       @ignored.clips += 1
-    } else if is_read(record.kind) {
+    } else if record.is_read() {
       fail Problem.at(record.line, "ENDSEC, since {name} can't hold this {record.kind}")
     }
   }
