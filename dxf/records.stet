@@ -2,6 +2,7 @@
 // and a value on the next. A group with code 0 begins a record, and names its kind.
 
 import /problem { Problem }
+import ./joins { has_section }
 import ./kinds { Points, Supported }
 
 // Values stay as bytes, since those that we never look at may be in any encoding. `line` is the
@@ -38,6 +39,22 @@ pub fn Reader.new(file: [u8]) -> Reader {
 pub fn Reader.next(edit self) -> Record? {
   claim @rest.size <= old @rest.size and if succeeds { @rest.size < old @rest.size }
 
+  (kind, line) = @next_kind()
+  if @is_at_join(kind) { fail Problem.joined_drawings }
+  if kind == "EOF" { return none }
+
+  (groups, unclosed_list) = @next_groups()
+  record = Record { kind, supported: Supported.named(kind), line, groups }
+  record.check_lists(unclosed_list)
+  record.check_points()
+  record
+}
+
+// Reads the group that begins a record, and returns its kind and its line. This, next_groups and
+// next_group are inline, since as calls they make reading up to a tenth more work.
+inline fn Reader.next_kind(edit self) -> (Str, Int) {
+  claim @rest.size <= old @rest.size and if succeeds { @rest.size < old @rest.size }
+
   var head = @next_group()
   while head.code == comment_code { head = @next_group() }
 
@@ -46,13 +63,25 @@ pub fn Reader.next(edit self) -> Record? {
     fail Problem.at(head.line, "the kind of a record")
   }
 
-  // If a drawing has no line break at its end, the next one's first code runs on from its EOF.
-  is_end = kind == "EOF" or (kind.starts_with("EOF") and @peek_code() is none)
-  if is_end and has_section(kind, @rest) { fail Problem.joined_drawings }
-  if kind == "EOF" { return none }
+  (kind, head.line)
+}
 
-  // An application can keep a list of its own groups between "{NAME" and "}". They may use any
-  // code, and may include other lists. `open_lists` has the line where each began.
+// Says that the kind that was just read ends one drawing, and that another follows.
+fn Reader.is_at_join(self, kind: Str) -> Bool {
+  run_on = kind.strip_prefix("EOF") else return false
+
+  // With no line break after its EOF, a drawing runs on into the next one's first code, as in
+  // "EOF0". That puts a value where a code should be. If a code does follow, it's just a record.
+  if not run_on.is_empty() and @peek_code() is not none { return false }
+  has_section(kind, @rest)
+}
+
+// Reads the rest of a record, without its comments or its applications' lists. Those go from
+// "{NAME" to "}", may use any code, and may include other lists. If any is never closed, this also
+// returns the line where the first such began.
+inline fn Reader.next_groups(edit self) -> (List<Group>, Int?) {
+  claim @rest.size <= old @rest.size
+
   var groups = List<Group>(), open_lists = List<Int>()
   while @peek_code() != kind_code {
     group = @next_group()
@@ -65,36 +94,14 @@ pub fn Reader.next(edit self) -> Record? {
     }
   }
 
-  record = Record { kind, supported: Supported.named(kind), line: head.line, groups }
-
-  // A list that's never closed hides all the groups after it, such as a placement's layer.
-  if open_lists.first() is some(line) and record.is_read() {
-    fail Problem.at(line, "a group 102 to close this one")
-  }
-
-  record.check_points()
-  record
+  (groups, open_lists.first())
 }
 
-const line_breaks = ascii_set("\r\n")
-
-// Looks for the start of a section in the lines that follow `first_line`. They needn't be in step,
-// and its code may have a byte order mark or other text before it.
-fn has_section(first_line: [u8], following: [u8]) -> Bool {
-  var code = first_line, rest = following
-  while not rest.is_empty() {
-    (line, after) = rest.cut_in(line_breaks)
-    rest = after else []
-    value = line.trim()
-    if value == "SECTION" and code.ends_with("0") and (code.to_int() else kind_code) == kind_code {
-      return true
-    }
-
-    if not value.is_empty() { code = value }
+// A list that's never closed hides all the groups after it, such as a placement's layer.
+fn Record.check_lists(self, unclosed_list: Int?) {
+  if unclosed_list is some(line) and @is_read() {
+    fail Problem.at(line, "a group 102 to close this one")
   }
-
-  // This is how one starts in a binary DXF.
-  following.contains("\u{0}SECTION\u{0}")
 }
 
 // Each shape has a point. So a record with too many has run on into a shape that lost its group 0,
@@ -125,7 +132,7 @@ fn Record.points_allowed(self) -> Points {
 
 fn Reader.peek_code(self) -> Int? { @rest.cut('\n').0.trim().to_int() }
 
-fn Reader.next_group(edit self) -> Group {
+inline fn Reader.next_group(edit self) -> Group {
   claim @rest.size <= old @rest.size and if succeeds { @rest.size < old @rest.size }
 
   code = @next_line().to_int() else fail Problem.at(@lines_read, "a group code")

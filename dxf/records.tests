@@ -41,6 +41,12 @@ test "a file that's cut short is refused" {
   ) fails :truncated
 }
 
+test "a kind that only begins with EOF doesn't end the file" {
+  expect outline("0\nEOFX\n0\nSECTION\n0\nEOF") == ["EOFX", "SECTION"]
+  expect outline("0\nEOF0\nSECTION\n") fails :joined_drawings
+  expect outline("0\nEOF0\nLINE\n") fails :malformed(Damage { line: 3, expected: "a group code" })
+}
+
 test "binary drawings are refused" {
   expect outline(each("AutoCAD Binary DXF\r\n\u{1a}", "AC1032")) fails :not_text
 }
