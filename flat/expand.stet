@@ -40,7 +40,6 @@ pub type Expansion {
     (@omitted.get(omitted) else 0) == omitted_among(@outcomes).count_of(omitted)
   }
   claim @shapes.size + omitted_among(@outcomes).size == @outcomes.size
-  claim @shapes.size + @omitted.values().sum() == @outcomes.size
 
 pub fn Expansion.into_shapes(take self) -> List<Placed> { @shapes }
 

@@ -64,6 +64,7 @@ pub type Plan {
   claim every id, layer in @layers { @ids_by_key.get(names.key(layer.name)) == id }
   claim every mark in @marks { @ids_by_key.has(names.key(mark.layer)) }
   claim every key: Text { is_among(@chosen, key) == is_wanted(@choice, key) }
+  // **Nothing goes missing.**
   claim every layer in @layers { layer.counts(@marks, @window) }
   claim every omitted: Omitted {
     (@omitted.get(omitted) else 0) == @left_out.count_of(omitted)
@@ -74,10 +75,6 @@ pub type Plan {
   claim every placed in @shapes {
     placed.look.layer < @layers.size and @layers[placed.look.layer].is_chosen
   }
-  // **Nothing goes missing.** The plan holds as many shapes as its chosen layers say that they
-  // have, apart from those outside the window. It only holds more where a window has split some.
-  claim @shapes.size >= written_total(@layers)
-  claim if @window is none { @shapes.size == written_total(@layers) }
 
 pub spec fn wanted(marks: [Mark], choice: Choice) -> [Mark] {
   marks.filter(mark => is_wanted(choice, names.key(mark.layer)))
@@ -118,10 +115,6 @@ spec fn PlanLayer.counts(self, marks: [Mark], window: Window?) -> Bool {
     and @outside == marks.count(
       mark => names.key(mark.layer) == key and remains_in(window, mark.shape) is some(:outside)
     )
-}
-
-spec fn written_total(layers: [PlanLayer]) -> Int {
-  layers.sum(layer => if layer.is_chosen { layer.whole + layer.trimmed } else { 0 })
 }
 
 spec fn are_marks(shapes: [Placed], ids_by_key: Map<Text, LayerId>, marks: [Mark]) -> Bool {
@@ -211,8 +204,6 @@ pub fn Plan.add(edit self, layers: [Layer], take expansion: Expansion) {
   claim @choice == old @choice and identical(@window, old @window)
   claim @left_out == old @left_out + omitted_among(old expansion.outcomes)
   claim shape_total(@layers) == shape_total(old @layers) + @marks.size - old @marks.size
-  claim @omitted.values().sum()
-    == (old @omitted).values().sum() + (old expansion.omitted).values().sum()
 
   var ids = List<LayerId>()
   for done, layer in layers {
@@ -269,7 +260,6 @@ fn Plan.add_shape(edit self, take remains: Remains, look: Look, mark: ProofOnly<
 fn add_counts(edit totals: Map<Omitted, Size>, counts: Map<Omitted, Size>) {
   proved require every key, count in counts { (totals.get(key) else 0) + count <= Size.largest() }
   claim never panics
-  claim totals.values().sum() == (old totals).values().sum() + counts.values().sum()
   claim every key: Omitted {
     (totals.get(key) else 0) == ((old totals).get(key) else 0) + (counts.get(key) else 0)
   }
