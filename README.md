@@ -173,8 +173,8 @@ And for any call:
 - Reading, linking a block, expanding, tracing, combining, trimming, scaling and writing never
   panic.
 
-The claims compare the code with flat/shown.stet, flat/inventory.stet and dxf/format.stet, which say
-what a drawing shows and what text that makes.
+The claims compare the code with flat/shown.stet, flat/inventory.stet, flat/marks.stet and
+dxf/format.stet, which say what a drawing shows, what's cut and counted, and what text that makes.
 
 ### Where the proofs stop
 

@@ -15,11 +15,9 @@ import ./dxf/write { write_pattern }
 import ./flat/combined { CombinedUnit }
 import ./flat/expand { Budget, expand }
 import ./flat/inventory { Inventory, drawing_in, inventory_of, stated_unit }
+import ./flat/marks { Mark, accounts_for, left_by, respelled, shape_total, times_reported, wanted }
 import ./flat/pattern { Pattern, can_scale, is_new_layer, scaled }
-import ./flat/plan {
-  Choice, Mark, Omission, Plan, PlanLayer, accounts_for, left_by, plan_is_faithful, respelled,
-  shape_total, times_reported, wanted,
-}
+import ./flat/plan { Choice, Omission, Plan, PlanLayer, plan_is_faithful }
 import ./geometry/transform { Transform }
 import ./geometry/window { Window }
 import ./problem { Problem }

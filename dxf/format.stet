@@ -1,7 +1,8 @@
 // Says exactly what text a flat drawing is, for the claims to compare with. None of this runs. It
 // shares only names.encode with the writer.
 
-import /flat/plan { Mark, PlanLayer }
+import /flat/marks { Mark }
+import /flat/plan { PlanLayer }
 import /geometry/shape { Circle, Polyline, Shape, Vertex }
 import /geometry/transform { Vector }
 import ./names

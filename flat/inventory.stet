@@ -6,7 +6,7 @@ import /dxf/drawing { Drawing }
 import /dxf/entities { Omitted }
 import /dxf/units { Unit }
 import /geometry/transform { Transform }
-import ./plan { Mark, marks_on }
+import ./marks { Mark, marks_on }
 import ./shown { omitted_among, placed_among, shown_in }
 
 // Every shape that's shown is in `marks` or in `left_out`, once for each time that it's shown.

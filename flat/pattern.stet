@@ -5,7 +5,8 @@ import /dxf/units { Unit }
 import /geometry/shape { Shape }
 import /problem { Problem }
 import ./expand { Placed }
-import ./plan { Mark, Plan, PlanLayer, cuts_on }
+import ./marks { Mark, cuts_on }
+import ./plan { Plan, PlanLayer }
 import ./style { Look, default_color, default_layer_name }
 
 // Each shape's layer is a position in `layers`.

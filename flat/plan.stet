@@ -2,34 +2,18 @@
 
 import /dxf/entities { Omitted, Reason }
 import /dxf/names
-import /geometry/shape { Shape }
 import /geometry/window { Remains, Window }
 import /problem { Problem }
 import ./expand { Expansion, Placed }
+import ./marks {
+  Mark, accounts_for, cuts_on, is_count_of, is_wanted, left_by, marks_on, remains_in, respelled,
+  shape_total, times_reported, wanted,
+}
 import ./shown { omitted_among }
 import ./style { ColorIndex, Layer, LayerId, Look }
 
 // Which layers to write. Names are matched in any case, against the layer that a shape ends up on.
 pub type Choice = all | only(List<Text>)
-
-pub spec fn is_wanted(choice: Choice, key: Text) -> Bool {
-  if choice is :only(chosen) {
-    any name in chosen { names.key(name) == key }
-  } else {
-    true
-  }
-}
-
-// A shape, with its layer's name as its own drawing spells it.
-pub data Mark { shape: Shape, layer: Text, color: ColorIndex }
-
-pub spec fn marks_on(layers: [Layer], shapes: [Placed]) -> [Mark] {
-  shapes.map(placed => Mark {
-    shape: placed.shape,
-    layer: layers.get(placed.look.layer)?.name else "",
-    color: placed.look.color,
-  })
-}
 
 // `shape_count` is how many supported shapes ended up on the layer, whether or not it was chosen.
 // Each of those is whole, trimmed or outside. Without a window, they're all whole.
@@ -65,7 +49,7 @@ pub type Plan {
   claim every mark in @marks { @ids_by_key.has(names.key(mark.layer)) }
   claim every key: Text { is_among(@chosen, key) == is_wanted(@choice, key) }
   // **Nothing goes missing.**
-  claim every layer in @layers { layer.counts(@marks, @window) }
+  claim every layer in @layers { is_count_of(layer, @marks, @window) }
   claim every omitted: Omitted {
     (@omitted.get(omitted) else 0) == @left_out.count_of(omitted)
   }
@@ -75,105 +59,6 @@ pub type Plan {
   claim every placed in @shapes {
     placed.look.layer < @layers.size and @layers[placed.look.layer].is_chosen
   }
-
-pub spec fn wanted(marks: [Mark], choice: Choice) -> [Mark] {
-  marks.filter(mark => is_wanted(choice, names.key(mark.layer)))
-}
-
-pub spec fn count_on(marks: [Mark], key: Text) -> Int {
-  marks.count(mark => names.key(mark.layer) == key)
-}
-
-spec fn remains_in(window: Window?, shape: Shape) -> Remains? {
-  if window is some(given) { given.trim(shape) } else { :whole(shape) }
-}
-
-// Each mark's parts take its place, and have its layer and color.
-pub spec fn left_by(window: Window?, marks: [Mark]) -> [Mark] {
-  marks.flat_map(mark => parts_left_by(window, mark))
-}
-
-spec fn parts_left_by(window: Window?, mark: Mark) -> [Mark] {
-  match remains_in(window, mark.shape) {
-    some(:whole(shape)) => [Mark { ..mark, shape }]
-    some(:trimmed(parts)) => parts.map(shape => Mark { ..mark, shape })
-    some(:outside) | none => []
-  }
-}
-
-// Says that a layer counts each of its marks once, and once more by what the window leaves of it.
-spec fn PlanLayer.counts(self, marks: [Mark], window: Window?) -> Bool {
-  key = names.key(@name)
-  @shape_count == count_on(marks, key)
-    and @whole == marks.count(
-      mark => names.key(mark.layer) == key and remains_in(window, mark.shape) is some(:whole(_))
-    )
-    and @trimmed == marks.count(
-      mark => names.key(mark.layer) == key and remains_in(window, mark.shape) is some(:trimmed(_))
-    )
-    and @whole + @trimmed + @outside == @shape_count
-    and @outside == marks.count(
-      mark => names.key(mark.layer) == key and remains_in(window, mark.shape) is some(:outside)
-    )
-}
-
-spec fn are_marks(shapes: [Placed], ids_by_key: Map<Text, LayerId>, marks: [Mark]) -> Bool {
-  shapes.size == marks.size and every at, placed in shapes {
-    identical(placed.shape, marks[at].shape)
-      and placed.look.color == marks[at].color
-      and ids_by_key.get(names.key(marks[at].layer)) == placed.look.layer
-  }
-}
-
-spec fn is_among(chosen: Map<Text, Text>?, key: Str) -> Bool {
-  if chosen is some(keys) { keys.has(key) } else { true }
-}
-
-pub spec fn shape_total(layers: [PlanLayer]) -> Int { layers.sum(layer => layer.shape_count) }
-
-// The shapes to write, each with its layer's name as the plan spells it.
-pub spec fn cuts_on(layers: [PlanLayer], shapes: [Placed]) -> [Mark] {
-  shapes.map(placed => Mark {
-    shape: placed.shape,
-    layer: layers.get(placed.look.layer)?.name else "",
-    color: placed.look.color,
-  })
-}
-
-// Gives each mark's layer the spelling that it has among these layers.
-pub spec fn respelled(marks: [Mark], layers: [PlanLayer]) -> [Mark] {
-  marks.map(mark => Mark {
-    ..mark,
-    layer: layers.first_where(layer => names.key(layer.name) == names.key(mark.layer))?.name
-      else mark.layer,
-  })
-}
-
-// Says that these layers count each mark once, under its layer's name, and say which were chosen.
-pub spec fn accounts_for(
-  layers: [PlanLayer],
-  marks: [Mark],
-  choice: Choice,
-  window: Window?,
-) -> Bool {
-  (every mark in marks {
-    any layer in layers { names.key(layer.name) == names.key(mark.layer) }
-  })
-    and every at, layer in layers {
-      layer.counts(marks, window)
-        and layer.is_chosen == is_wanted(choice, names.key(layer.name))
-        and every earlier in 0..at { names.key(layers[earlier].name) != names.key(layer.name) }
-    }
-}
-
-// What a plan's claims come to, in terms that don't need its private fields.
-pub proof fn plan_is_faithful(plan: Plan) {
-  claim identical(
-    cuts_on(plan.layers, plan.shapes),
-    respelled(left_by(plan.window, wanted(plan.marks, plan.choice)), plan.layers),
-  )
-  claim accounts_for(plan.layers, plan.marks, plan.choice, plan.window)
-}
 
 pub fn Plan.new(choice: Choice, window: Window? = none) -> Plan {
   claim never panics
@@ -294,14 +179,6 @@ pub fn Plan.check_choice(self) {
   }
 }
 
-pub spec fn times_reported(omissions: [Omission], omitted: Omitted) -> Int {
-  omissions.sum(each => if each.kind == omitted.kind and each.reason == omitted.reason {
-    each.count
-  } else {
-    0
-  })
-}
-
 pub fn Plan.omissions(self) -> List<Omission> {
   claim every omitted: Omitted {
     times_reported(result, omitted) == @left_out.count_of(omitted)
@@ -310,4 +187,27 @@ pub fn Plan.omissions(self) -> List<Omission> {
   @omitted
     .map((omitted, count) => Omission { kind: omitted.kind, reason: omitted.reason, count })
     .sorted_by(omission => (omission.kind[..], Int(omission.reason)))
+}
+
+// ---- For the claims on a plan's private fields. The other spec functions are in marks.stet.
+
+spec fn are_marks(shapes: [Placed], ids_by_key: Map<Text, LayerId>, marks: [Mark]) -> Bool {
+  shapes.size == marks.size and every at, placed in shapes {
+    identical(placed.shape, marks[at].shape)
+      and placed.look.color == marks[at].color
+      and ids_by_key.get(names.key(marks[at].layer)) == placed.look.layer
+  }
+}
+
+spec fn is_among(chosen: Map<Text, Text>?, key: Str) -> Bool {
+  if chosen is some(keys) { keys.has(key) } else { true }
+}
+
+// What a plan's claims come to, in terms that don't need its private fields.
+pub proof fn plan_is_faithful(plan: Plan) {
+  claim identical(
+    cuts_on(plan.layers, plan.shapes),
+    respelled(left_by(plan.window, wanted(plan.marks, plan.choice)), plan.layers),
+  )
+  claim accounts_for(plan.layers, plan.marks, plan.choice, plan.window)
 }
