@@ -98,6 +98,16 @@ test_the_chosen_layers_are_written() {
     'left out: 1 TEXT (unsupported)'
 }
 
+test_each_reason_for_leaving_a_shape_out_is_put_in_words() {
+  block Map 70 4 > hidden.dxf
+  model 0 LWPOLYLINE 10 0 20 0 0 LINE 60 1 10 0 20 0 11 1 21 0 0 LINE 67 1 10 0 20 0 11 1 21 0 \
+    0 INSERT 2 Map 10 0 20 0 70 2 71 3 >> hidden.dxf
+  plan hidden.dxf
+  reports 'written: 0 on layer 0' 'left out: 1 INSERT (refers to another file)' \
+    'left out: 1 LINE (invisible)' 'left out: 1 LINE (in paper space)' \
+    'left out: 1 LWPOLYLINE (fewer than two vertices)'
+}
+
 test_a_refusal_names_its_file() {
   head -n 100 "$street" > cut.dxf
   refuses 1 'cut.dxf: the file ends before its EOF record' "$street" cut.dxf
@@ -157,6 +167,23 @@ test_a_bad_scale_is_refused() {
   for scale in '' 1:500 1/500 2,5; do
     refuses 1 'flatten: the scale has to be N, for 1:N' --scale "$scale" "$street"
   done
+}
+
+test_what_was_done_to_a_drawing_is_reported_under_its_name() {
+  in_unit $meters 0 LINE 10 0 20 0 11 1 21 0 > a.dxf
+  {
+    header $millimeters
+    section OBJECTS 0 SPATIAL_FILTER 0 SPATIAL_FILTER
+    model 0 LINE 62 1 420 255 10 0 20 0 11 2000 21 0
+  } > b.dxf
+  plan a.dxf b.dxf
+  plan_has '62 1 10 0 20 0 11 2 21 0'
+  reports "b.dxf: scaled by 0.001 to the plan's unit" 'b.dxf: 1 RGB colors not kept' \
+    'b.dxf: 2 clipping boundaries not applied' 'written: 2 on layer 0'
+  plan --scale 500 a.dxf b.dxf
+  plan_has '62 1 10 0 20 0 11 4 21 0'
+  reports "b.dxf: scaled by 0.001 to the drawings' combined unit" 'b.dxf: 1 RGB colors not kept' \
+    'b.dxf: 2 clipping boundaries not applied' 'written: 2 on layer 0'
 }
 
 test_an_overruled_unit_is_reported() {
