@@ -1,20 +1,33 @@
 # planflat
 
-Reads the lines, arcs, circles, polylines and nested blocks of text DXF drawings, and writes the
-chosen layers as one flat DXF (release 12), with inherited layers and colors resolved. Every other
-shape is counted by kind in a report. It can also cut one site out of the plan, at a model's scale.
-It's a library for a C++17 program, which keeps the files: it takes their bytes and returns text.
+planflat is for urban design students who combine site plans to cut a model. The plans are DXF
+drawings, in which trees and buildings are often blocks that are placed inside other blocks, and
+moved, turned, mirrored, scaled or repeated in a grid. A cutter needs plain shapes instead.
+
+So planflat reads the lines, arcs, circles and polylines of text DXF drawings, expands their blocks,
+and works out the layer and color that each shape inherits. It writes the layers that you choose as
+one flat DXF drawing (release 12), which is called the *plan*. It can also cut one site out of the
+plan, at a model's scale. A *report* counts every other shape by its kind, so that nothing goes
+missing without a word.
+
+It's a library for the studio's C++17 cutting program, which keeps the files. The library takes
+their bytes and returns text. A small caller, `flatten`, lets you run it from a shell.
 
 ## Build it and try it
+
+Run these commands in this folder. They build the library and the small caller.
 
     stet release planflat.stet --lib c -o out
     cc -O2 -c out/planflat_try.c -o out/planflat_try.o
     c++ -std=c++17 -O2 -Iout hosts/cpp/flatten.cpp out/planflat_try.o out/libplanflat.a \
       -pthread -o out/flatten
+
+This writes the buildings and trees of a street as one plan. Without `--layer`, it would write every
+layer.
+
     out/flatten --layer Buildings --layer Trees examples/street.dxf > out/plan.dxf
 
-That small caller takes any number of drawings, each in its own file. A file that has two joined
-together is refused. The caller prints the report on standard error:
+The small caller prints the report on standard error:
 
     not chosen: 0 on layer 0
     written: 4 on layer Buildings
@@ -22,6 +35,34 @@ together is refused. The caller prints the report on standard error:
     not chosen: 1 on layer Roads
     left out: 6 HATCH (unsupported)
     left out: 1 TEXT (unsupported)
+
+## Combine drawings
+
+You can give any number of drawings, and each keeps its own coordinates. Give each in its own file,
+since a file that has two joined together is refused.
+
+Drawings may be in different units, so they're all converted to one, which is called the *combined
+unit*. It's the unit of the first drawing that states one, and a drawing that states none is taken
+to be in it already. Here the street is in meters, so the park is converted from millimeters:
+
+    out/flatten examples/street.dxf examples/park.dxf > out/plan.dxf
+
+The report says so. It also says that the park's trees were left out, which
+[a tolerance](#cut-stretched-curves) puts right.
+
+    examples/park.dxf: scaled by 0.001 to the plan's unit
+    written: 0 on layer 0
+    written: 4 on layer Buildings
+    written: 6 on layer Trees
+    written: 1 on layer Roads
+    written: 1 on layer Paths
+    left out: 80 CIRCLE (its curves are stretched or tilted)
+    left out: 6 HATCH (unsupported)
+    left out: 1 TEXT (unsupported)
+
+If no drawing states a unit, you can give the combined unit with `--unit`. If a drawing does state
+one, and yours is different, the report begins with a line such as
+`unit not used: meters, since the drawings are in millimeters`.
 
 ## Cut a site
 
@@ -31,7 +72,7 @@ This cuts 12 by 16 meters out of the street, from the corner 18,-4, for a model 
       --layer Buildings --layer Trees examples/street.dxf > out/site.dxf
 
 The plan runs from 0,0 to 60,80 in millimeters. One house and one tree are trimmed at its edge, and
-the frame, which is written last, frees them and the base. The report says:
+the frame, which is cut last, frees them and the base. The report says:
 
     not chosen: 0 on layer 0 (0 whole, 0 trimmed, 0 outside)
     written: 2 on layer Buildings (1 whole, 1 trimmed, 2 outside)
@@ -39,18 +80,6 @@ the frame, which is written last, frees them and the base. The report says:
     not chosen: 1 on layer Roads (0 whole, 1 trimmed, 0 outside)
     left out: 6 HATCH (unsupported)
     left out: 1 TEXT (unsupported)
-
-| Setting | In C++ | What it does |
-|-|-|-|
-| `--window X,Y,WIDTH,HEIGHT[,ANGLE]` | `options.window = planflat::Window{18, -4, 12, 16};` | Writes only what's inside, moved and turned to run from 0,0 to WIDTH,HEIGHT. It's given at full size, in the drawings' combined unit, and is turned ANGLE degrees counterclockwise about X,Y, its lower left corner |
-| `--scale N` | `options.scale = 200;` | Writes the plan in millimeters at 1:N |
-| `--unit mm\|cm\|m\|in\|ft` | `options.unit = planflat_Unit_meters;` | Gives the drawings' unit, if none of them states one. Otherwise theirs is used |
-| `--frame LAYER` | `options.frame = "Edge";` | Writes the window's outline on this new layer, whichever layers are chosen |
-
-Each is optional, though a frame needs a window, and a scale needs a unit that's stated or given.
-If you give a unit that isn't the drawings' combined unit, the report says so:
-
-    unit not used: meters, since the drawings are in millimeters
 
 What's within half a millionth of the window's longer side counts as on its edge. That's 0.00005 for
 a window of 100 by 100. A line, or a polyline's straight edge, is cut along any side if it stays
@@ -61,26 +90,55 @@ window up with a street, give its angle to six decimals.
 
 ## Cut stretched curves
 
-The plan has no ellipses. So when a block is stretched or tilted, its arcs, circles and curved
-polylines are left out, and the report says so:
+The plan has no ellipses. When a block is stretched or tilted, its arcs, circles and curved
+polylines are no longer round when they're seen from above. Such a shape is *distorted*, and it's
+left out, as the park's trees were. If you give a tolerance, each distorted shape is cut as one
+polyline of short lines instead. These stay within 0.05 mm of the true curve on the model:
 
-    left out: 80 CIRCLE (its curves are stretched or tilted)
+    out/flatten --scale 200 --tolerance 0.05 examples/park.dxf > out/plan.dxf
 
-Give a tolerance, and each of them is cut as one polyline of short lines instead:
+The report counts each of those polylines as one shape on its layer:
 
-    out/flatten --scale 200 --tolerance 0.05 park.dxf > out/plan.dxf
+    written: 0 on layer 0
+    written: 80 on layer Trees
+    written: 1 on layer Paths
+
+Curves that are still round stay true curves, and ellipses and splines stay unsupported. A quarter
+of the tolerance takes twice as many vertices.
+
+## The settings
+
+Each setting is optional, though a frame needs a window, and a scale needs a unit that's stated or
+given.
 
 | Setting | In C++ | What it does |
 |-|-|-|
-| `--tolerance LENGTH` | `options.tolerance = 0.05;` | Keeps the short lines within this length of the true curve. It's a length in the plan as it's written: millimeters on the model with a scale, and otherwise the drawings' combined unit |
+| `--layer NAME` | `options.layers = {"Buildings", "Trees"};` | It chooses a layer to write, and can be given several times. |
+| `--unit mm\|cm\|m\|in\|ft` | `options.unit = planflat_Unit_meters;` | It gives the combined unit, if no drawing states one. |
+| `--window X,Y,WIDTH,HEIGHT[,ANGLE]` | `options.window = planflat::Window{18, -4, 12, 16};` | It keeps only what's inside, moved and turned to run from 0,0 to WIDTH,HEIGHT. The window is given at full size, in the combined unit. It's turned ANGLE degrees counterclockwise about X,Y, its lower left corner. |
+| `--scale N` | `options.scale = 200;` | It writes the plan in millimeters at 1:N. |
+| `--frame LAYER` | `options.frame = "Edge";` | It writes the window's outline on this new layer, whichever layers are chosen. |
+| `--tolerance LENGTH` | `options.tolerance = 0.05;` | It cuts distorted shapes as short lines that stay this near to the true curve. With a scale, the length is in millimeters on the model, and otherwise it's in the combined unit. |
+| `--max-pieces N` | `options.max_pieces = 2000000;` | It refuses drawings that expand to more pieces than this. The default is 2,000,000. |
+| (C++ only) | `options.max_bytes = 1000000000;` | It refuses a plan that's larger than this, frame included. The default is 1,000,000,000. |
 
-It has to be a finite number above zero. The report counts each of those polylines as one shape on
-its layer. Curves that are still round stay true curves, and ellipses and splines stay unsupported.
-Each new vertex counts toward `max_pieces`, and a quarter of the tolerance takes twice as many.
+Each shape is a *piece*, and so is each copy of a block. A polyline is one piece for each vertex,
+and so is a shape that becomes short lines, so too fine a tolerance is refused. Pieces are counted
+in all drawings and on all layers, before trimming, and the frame isn't one.
 
-## Call it
+Two million lines, in a file of 330 MB, took the small caller about 6 seconds and 1.1 GB.
+Trimming two million curves, each in several places, took up to 7 seconds and 2.5 GB.
+Two million vertices of short lines took under a second and 230 MB. With both a scale and a
+tolerance, the drawings up to the first that states a unit are read twice, which takes longer.
 
-Include [hosts/cpp/planflat.hpp](hosts/cpp/planflat.hpp), and link as above.
+Neither limit covers reading, since a file is read whole before its pieces are counted. A contrived
+file of 40 MB took 4.8 GB. So if drawings come from strangers, limit their size. Lower `max_bytes`
+too, since a tiny file can expand to reach it.
+
+## Call it from C++
+
+Include [hosts/cpp/planflat.hpp](hosts/cpp/planflat.hpp), and link your program in the same way as
+the small caller.
 
 ```cpp
 #include <iostream>
@@ -105,32 +163,22 @@ std::optional<std::string> plan_to_cut(std::string_view site, std::string_view s
 ```
 
 The report's `layers` lists every layer, chosen or not, with a `shape_count` that's split into
-`whole`, `trimmed` and `outside`. Its `sources` says which drawings were scaled to another's unit,
-and which had RGB colors or clipped blocks, neither of which the plan keeps. If `options.unit` was
-overruled, `unit_used_instead` has the drawings' combined unit, which `unit_name` puts in words.
-Names and kinds are as the drawings give them, and `printable` replaces their control characters.
-NOTES.md has the detailed rules.
+`whole`, `trimmed` and `outside`. Its `sources` gives the factor that took each drawing to the
+combined unit, which doesn't include the model's scale. It also counts each drawing's RGB colors and
+the boundaries that clip its blocks, neither of which the plan keeps. If `options.unit` was
+overruled, `unit_used_instead` has the combined unit, which `unit_name` puts in words. Names and
+kinds are as the drawings give them, and `printable` replaces their control characters.
 
-| Option | Default | What it limits |
-|-|-|-|
-| `max_pieces` | 2,000,000 | Shapes, polyline vertices (those of short lines too) and copies of blocks, in all drawings and on all layers, before trimming |
-| `max_bytes` | 1,000,000,000 | The flat drawing's size, frame included |
-
-Two million lines, in a file of 330 MB, took the small caller about 6 seconds and 1.1 GB.
-Trimming two million curves, each in several places, took up to 7 seconds and 2.5 GB.
-Two million vertices of short lines took under a second and 230 MB. With both a scale and a
-tolerance, the drawings up to the first that states a unit are read twice, which takes longer.
-Neither limit covers reading: a contrived file of 40 MB took 4.8 GB. So if drawings come from
-strangers, limit their size. Lower `max_bytes` too, since a tiny file can expand to reach it.
+[NOTES.md](NOTES.md) has the detailed rules, including all that's refused.
 
 ## What's proved
 
-These hold for every call of `flatten` that returns a plan. They're about which shapes are written
-and counted, on which layer and in which color. Two jobs that they all rest on are only tested:
-reading the files, and the geometry that decides where a shape lands and what's left of it.
+`stet prove` checks these rules for every call of `flatten` that returns a plan. They're about which
+shapes are written and counted, on which layer and in which color. They all rest on reading the
+files and on the geometry, which [are only tested](#whats-only-tested).
 
 A drawing *shows* a shape once for each copy that its model has, even if the layer is off or frozen,
-or the block is clipped. A curve is *distorted* if it's no longer round when it's seen from above.
+or the block is clipped.
 
 - **Layers.** Through any depth of blocks, a shape on layer 0 takes the layer of the nearest
   placement around it that has another, and any other shape keeps its own. So nothing in a block
@@ -149,26 +197,25 @@ or the block is clipped. A curve is *distorted* if it's no longer round when it'
   kind and the reason that it was left out.
 - **Whole, trimmed and outside.** Each layer counts every shape as one of these, as trimming judges
   it, and the three add up to its count without a window. A trimmed shape has at least one part.
-- **Units.** The drawings' combined unit is that of the first one that states one. The caller's unit
-  only counts if none does, and the report gives the unit that was used instead just when the caller
-  gave a different one. Each drawing is scaled by one factor in every direction, and without a
-  scale the plan states the combined unit. That the factor is right is only tested: it converts a
-  drawing's own unit, and leaves a drawing that states none as it is.
+- **Units.** The combined unit is that of the first drawing that states one. The caller's unit only
+  counts if none does, and the report gives the unit that was used instead just when the caller gave
+  a different one. Each drawing is scaled by one factor in every direction, and without a scale the
+  plan states the combined unit.
 - **Scale.** At 1:N there's a unit to scale from, and the plan and the report say millimeters. Every
   shape, and the frame, is scaled by that unit's length in millimeters over N.
 - **Short lines.** Without a tolerance, a distorted shape is counted as left out. With one, it's
   traced as one polyline of straight edges, closed if the shape was and otherwise open. The rules
   above then apply to that polyline, and no other shape changes. At 1:N the tolerance is taken as
   millimeters on the model, whichever drawing states the unit. A tolerance that isn't a finite
-  number above zero is refused. That the lines stay within it is only tested.
+  number above zero is refused.
 - **Limits.** The report's layers count at most `max_pieces` shapes, and the plan has at most
-  `max_bytes` bytes. That a drawing's polyline vertices count as pieces is only tested.
+  `max_bytes` bytes.
 - **Circular blocks.** In a drawing that's accepted, no block contains itself through visible
-  placements. Refusing one that does so through an invisible placement is only tested.
+  placements.
 
-And for any call:
+These are proved for any call, even one that's refused:
 
-- It ends, and no index in the library's own code is out of range.
+- The call ends, and no index in the library's own code is out of range.
 - Writing fails only if the plan really is over the limit on bytes that the writer is given.
 - Reading, linking a block, expanding, tracing, combining, trimming, scaling and writing never
   panic.
@@ -176,40 +223,44 @@ And for any call:
 The claims compare the code with flat/shown.stet, flat/inventory.stet, flat/marks.stet and
 dxf/format.stet, which say what a drawing shows, what's cut and counted, and what text that makes.
 
-### Where the proofs stop
-
-- The claims call the library's own code for the geometry, the factors between units, matching names
-  in any case, escaping names and printing numbers. So they don't show that those are right. That
-  includes where a shape lands, and whether a curve counts as distorted.
-- Trimming and the frame's corners are geometry too. So it's only tested that all that's inside the
-  window is cut, in its right place, and that nothing outside it is. A shape that was wrongly judged
-  to be outside would still meet every rule above.
-- So is tracing. It's only tested that short lines follow the whole curve, have their vertices on it
-  and in order, and have no more edges than are allowed.
-- The rules start once a file's blocks have been read, sorted and linked to their placements.
-  Sorting is proved to keep every block, and linking to keep every entity of a block as it was read.
-  That `Drawing.parse` passes each of them the right things is only tested.
-- The claims show that the text is as dxf/format.stet says, and not that this is good DXF.
-- They don't show that a good drawing is accepted, or which refusal a bad one gets. Refusing a
-  window or a scale for its numbers is only tested.
-- Sorting the blocks isn't proved not to panic. It would on more than 2^30 blocks or placements, or
-  if Stet's graph library named a block that it wasn't given. C++ gets a panic as
-  `std::logic_error`.
-- They say nothing about how much time or memory a call takes.
-
-## What's checked on every call
-
-Every coordinate is checked to be finite before it's written.
+One more rule is checked on every call instead: each coordinate has to be finite before it's
+written.
 
 ## What's only tested
 
-All that the proofs stop short of, and also the report's `sources`, the colors and spellings in the
-layer table, what counts as a piece, and the C++ code.
+- **Reading.** The proofs start once a file's blocks have been read, sorted and linked to their
+  placements. Sorting is proved to keep every block, and linking to keep every entity of a block as
+  it was read. It's only tested that the file is read rightly, and that `Drawing.parse` passes each
+  of those steps the right things.
+- **Geometry.** The claims call the library's own geometry, so they don't show that it's right. It's
+  only tested that a shape lands in its right place, and that the right curves count as distorted.
+- **Trimming.** It's only tested that all that's inside the window is cut, in its right place, that
+  nothing outside it is, and that the frame has the right corners. A shape that was wrongly judged
+  to be outside would still meet every proved rule.
+- **Short lines.** It's only tested that they follow the whole curve within the tolerance, have
+  their vertices on it and in order, and have no more edges than are allowed.
+- **Units, names and numbers.** The claims also call the library's own code for the factors between
+  units, matching names in any case, escaping names and printing numbers. So it's only tested that
+  those are right, and that a drawing that states no unit is left as it is.
+- **Refusals.** The claims don't show that a good drawing is accepted, or which refusal a bad one
+  gets. It's only tested that damaged or joined drawings are refused, as are a window or a scale
+  with bad numbers, and a block that contains itself through an invisible placement.
+- **Pieces.** What counts as a piece is only tested, including that a polyline's vertices do.
+- **The rest of the output.** The claims show that the text is as dxf/format.stet says, and not that
+  this is good DXF. The colors and spellings in the layer table are only tested, and so is the
+  report's `sources`.
+- **Panics, time and memory.** Sorting the blocks isn't proved not to panic. It would on more than
+  2^30 blocks or placements, or if Stet's graph library named a block that it wasn't given. C++ gets
+  a panic as `std::logic_error`. No claim says how much time or memory a call takes.
+- **The C++ code.** All of it is only tested.
 
-- tests/model.tests compares the whole library with a plain model, on up to three random drawings at
-  once. They have units, nested blocks and grids, uneven scales, tilted planes, every kind of
-  polyline and every reason for leaving a shape out. With random tolerances and scales, it measures
-  each short line against the true curve. tests/stretched.tests has worked examples of those.
+`stet test --scripts` runs the tests. Most modules have their own beside them, and these try the
+whole library:
+
+- tests/model.tests compares it with a plain model, on up to three random drawings at once. They
+  have units, nested blocks and grids, uneven scales, tilted planes, every kind of polyline and
+  every reason for leaving a shape out. With random tolerances and scales, it measures each short
+  line against the true curve. tests/stretched.tests has worked examples of those.
 - tests/trimming.tests compares cut sites with a plain model, on those drawings with random windows
   and scales, with and without a tolerance. It also tries shapes that touch the edge or run along
   it, turned and at survey coordinates. tests/site.tests has worked examples of a site's settings.
@@ -218,8 +269,9 @@ layer table, what counts as a piece, and the C++ code.
   plan that reads back unchanged, with or without a window or a tolerance.
 - tests/losses.tests damages sections, records, vertices and applications' lists in ways that leave
   a well-formed file. Each has to be refused, or make the same plan as the whole drawing. It also
-  joins two drawings in one file, since noticing that is only tested.
-- test/hosts.sh runs the C++ tests, which include very deep, wide and long drawings.
+  joins two drawings in one file.
+- test/hosts.sh runs the C++ tests, which include very deep, wide and long drawings. It also runs
+  each `out/flatten` command on this page, and expects the report that's shown for it.
 
 All of the test drawings were written for this project. None came from a CAD program, and the output
 hasn't been opened in one.

@@ -3,7 +3,8 @@
 # function whose name begins with test_ is a test, and runs in an empty folder of its own.
 set -eu
 flatten=$(realpath "$1")
-street=$(realpath examples/street.dxf)
+package=$PWD
+street=$package/examples/street.dxf
 work=$(mktemp -d)
 trap 'rm -r "$work"' EXIT
 
@@ -139,6 +140,16 @@ test_a_name_or_a_kind_cannot_add_a_line_to_the_report_or_erase_one() {
     'left out: 1 B�[2J (unsupported)'
   model 0 INSERT 2 'A\U+000D\U+0000B' 10 0 20 0 > block.dxf
   refuses 1 'block.dxf: block A��B is placed, but never defined' block.dxf
+}
+
+test_the_examples_in_the_readme_print_the_reports_that_it_shows() {
+  arguments='as README.md shows'
+  mkdir out
+  ln -s "$flatten" out/flatten
+  ln -s "$package/examples" examples
+  sed -n '/^    out\/flatten /,/^$/p' "$package/README.md" > commands.sh
+  sh -e commands.sh 2> report.txt || fail "expected plans, but got: $(cat report.txt)"
+  reports "$(sed -nE 's/^    ([a-z][a-z ./]*: )/\1/p' "$package/README.md")"
 }
 
 # ---- Units and the scale
